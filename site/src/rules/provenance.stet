@@ -1,0 +1,57 @@
+// A treasure's history: everyone who has held it, and everyone who has seen it.
+import ./courts { Court, Holder }
+
+// One holder's time with a treasure. `since` is a month of the posting, or 0 for any time before
+// it, and `guests` are the courts that this holder showed it to.
+pub data Stay { holder: Holder, giver: Holder?, since: Int, guests: List<Court> = [] }
+
+// The holder is whoever has the last stay, and is written nowhere else. So a treasure can't be in
+// two cupboards, or change hands without a record.
+pub type Provenance { pub readonly stays: List<Stay> }
+  claim @stays.size >= 1 and @stays[0].giver is none
+  // The chain is unbroken: each holder had it from the one before.
+  claim every i in 1..@stays.size { @stays[i].giver == some(@stays[i - 1].holder) }
+
+pub fn Provenance.new(first: Holder) -> Provenance {
+  claim result.stays.size == 1 and result.holder() == first
+
+  Provenance { stays: [Stay { holder: first, giver: none, since: 0 }] }
+}
+
+pub fn Provenance.latest(self) -> read Stay { @stays[@stays.size - 1] }
+
+pub fn Provenance.holder(self) -> Holder { @latest().holder }
+
+pub fn Provenance.was_held_by(self, holder: Holder) -> Bool {
+  @stays.any(stay => stay.holder == holder)
+}
+
+pub fn Provenance.is_remembered_by(self, court: Court) -> Bool {
+  claim result == any stay in @stays { stay.holder == :court(court) or stay.guests.has(court) }
+
+  @was_held_by(:court(court)) or @stays.any(stay => stay.guests.has(court))
+}
+
+// Whether this history has all that an earlier one had, in the same order.
+pub spec fn Provenance.continues(self, earlier: Provenance) -> Bool {
+  @stays.size >= earlier.stays.size and every i, stay in earlier.stays {
+    @stays[i].holder == stay.holder and every guest in stay.guests { @stays[i].guests.has(guest) }
+  }
+}
+
+pub fn Provenance.pass_to(edit self, receiver: Holder, month: Int) {
+  claim @stays == old @stays + [Stay { holder: receiver, giver: old @holder(), since: month }]
+  claim @continues(old self)
+
+  @stays.push(Stay { holder: receiver, giver: @holder(), since: month })
+}
+
+pub fn Provenance.show_to(edit self, guest: Court) {
+  claim @holder() == old @holder() and @continues(old self)
+  claim every court: Court {
+    @is_remembered_by(court) == (court == guest or (old self).is_remembered_by(court))
+  }
+
+  edit stay = @stays[@stays.size - 1]
+  if not stay.guests.has(guest) { stay.guests.push(guest) }
+}
