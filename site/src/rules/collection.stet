@@ -1,0 +1,72 @@
+// Every treasure in the city. Only the methods here can change one, and none of them can add a
+// treasure, lose one or erase any of its history.
+import ./courts { Court, Holder }
+import ./kinds { Condition }
+import ./provenance { Provenance }
+import ./treasure { Treasure, TreasureId, treasure_count }
+
+pub type Collection { pub readonly items: List<Treasure> }
+  claim @items.size == treasure_count
+  claim every i, item in @items { item.id == i }
+
+// `origin` gives a treasure's first holder and its worth.
+pub fn Collection.new(origin: fn(TreasureId) -> (Holder, Int)) -> Collection {
+  var items = List<Treasure>()
+  for id in 0..treasure_count {
+    (holder, full_worth) = origin(id)
+    items.push(Treasure { id, full_worth, history: Provenance(holder) })
+  }
+
+  Collection { items }
+}
+
+pub fn Collection.get(self, id: TreasureId) -> read Treasure { @items[id] }
+
+pub fn Collection.held_by(self, holder: Holder) -> List<Treasure> {
+  claim every item in result { item.holder() == holder and item == @get(item.id) }
+  claim every item in @items { item.holder() != holder or result.has(item) }
+
+  @items.filter(item => item.holder() == holder)
+}
+
+// Every gift and every sale goes through here, so every caller has to prove that the giver really
+// has the treasure.
+pub fn Collection.hand_over(edit self, id: TreasureId, from: Holder, to: Holder, month: Int) {
+  proved require @get(id).holder() == from
+  claim @get(id).holder() == to and @get(id).history.continues((old self).get(id).history)
+  claim @get(id).worth() == (old self).get(id).worth()
+  claim @differs_only_in(old self, id)
+
+  @items[id].history.pass_to(to, month)
+}
+
+pub fn Collection.show(edit self, id: TreasureId, guest: Court) {
+  claim @get(id).holder() == (old self).get(id).holder()
+  claim @get(id).history.continues((old self).get(id).history)
+  claim @differs_only_in(old self, id)
+
+  @items[id].history.show_to(guest)
+}
+
+pub fn Collection.set_condition(edit self, id: TreasureId, condition: Condition) {
+  claim @get(id).history == (old self).get(id).history and @differs_only_in(old self, id)
+
+  @items[id].condition = condition
+}
+
+pub fn Collection.engrave(edit self, id: TreasureId, court: Court) {
+  claim @get(id).history == (old self).get(id).history and @differs_only_in(old self, id)
+
+  @items[id].engraved_for = court
+}
+
+// Lets you know the treasure's whole history so far.
+pub fn Collection.trace(edit self, id: TreasureId) {
+  claim @get(id).history == (old self).get(id).history and @differs_only_in(old self, id)
+
+  @items[id].traced = @items[id].history.stays.size
+}
+
+pub spec fn Collection.differs_only_in(self, other: Collection, id: TreasureId) -> Bool {
+  every each: TreasureId { each == id or @get(each) == other.get(each) }
+}
