@@ -10,7 +10,7 @@ pub type Collection { pub readonly items: List<Treasure> }
   claim every i, item in @items { item.id == i }
 
 // `origin` gives a treasure's first holder and its worth.
-pub fn Collection.new(origin: fn(TreasureId) -> (Holder, Int)) -> Collection {
+pub fn Collection.new(origin: fn(TreasureId) -> (Holder, Size)) -> Collection {
   var items = List<Treasure>()
   for id in 0..treasure_count {
     (holder, full_worth) = origin(id)

@@ -15,7 +15,7 @@ const dealer_rungs = [24, 32, 44, 60, 100]
 const vase_worths = [24, 20, 40]
 
 pub fn deal(edit rng: Rng) -> Collection {
-  var lots = List<(Holder, Int)>()
+  var lots = List<(Holder, Size)>()
   for court in Court.all {
     for rung in court_rungs {
       lots.push((:court(court), rung * rng.between(85, 125) / 100))

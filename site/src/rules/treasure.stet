@@ -10,7 +10,7 @@ pub type TreasureId = Int where 0 <= it < treasure_count
 // `traced` is how many of its stays, from the first, you know all about.
 pub data Treasure {
   key id: TreasureId,
-  full_worth: Int,
+  full_worth: Size,
   history: Provenance,
   condition: Condition = :perfect,
   engraved_for: Court? = none,

@@ -1,0 +1,56 @@
+// How a court answers your present.
+import ./courts { Court }
+import ./game { Debt, Game }
+import ./gifts
+import ./treasure { Treasure, TreasureId }
+
+// A court would never hand you back your own present.
+pub fn presents_for_you(game: Game, court: Court) -> List<Treasure> {
+  claim every item in result { item == game.treasure(item.id) }
+
+  game.treasures.held_by(:court(court)).filter(item => item.history.latest().giver != :you)
+}
+
+// The most that a court's pride makes it spend, to outdo a present.
+pub fn aim(court: Court, esteem: Int) -> Int { esteem * court.pride.outdo_percent / 100 }
+
+// The court sends its best within its aim, or else the least that's still finer than your present.
+fn choose(game: Game, court: Court, debt: Debt) -> TreasureId? {
+  claim if result is some(id) { game.treasure(id).holder() == :court(court) }
+  claim if result is some(id) { game.treasure(id).worth() > debt.worth }
+
+  finer = presents_for_you(game, court).filter(item => item.worth() > debt.worth)
+  within_aim = finer.filter(item => item.worth() <= aim(court, debt.esteem))
+  if within_aim.max_by(item => item.worth()) is some(best) { return best.id }
+  finer.min_by(item => item.worth())?.id
+}
+
+// Returns the return gift. A court that has nothing finer admits that it's outdone, and pays the
+// present's credit a second time.
+pub fn answer(edit game: Game, court: Court, debt: Debt) -> TreasureId? {
+  claim if result is some(id) {
+    (old game).treasure(id).holder() == :court(court)
+      and game.is_yours(id)
+      and game.treasure(id).worth() > debt.worth
+      and game.treasures.differs_only_in(old game.treasures, id)
+  }
+
+  // A court never pleads that it's outdone while it has something finer to send.
+  claim if result is none {
+    game.treasures == old game.treasures and every item in game.treasures.items {
+      item.holder() != :court(court)
+        or item.history.latest().giver == :you
+        or item.worth() <= debt.worth
+    }
+  }
+
+  chosen = choose(game, court, debt)
+  if chosen is some(id) {
+    game.treasures.hand_over(id, :court(court), :you, game.month)
+  } else {
+    game.relation(court).credit += gifts.credit_for(debt.esteem)
+  }
+
+  game.relation(court).exchange = :settled
+  chosen
+}

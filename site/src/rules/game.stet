@@ -1,0 +1,44 @@
+// The state of a posting. The rules that change it are in the files beside this one.
+import random
+import ./collection { Collection }
+import ./courts { Court }
+import ./deal
+import ./treasure { Treasure, TreasureId }
+
+pub const last_month = 24
+
+pub type Crowns = Int where it >= 0
+
+// A present that's still to be answered, with its `worth` and `esteem` on the day it was given.
+pub data Debt { treasure: TreasureId, worth: Int, esteem: Int, due: Int }
+
+pub type Exchange = settled | they_owe(Debt) | you_owe(Debt)
+
+pub data Relation { credit: Int = 0, exchange: Exchange = :settled, has_treaty: Bool = false }
+
+// Why a move can't be made.
+pub type Refusal = not_yours | still_answering | not_finer
+
+pub data Game {
+  seed: Int,
+  treasures: Collection,
+  month: Int = 1,
+  purse: Crowns = 0,
+  relations: [Relation; 8] = [Relation {}; 8],
+  offenses: Int = 0,
+}
+
+pub fn Game.new(seed: Int) -> Game {
+  var rng = random.stream(seed, 0)
+  Game { seed, treasures: deal.deal(edit rng) }
+}
+
+pub fn Game.relation(self, court: Court) -> edit Relation { @relations[Int(court)] }
+
+pub fn Game.treasure(self, id: TreasureId) -> read Treasure { @treasures.get(id) }
+
+pub fn Game.is_yours(self, id: TreasureId) -> Bool { @treasure(id).holder() == :you }
+
+pub fn Game.cupboard(self) -> List<Treasure> {
+  @treasures.held_by(:you).sorted_by(item => item.history.latest().since)
+}

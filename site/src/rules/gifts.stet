@@ -1,0 +1,80 @@
+// Giving a present to a court.
+import ./courts { Court }
+import ./game { Debt, Game, Refusal }
+import ./treasure { TreasureId }
+
+// A court is pleased by a present that opens an exchange, and satisfied by one that answers its
+// own.
+pub type Mood = pleased | satisfied | offended
+
+pub data Reception { mood: Mood, credit: Int }
+
+pub fn credit_for(esteem: Int) -> Int { 3 + esteem / 12 }
+
+// How a court will take a present if it doesn't remember it. This never reads the treasure's
+// history, so neither its answer nor its refusal gives a secret away.
+pub fn hoped_reception(game: Game, id: TreasureId, court: Court) -> Reception {
+  if not game.is_yours(id) { fail Refusal.not_yours }
+  esteem = game.treasure(id).esteem(court)
+  match game.relation(court).exchange {
+    :settled => Reception { mood: :pleased, credit: credit_for(esteem) }
+    :they_owe(_) => fail Refusal.still_answering
+    :you_owe(debt) if esteem <= debt.worth => fail Refusal.not_finer
+    :you_owe(_) => Reception { mood: :satisfied, credit: 2 * credit_for(esteem) }
+  }
+}
+
+// An offense costs half of your credit, and more for the court's pride.
+pub fn offense_cost(game: Game, court: Court) -> Int {
+  max(game.relation(court).credit, 0) / 2 + court.pride.slight
+}
+
+// An offended court keeps the treasure, and neither owes nor forgives anything for it.
+pub fn give(edit game: Game, id: TreasureId, court: Court) -> Reception {
+  spec past = (old game).treasure(id).history.stays
+  spec credit_before = (old game).relation(court).credit
+  spec has_owned_or_seen = any stay in past {
+    stay.holder == :court(court) or stay.guests.has(court)
+  }
+
+  claim if succeeds { (result.mood == :offended) == has_owned_or_seen }
+
+  // A present that's new to a court never costs you credit, there or anywhere else.
+  claim if succeeds and not has_owned_or_seen { game.relation(court).credit > credit_before }
+  claim every other: Court {
+    other == court or game.relation(other) == (old game).relation(other)
+  }
+
+  claim if (old game).is_yours(id) and (old game).relation(court).exchange == :settled { succeeds }
+  claim if succeeds {
+    (old game).is_yours(id) and game.treasure(id).holder() == :court(court)
+  }
+
+  claim if fails { identical(game, old game) }
+
+  var reception = hoped_reception(game, id, court)
+  present = game.treasure(id)
+  debt = Debt {
+    treasure: id,
+    worth: present.worth(),
+    esteem: present.esteem(court),
+    due: game.month + court.delay,
+  }
+
+  if present.history.is_remembered_by(court) {
+    reception = Reception { mood: :offended, credit: -offense_cost(game, court) }
+  }
+
+  match reception.mood {
+    :pleased => game.relation(court).exchange = :they_owe(debt)
+    :satisfied => game.relation(court).exchange = :settled
+    :offended => {
+      game.offenses += 1
+      game.treasures.trace(id)  // The envoy tells you the whole story.
+    }
+  }
+
+  game.relation(court).credit += reception.credit
+  game.treasures.hand_over(id, :you, :court(court), game.month)
+  reception
+}
