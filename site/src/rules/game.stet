@@ -17,7 +17,15 @@ pub type Exchange = settled | they_owe(Debt) | you_owe(Debt)
 pub data Relation { credit: Int = 0, exchange: Exchange = :settled, has_treaty: Bool = false }
 
 // Why a move can't be made.
-pub type Refusal = not_yours | still_answering | not_finer
+pub type Refusal =
+  | not_yours
+  | not_for_sale
+  | still_answering
+  | not_finer
+  | too_poor
+  | already_done
+  | once_a_month
+  | wrong_guest_count
 
 pub data Game {
   seed: Int,
@@ -26,6 +34,7 @@ pub data Game {
   purse: Crowns = 0,
   relations: [Relation; 8] = [Relation {}; 8],
   offenses: Int = 0,
+  has_dined: Bool = false,
 }
 
 pub fn Game.new(seed: Int) -> Game {
@@ -38,6 +47,11 @@ pub fn Game.relation(self, court: Court) -> edit Relation { @relations[Int(court
 pub fn Game.treasure(self, id: TreasureId) -> read Treasure { @treasures.get(id) }
 
 pub fn Game.is_yours(self, id: TreasureId) -> Bool { @treasure(id).holder() == :you }
+
+pub fn Game.pay(edit self, price: Int) {
+  if price > @purse { fail Refusal.too_poor }
+  @purse -= price
+}
 
 pub fn Game.cupboard(self) -> List<Treasure> {
   @treasures.held_by(:you).sorted_by(item => item.history.latest().since)

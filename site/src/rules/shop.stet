@@ -1,0 +1,46 @@
+// The dealer, who buys, sells, mends and engraves.
+import ./courts { Court }
+import ./game { Game, Refusal }
+import ./treasure { Treasure, TreasureId }
+
+pub fn sale_price(item: Treasure) -> Int { item.worth() * 60 / 100 }
+
+pub fn purchase_price(item: Treasure) -> Int { item.worth() }
+
+pub fn repair_price(item: Treasure) -> Int { (item.full_worth - item.worth()).ceil_div(3) }
+
+pub fn engraving_price(item: Treasure) -> Int { 3 + item.full_worth / 8 }
+
+// A fortune has to come from presents, and not from going in and out of the shop.
+pub proof fn trade_never_pays(item: Treasure) {
+  claim sale_price(item) <= purchase_price(item)
+  claim sale_price(Treasure { ..item, condition: :perfect })
+    <= purchase_price(item) + repair_price(item)
+}
+
+pub fn sell(edit game: Game, id: TreasureId) {
+  if not game.is_yours(id) { fail Refusal.not_yours }
+  game.purse += sale_price(game.treasure(id))
+  game.treasures.hand_over(id, :you, :dealer, game.month)
+}
+
+pub fn buy(edit game: Game, id: TreasureId) {
+  if game.treasure(id).holder() != :dealer { fail Refusal.not_for_sale }
+  game.pay(purchase_price(game.treasure(id)))
+  game.treasures.hand_over(id, :dealer, :you, game.month)
+}
+
+pub fn repair(edit game: Game, id: TreasureId) {
+  if not game.is_yours(id) { fail Refusal.not_yours }
+  if game.treasure(id).condition == :perfect { fail Refusal.already_done }
+  game.pay(repair_price(game.treasure(id)))
+  game.treasures.set_condition(id, :perfect)
+}
+
+// New arms replace any that were there.
+pub fn engrave(edit game: Game, id: TreasureId, court: Court) {
+  if not game.is_yours(id) { fail Refusal.not_yours }
+  if game.treasure(id).engraved_for == court { fail Refusal.already_done }
+  game.pay(engraving_price(game.treasure(id)))
+  game.treasures.engrave(id, court)
+}
