@@ -26,6 +26,7 @@ pub type Refusal =
   | already_done
   | once_a_month
   | wrong_guest_count
+  | no_treaty_on_offer
 
 pub data Game {
   seed: Int,
@@ -35,6 +36,7 @@ pub data Game {
   relations: [Relation; 8] = [Relation {}; 8],
   offenses: Int = 0,
   has_dined: Bool = false,
+  has_inquired: Bool = false,
 }
 
 pub fn Game.new(seed: Int) -> Game {
@@ -47,6 +49,8 @@ pub fn Game.relation(self, court: Court) -> edit Relation { @relations[Int(court
 pub fn Game.treasure(self, id: TreasureId) -> read Treasure { @treasures.get(id) }
 
 pub fn Game.is_yours(self, id: TreasureId) -> Bool { @treasure(id).holder() == :you }
+
+pub fn Game.treaty_count(self) -> Int { @relations.count(relation => relation.has_treaty) }
 
 pub fn Game.pay(edit self, price: Int) {
   if price > @purse { fail Refusal.too_poor }

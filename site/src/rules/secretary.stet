@@ -1,0 +1,86 @@
+// What you know of a treasure's history, which may be less than the courts remember.
+import ./courts { Court, Holder }
+import ./game { Game, Refusal }
+import ./treasure { Treasure, TreasureId }
+
+// You know a stay in full if it was your own, or if it has been traced.
+fn knows_stay(item: Treasure, at: Int) -> Bool {
+  at < item.traced or item.history.stays[at].holder == :you
+}
+
+// You also know who handed a treasure to you, and who you handed it to.
+fn knows_holder(item: Treasure, at: Int) -> Bool {
+  stays = item.history.stays
+  knows_stay(item, at)
+    or stays[at].holder == :dealer
+    or stays[at].giver == :you
+    or (at + 1 < stays.size and stays[at + 1].holder == :you)
+}
+
+// A stay as you know it, with none for each name that you don't.
+pub data KnownStay { holder: Holder?, since: Int, guests: List<Court?> }
+
+pub fn known_stays(item: Treasure) -> List<KnownStay> {
+  List.filled_by(item.history.stays.size, at => {
+    stay = item.history.stays[at]
+    KnownStay {
+      holder: if knows_holder(item, at) { some(stay.holder) } else { none },
+      since: stay.since,
+      guests: stay.guests.map(guest => if knows_stay(item, at) { some(guest) } else { none }),
+    }
+  })
+}
+
+pub fn has_gaps(item: Treasure) -> Bool {
+  claim result or every at, stay in item.history.stays {
+    knows_holder(item, at) and (knows_stay(item, at) or stay.guests.is_empty())
+  }
+
+  for at, stay in item.history.stays {
+    if not knows_holder(item, at) { return true }
+    if not knows_stay(item, at) and not stay.guests.is_empty() { return true }
+  }
+
+  false
+}
+
+pub type Advice = safe | unsure | owned_it | saw_it
+
+pub fn advice(item: Treasure, court: Court) -> Advice {
+  // The secretary may not know, but is never wrong.
+  claim if result == :safe { not item.history.is_remembered_by(court) }
+  claim if result == :owned_it { item.history.was_held_by(:court(court)) }
+  claim if result == :saw_it {
+    any stay in item.history.stays { stay.guests.has(court) }
+  }
+
+  claim if item.traced == item.history.stays.size { result != :unsure }
+
+  for at, stay in item.history.stays {
+    if knows_holder(item, at) and stay.holder == :court(court) { return :owned_it }
+  }
+
+  for at, stay in item.history.stays {
+    if knows_stay(item, at) and stay.guests.has(court) { return :saw_it }
+  }
+
+  if has_gaps(item) { return :unsure }
+  prove every at, stay in item.history.stays {
+    knows_holder(item, at) and stay.holder != :court(court)
+  }
+
+  prove every stay in item.history.stays { not stay.guests.has(court) }
+  :safe
+}
+
+pub fn inquire(edit game: Game, id: TreasureId) {
+  claim if succeeds {
+    every court: Court { advice(game.treasure(id), court) != :unsure }
+  }
+
+  if not game.is_yours(id) { fail Refusal.not_yours }
+  if not has_gaps(game.treasure(id)) { fail Refusal.already_done }
+  if game.has_inquired { fail Refusal.once_a_month }
+  game.has_inquired = true
+  game.treasures.trace(id)
+}
