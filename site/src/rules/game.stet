@@ -3,6 +3,7 @@ import random
 import ./collection { Collection }
 import ./courts { Court }
 import ./deal
+import ./news { News, Report }
 import ./treasure { Treasure, TreasureId }
 
 pub const last_month = 24
@@ -37,6 +38,8 @@ pub data Game {
   offenses: Int = 0,
   has_dined: Bool = false,
   has_inquired: Bool = false,
+  reports: List<Report> = [],
+  fortunes: List<Int> = [],  // Your fortune at the end of each month so far.
 }
 
 pub fn Game.new(seed: Int) -> Game {
@@ -51,6 +54,18 @@ pub fn Game.treasure(self, id: TreasureId) -> read Treasure { @treasures.get(id)
 pub fn Game.is_yours(self, id: TreasureId) -> Bool { @treasure(id).holder() == :you }
 
 pub fn Game.treaty_count(self) -> Int { @relations.count(relation => relation.has_treaty) }
+
+// Your purse, your cupboard, and the presents that courts have yet to answer.
+pub fn Game.fortune(self) -> Int {
+  awaited = @relations.sum(it => if it.exchange is :they_owe(debt) { debt.worth } else { 0 })
+  @purse + @cupboard().sum(item => item.worth()) + awaited
+}
+
+pub fn Game.report(edit self, take news: News) { @reports.push(Report { month: @month, news }) }
+
+pub fn Game.latest_news(self) -> List<News> {
+  @reports.filter(report => report.month == @month).map(report => report.news)
+}
 
 pub fn Game.pay(edit self, price: Int) {
   if price > @purse { fail Refusal.too_poor }

@@ -1,0 +1,43 @@
+import ./deal { copper_vase, your_vases }
+import ./scenes { scene }
+import ./shop
+
+test "an answer comes when the court's delay is up, and is finer" (seed: u32, court: Court) {
+  var game = Game(seed)
+  _ = gifts.give(edit game, copper_vase, court)
+  for _ in 0..court.delay {
+    expect game.relation(court).exchange is :they_owe(_)
+    advance(edit game)
+  }
+
+  :answered(sender, yours, theirs) = game.latest_news()[0] else panic("no answer came")
+  expect sender == court and yours == copper_vase
+  expect game.is_yours(theirs) and game.treasure(theirs).worth() > 20
+}
+
+test "a present left unanswered costs credit only once its last month is over" {
+  var game = scene([])
+  game.relation(:kinsai).exchange = :you_owe(Debt { treasure: 0, worth: 80, esteem: 80, due: 2 })
+  advance(edit game)
+  expect game.relation(:kinsai).credit == 0
+  advance(edit game)
+  expect game.relation(:kinsai).credit == -40 and game.latest_news().has(:neglected(:kinsai, 0, 40))
+  advance(edit game)
+  expect game.relation(:kinsai).credit == -40
+}
+
+test "treaties pay each month" {
+  var game = scene([])
+  game.relation(:kinsai).has_treaty = true
+  game.relation(:tulpen).has_treaty = true
+  for _ in 0..2 { advance(edit game) }
+  expect game.purse == 80
+}
+
+test "an empty cupboard brings a present" (seed: u32) {
+  var game = Game(seed)
+  for vase in your_vases { shop.sell(edit game, vase) }
+  advance(edit game)
+  expect game.cupboard().size == 1
+  expect game.relations.count(it => it.exchange is :you_owe(debt) and debt.due == 5) == 1
+}

@@ -1,0 +1,18 @@
+// What you hear at the start of a month.
+import ./courts { Court, Holder }
+import ./kinds { Form, Material }
+import ./treasure { TreasureId }
+
+pub type News =
+  | answered(court: Court, yours: TreasureId, theirs: TreasureId)
+  | outdone(court: Court, yours: TreasureId, credit: Int)
+  | overture(court: Court, theirs: TreasureId, due: Int)
+  | neglected(court: Court, theirs: TreasureId, credit: Int)
+  | income(crowns: Int)
+  // Rumors give only a hint of which treasure they're about.
+  | parcel(from: Holder, to: Holder, form: Form)
+  | dinner(host: Court, guests: List<Court>, material: Material)
+
+pub data Report { month: Int, news: News }
+
+pub fn News.is_rumor(self) -> Bool { self is :parcel(_, _, _) | :dinner(_, _, _) }
