@@ -23,8 +23,8 @@ test "an answer is finer even when the court disliked the present" {
 test "a court that has only your own present to send is outdone, and pays in credit" {
   var game = scene([(gold_teapot, :you, 300)])
   _ = gifts.give(edit game, gold_teapot, :kinsai)
-  expect game.relation(:kinsai).credit == 28
+  expect game.relation(:kinsai).credit == 34
 
   expect answer(edit game, :kinsai, Debt { treasure: 0, worth: 60, esteem: 120, due: 1 }) is none
-  expect game.relation(:kinsai).credit == 41 and game.relation(:kinsai).exchange == :settled
+  expect game.relation(:kinsai).credit == 50 and game.relation(:kinsai).exchange == :settled
 }

@@ -28,6 +28,7 @@ pub type Refusal =
   | once_a_month
   | wrong_guest_count
   | no_treaty_on_offer
+  | posting_is_over
 
 pub data Game {
   seed: Int,
@@ -54,6 +55,8 @@ pub fn Game.treasure(self, id: TreasureId) -> read Treasure { @treasures.get(id)
 pub fn Game.is_yours(self, id: TreasureId) -> Bool { @treasure(id).holder() == :you }
 
 pub fn Game.treaty_count(self) -> Int { @relations.count(relation => relation.has_treaty) }
+
+pub fn Game.is_over(self) -> Bool { @month > last_month or @treaty_count() == Court.all.size }
 
 // Your purse, your cupboard, and the presents that courts have yet to answer.
 pub fn Game.fortune(self) -> Int {

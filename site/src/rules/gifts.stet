@@ -9,7 +9,7 @@ pub type Mood = pleased | satisfied | offended
 
 pub data Reception { mood: Mood, credit: Int }
 
-pub fn credit_for(esteem: Int) -> Int { 3 + esteem / 12 }
+pub fn credit_for(esteem: Int) -> Int { 4 + esteem / 10 }
 
 // How a court will take a present if it doesn't remember it. This never reads the treasure's
 // history, so neither its answer nor its refusal gives a secret away.

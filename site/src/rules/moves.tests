@@ -1,0 +1,45 @@
+import ./players { Style, whole_game }
+
+test "in whole games, no history is ever rewritten, and only a regift offends" {
+  diary = whole_game(u32(each(1..6)), each(Style.reckless, Style.lavish))
+  var game = Game(diary.seed)
+
+  // Everyone who has ever had a look at each treasure, so that a history that forgot one would
+  // show.
+  var witnesses = Set<(Int, Court)>()
+  for move in diary.moves {
+    for item in game.treasures.items {
+      for stay in item.history.stays {
+        if stay.holder is :court(holder) { _ = witnesses.add((item.id, holder)) }
+        for guest in stay.guests { _ = witnesses.add((item.id, guest)) }
+      }
+    }
+
+    before = copy game
+    play(edit game, move)
+    is_regift = move is :give(id, court) and witnesses.has((id, court))
+    expect (game.offenses > before.offenses) == is_regift
+
+    for item in before.treasures.items {
+      holders = item.history.stays.map(stay => stay.holder)
+      later_holders = game.treasure(item.id).history.stays.map(stay => stay.holder)
+      expect later_holders[..holders.size] == holders
+      if move == :end_month and item.holder() == :you { expect game.treasure(item.id) == item }
+    }
+  }
+}
+
+test "a diary reads back, and nothing can be done once its game is over" {
+  diary = whole_game(7, :lavish)
+  expect json.try_decode<Diary>(json.encode(diary)) == diary
+  var game = diary.replay()
+  expect play(edit game, :end_month) fails Refusal.posting_is_over
+}
+
+test "a refused move changes nothing" (seed: u32, moves: List<Move>) {
+  var game = Game(seed)
+  for move in moves {
+    before = copy game
+    play(edit game, move) catch _ { expect game == before }
+  }
+}
