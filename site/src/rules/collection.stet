@@ -8,6 +8,7 @@ import ./treasure { Treasure, TreasureId, treasure_count }
 pub type Collection { pub readonly items: List<Treasure> }
   claim @items.size == treasure_count
   claim every i, item in @items { item.id == i }
+  claim every method { @continues(old self) }
 
 // `origin` gives a treasure's first holder and its worth.
 pub fn Collection.new(origin: fn(TreasureId) -> (Holder, Size)) -> Collection {
@@ -33,7 +34,7 @@ pub fn Collection.held_by(self, holder: Holder) -> List<Treasure> {
 // has the treasure.
 pub fn Collection.hand_over(edit self, id: TreasureId, from: Holder, to: Holder, month: Int) {
   proved require @get(id).holder() == from
-  claim @get(id).holder() == to and @get(id).history.continues((old self).get(id).history)
+  claim @get(id).holder() == to
   claim @get(id).worth() == (old self).get(id).worth()
   claim @differs_only_in(old self, id)
 
@@ -42,7 +43,7 @@ pub fn Collection.hand_over(edit self, id: TreasureId, from: Holder, to: Holder,
 
 pub fn Collection.show(edit self, id: TreasureId, guest: Court) {
   claim @get(id).holder() == (old self).get(id).holder()
-  claim @get(id).history.continues((old self).get(id).history)
+  claim @get(id).history.is_remembered_by(guest)
   claim @differs_only_in(old self, id)
 
   @items[id].history.show_to(guest)
@@ -69,4 +70,8 @@ pub fn Collection.trace(edit self, id: TreasureId) {
 
 pub spec fn Collection.differs_only_in(self, other: Collection, id: TreasureId) -> Bool {
   every each: TreasureId { each == id or @get(each) == other.get(each) }
+}
+
+spec fn Collection.continues(self, earlier: Collection) -> Bool {
+  every id: TreasureId { @get(id).history.continues(earlier.get(id).history) }
 }

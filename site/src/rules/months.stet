@@ -28,6 +28,15 @@ pub fn advance(edit game: Game) {
 
 // A court's answer comes at the start of the month that it's due, and yours may take all of it.
 fn settle(edit game: Game, court: Court) {
+  spec before = (old game).relation(court)
+  claim if before.exchange is :you_owe(debt) and game.month <= debt.due {
+    identical(game, old game)
+  }
+
+  claim if before.exchange is :they_owe(debt) {
+    (game.relation(court).exchange == :settled) == (game.month >= debt.due)
+  }
+
   match game.relation(court).exchange {
     :they_owe(debt) if game.month >= debt.due => {
       news = match answers.answer(edit game, court, debt) {

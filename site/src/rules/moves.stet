@@ -27,6 +27,8 @@ pub Move is Json
 pub Diary is Json
 
 pub fn play(edit game: Game, move: Move) {
+  claim if fails { identical(game, old game) }
+
   if game.is_over() { fail Refusal.posting_is_over }
   match move {
     :give(id, court) => _ = gifts.give(edit game, id, court)

@@ -8,6 +8,8 @@ const presents_a_month = 3
 const dealer_stock = 5
 
 pub fn stir(edit game: Game, edit rng: Rng) {
+  claim game.relations == old game.relations and game.purse == old game.purse
+
   for _ in 0..presents_a_month { pass_a_present(edit game, edit rng) }
   hold_a_dinner(edit game, edit rng)
   sell_from_the_window(edit game, edit rng)
