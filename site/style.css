@@ -22,7 +22,7 @@
 }
 
 body {
-  color: var(--ink);
+  min-height: 100dvh;
   background: repeating-linear-gradient(90deg, transparent 0 26px, #ffffff07 26px 52px) var(--baize);
 }
 

@@ -1,9 +1,10 @@
 import widgets/tooltips
 import ./views/cupboard { Cupboard }
+import ./views/square { Square }
 
 view Page() {
   <div class="page light">
-    <main><Cupboard/></main>
+    <main><Square/><Cupboard/></main>
     <tooltips.Tooltips/>
   </div>
 }

@@ -1,0 +1,90 @@
+// Embassy Square: the nine embassies and the dealer's shop.
+import ../art/envoy { Envoy }
+import ../art/house { House }
+import ../rules/courts { Court, Holder }
+import ../rules/secretary { Advice }
+import ../rules/treasure { Treasure }
+import ../rules/treaties
+import ../state
+import ../words
+
+// The houses in reading order, in two rows of five.
+pub const plots: List<Holder> = [
+  :court(:aurelle), :court(:borovia), :court(:dunmarrow), :court(:hochstolz), :court(:kinsai),
+  :court(:serenza), :court(:tulpen), :you, :court(:zaffara), :dealer,
+]
+
+pub view Square() {
+  <section id="square" class="in-{words.season(state.game.month).name}" aria-label="Embassy Square">
+    for i, holder in plots key i {
+      match holder {
+        :court(court) => <Embassy court={court}/>
+        :you => <Premises holder={holder} purpose="Give a dinner"/>
+        :dealer => <Premises holder={holder} purpose="Buy secondhand"/>
+      }
+    }
+  </section>
+}
+
+view Premises(holder: Holder, purpose: Str, ...button) {
+  <button type="button" class="plain plot" aria-label={words.holder_name(holder)} ...>
+    <svg viewBox="0 0 180 140" aria-hidden="true"><House holder={holder}/></svg>
+    <span class="plate"><b>{words.holder_name(holder)}</b><small>{purpose}</small></span>
+  </button>
+}
+
+view Embassy(court: Court) {
+  relation = state.game.relation(court)
+  price = court.pride.treaty_price
+
+  <button
+    type="button"
+    id="at-{court.name}"
+    class="plain plot"
+    aria-label={words.country(court)}
+    aria-describedby="verdict-{court.name} plate-{court.name}"
+  >
+    <svg viewBox="0 0 180 140" aria-hidden="true">
+      <House holder={:court(court)}/>
+      <g transform="translate(151 136) scale(.76)">
+        <Envoy court={court} bow={treaties.bow(court, relation.credit)}/>
+      </g>
+    </svg>
+    if state.picked is some(item) and relation.exchange is not :they_owe(_) {
+      <Verdict item={item} court={court}/>
+    }
+    <span class="plate" id="plate-{court.name}">
+      <b>{words.country(court)}</b>
+      <span class="credit" data-tip="Your credit, and the price of a treaty">
+        "{relation.credit}/{price}"
+      </span>
+      <Business court={court}/>
+    </span>
+  </button>
+}
+
+// The most pressing thing between you and a court.
+view Business(court: Court) {
+  <small>"♥ {court.material.name}, {court.form.plural}"</small>
+}
+
+table verdict_text(advice: Advice) -> Str {
+  :safe     => "new to them"
+  :unsure   => "may know it"
+  :owned_it => "owned it"
+  :saw_it   => "has seen it"
+}
+
+// What a court would make of the treasure in your hand.
+view Verdict(item: Treasure, court: Court) {
+  advice = secretary.advice(item, court)
+
+  <span id="verdict-{court.name}" class="verdict is-{advice.name}">
+    if advice is :safe | :unsure {
+      <b>
+        if item.esteem(court) > item.worth() { "♥ " } "{item.esteem(court)} "
+      </b>
+    }
+    {verdict_text(advice)}
+  </span>
+}

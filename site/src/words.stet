@@ -1,0 +1,39 @@
+// What the page calls people, dates and sums.
+import ./rules/courts { Court, Holder }
+import ./rules/treaties { deepest_bow }
+
+pub table country(court: Court) -> Str {
+  :aurelle   => "Aurelle"
+  :borovia   => "Borovia"
+  :dunmarrow => "Dunmarrow"
+  :hochstolz => "Hochstolz"
+  :kinsai    => "Kinsai"
+  :serenza   => "Serenza"
+  :tulpen    => "Tulpen"
+  :zaffara   => "Zaffara"
+}
+
+pub fn holder_name(holder: Holder) -> Str {
+  match holder {
+    :you => "Your embassy"
+    :dealer => "Magpie’s shop"
+    :court(court) => country(court)
+  }
+}
+
+pub fn bow_name(degrees: Int) -> Str {
+  if degrees == deepest_bow { return "The deepest of bows" }
+  match degrees {
+    0 => "Bolt upright"
+    1..=19 => "A nod"
+    20..=39 => "A polite bow"
+    40..=59 => "A handsome bow"
+    60..=79 => "A sweeping bow"
+    else => "Nose in the air"
+  }
+}
+
+pub type Season = spring | summer | autumn | winter
+
+// The posting begins in March.
+pub fn season(month: Int) -> Season { Season.all[(month - 1) / 3 % 4] }
