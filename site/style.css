@@ -37,3 +37,16 @@ body {
 @media (prefers-reduced-motion: reduce) {
   * { animation-duration: 0s !important; transition: none !important }
 }
+
+/* A picture, and beside it what you can do there. */
+.two-sides { display: grid; grid-template-columns: minmax(0, 5fr) minmax(0, 7fr); gap: 14px 22px; align-items: start }
+.two-sides .stack { --gap: 10px }
+
+.note { margin: 0; padding: 6px 10px; border-left: 4px solid var(--rule); background: var(--old-paper) }
+.note.good { border-color: var(--good); background: #e2ebd0 }
+.note.doubtful { border-color: var(--doubt); background: #f9e5b0 }
+.note.bad { border-color: var(--bad); background: #f6d9cd }
+
+@media (width < 760px) {
+  .two-sides { grid-template-columns: minmax(0, 1fr) }
+}

@@ -1,8 +1,13 @@
 // The game in progress, and what you're looking at.
 import storage
-import ./rules/moves { Diary }
+import ./rules/courts { Court }
+import ./rules/gifts { Reception }
+import ./rules/moves { Diary, Move }
 import ./rules/treasure { TreasureId }
 
+pub type Place = | audience(Court)
+
+pub var room: Place? = none
 var first_diary = new_diary()
 var picked_id: TreasureId? = none
 
@@ -17,4 +22,23 @@ fn new_diary() -> Diary { Diary { seed: u32(Random.below(1_000_000_000)) } }
 
 pub fn toggle_pick(id: TreasureId) {
   @picked_id = if @picked_id == id { none } else { id }
+}
+
+pub fn enter(place: Place) { @room = place }
+
+pub fn leave() { @room = none }
+
+// The move is tried on a copy first, so that one which is refused is never saved.
+pub fn play(move: Move) {
+  var trial = copy @game
+  moves.play(edit trial, move) catch _ { return }
+  @saved.change(diary => diary.moves.push(move))
+}
+
+pub fn give(id: TreasureId, court: Court) -> Reception {
+  var trial = copy @game
+  reception = gifts.give(edit trial, id, court)
+  play(:give(id, court))
+  @picked_id = none
+  reception
 }

@@ -37,3 +37,16 @@ pub type Season = spring | summer | autumn | winter
 
 // The posting begins in March.
 pub fn season(month: Int) -> Season { Season.all[(month - 1) / 3 % 4] }
+
+const month_names: List<Text> = [
+  "March", "April", "May", "June", "July", "August",
+  "September", "October", "November", "December", "January", "February",
+]
+
+pub fn month_name(month: Int) -> Text { month_names[(month - 1) % 12] }
+
+pub fn crowns(sum: Int) -> Text { sum.with_noun("crown", "crowns") }
+
+pub fn signed(number: Int) -> Text {
+  if number < 0 { "−{-number}" } else { "+{number}" }
+}

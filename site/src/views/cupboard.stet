@@ -7,12 +7,16 @@ import ../state
 pub view Cupboard() {
   <section id="cupboard" aria-label="Your cupboard">
     <h2>"Your cupboard"</h2>
-    <Shelf
-      items={state.game.cupboard()}
-      picked={state.picked?.id}
-      on.pick={state.toggle_pick(value)}
-    />
+    <OwnShelf/>
   </section>
+}
+
+pub view OwnShelf() {
+  <Shelf
+    items={state.game.cupboard()}
+    picked={state.picked?.id}
+    on.pick={state.toggle_pick(value)}
+  />
 }
 
 pub view Shelf(items: [Treasure], picked: TreasureId?, on.pick: TreasureId) {

@@ -28,7 +28,7 @@
 
 .plot:hover { background-color: #fff6 }
 .plot:focus-visible { outline: 3px solid var(--primary); outline-offset: -3px; z-index: 1 }
-.plot svg { display: block; width: 100%; height: auto }
+.plot > svg { display: block; width: 100%; height: auto }
 
 .plate {
   display: flex;
@@ -47,6 +47,8 @@
 }
 
 .plate small { width: 100%; color: var(--faded-ink); font-size: 0.85rem }
+.plate .awaited { color: #27548f; font-style: italic }
+.plate .owed { color: var(--bad); font-weight: bold }
 .credit { font-size: 0.85rem }
 
 .verdict {

@@ -1,6 +1,7 @@
 // Embassy Square: the nine embassies and the dealer's shop.
 import ../art/envoy { Envoy }
 import ../art/house { House }
+import ../art/treasure_art { TreasureArt }
 import ../rules/courts { Court, Holder }
 import ../rules/secretary { Advice }
 import ../rules/treasure { Treasure }
@@ -43,9 +44,15 @@ view Embassy(court: Court) {
     class="plain plot"
     aria-label={words.country(court)}
     aria-describedby="verdict-{court.name} plate-{court.name}"
+    on.click={state.enter(:audience(court))}
   >
     <svg viewBox="0 0 180 140" aria-hidden="true">
       <House holder={:court(court)}/>
+      if relation.exchange is :they_owe(debt) {
+        <svg class="on-step" x="42" y="93" width="44" height="44">
+          <TreasureArt item={state.game.treasure(debt.treasure)}/>
+        </svg>
+      }
       <g transform="translate(151 136) scale(.76)">
         <Envoy court={court} bow={treaties.bow(court, relation.credit)}/>
       </g>
@@ -65,7 +72,13 @@ view Embassy(court: Court) {
 
 // The most pressing thing between you and a court.
 view Business(court: Court) {
-  <small>"♥ {court.material.name}, {court.form.plural}"</small>
+  match state.game.relation(court).exchange {
+    :settled => <small>"♥ {court.material.name}, {court.form.plural}"</small>
+    :they_owe(debt) => <small class="awaited">"Answers in {words.month_name(debt.due)}"</small>
+    :you_owe(debt) => <small class="owed">
+      "Beat {debt.worth} by {words.month_name(debt.due)}"
+    </small>
+  }
 }
 
 table verdict_text(advice: Advice) -> Str {

@@ -1,0 +1,12 @@
+figure { margin: 0; overflow: hidden; border: 1px solid var(--ink); border-radius: 4px }
+figcaption { display: grid; align-content: center; min-height: 5.6rem; margin: 0; padding: 6px 14px; border-top: 1px solid var(--ink); color: var(--ink); background: #fffaf0; text-align: center }
+q { font-size: 1.12rem; font-style: italic; line-height: 1.3 }
+figcaption small { color: var(--faded-ink); font-size: 0.72rem; letter-spacing: 0.14em; text-transform: uppercase }
+
+.tastes { display: grid; grid-template-columns: auto 1fr; gap: 0 12px; margin: 0 }
+.tastes dt { color: var(--faded-ink) }
+.tastes dd { margin: 0 }
+
+.standing { display: flex; flex-wrap: wrap; justify-content: space-between; gap: 4px 12px }
+.standing progress { width: 100% }
+.outcome { padding: 14px; font-size: 1.15rem }

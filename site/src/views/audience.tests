@@ -1,0 +1,41 @@
+import test_tabs { css }
+import ../visits { open_game }
+
+with test_tabs
+
+test "a present is appraised, given and bowed to, and outlasts a reload" {
+  tab = open_game()
+  tab.click("Porcelain Vase")
+  tab.click("Hochstolz")
+  expect tab.texts(css(".appraisal"))
+    == ["They value the Porcelain Vase at 36, since they love porcelain (+50%)."]
+  expect tab.texts(css(".forecast"))
+    == ["+7 credit. In June they answer with something finer, worth up to 57."]
+
+  tab.click("Present it")
+  expect tab.texts(css(".outcome")) == ["+7 credit. They will answer the Porcelain Vase in June."]
+  expect tab.is_visible("A nod")
+  tab.click("Take your leave")
+
+  tab.reload()
+  expect tab.texts(css("#cupboard .ticket")) == ["Copper Vase 20", "Lacquer Vase 20"]
+  expect tab.texts(css("#at-hochstolz .plate > *")) == ["Hochstolz", "7/120", "Answers in June"]
+  expect tab.count(css("#at-hochstolz .torso[style*='-4deg']")) == 1
+}
+
+test "a court that is choosing its answer takes no second present" {
+  tab = open_game(moves: [:give(0, :hochstolz)])
+  tab.click("Copper Vase")
+  tab.click("Hochstolz")
+  expect tab.is_visible("Our reply is being mobilized.") and not tab.is_visible("Present it")
+}
+
+test "a present can be chosen at the door, and leaving gives nothing away" {
+  tab = open_game()
+  tab.click("Aurelle")
+  tab.click(css("dialog [aria-label='Copper Vase']"))
+  expect tab.texts(css(".forecast"))
+    == ["+5 credit. In June they answer with the next finer thing that they have."]
+  tab.press("escape")
+  expect tab.count(css("dialog")) == 0 and tab.count(css("#cupboard .piece")) == 3
+}

@@ -1,0 +1,93 @@
+// What would come of giving a treasure to a court, as far as you can know.
+import ../rules/answers
+import ../rules/courts { Court }
+import ../rules/game { last_month }
+import ../rules/gifts { Reception }
+import ../rules/secretary
+import ../rules/treasure { Opinion, Treasure }
+import ../state
+import ../words
+
+pub view Offer(court: Court, item: Treasure, on.present) {
+  hoped = some(gifts.hoped_reception(state.game, item.id, court)) catch _ { none }
+  advice = secretary.advice(item, court)
+  will_offend = advice is :owned_it | :saw_it
+
+  <Appraisal court={court} item={item}/>
+  <Warning court={court} item={item}/>
+  if hoped is some(reception) {
+    if not will_offend {
+      <Forecast court={court} item={item} reception={reception}/>
+    }
+  } else {
+    <p class="forecast">"It isn’t fine enough to answer their present."</p>
+  }
+  <div class="row">
+    <button
+      type="button"
+      class={if will_offend { "danger" } else { "primary" }}
+      disabled={hoped is none}
+      on.click={on.present()}
+    >
+      match advice {
+        :safe => "Present it"
+        :unsure => "Risk it"
+        :owned_it | :saw_it => "Give offense"
+      }
+    </button>
+  </div>
+}
+
+fn reason(opinion: Opinion, court: Court) -> Text {
+  match opinion {
+    :loved_form => "they love {court.form.plural}"
+    :loved_material => "they love {court.material.name}"
+    :own_arms => "it bears their arms"
+    :scorned => "they scorn {court.scorns.name}"
+    :rival_arms => "it bears a rival’s arms"
+  }
+}
+
+view Appraisal(court: Court, item: Treasure) {
+  reasons = item.opinions(court).map(it => "{reason(it, court)} ({words.signed(it.percent)}%)")
+
+  <p class="appraisal">
+    "They value the {item.name()} at " <b>"{item.esteem(court)}"</b>
+    if reasons.is_empty() { ", its plain worth." } else { ", since {reasons.join(" and ")}." }
+  </p>
+}
+
+view Warning(court: Court, item: Treasure) {
+  loss = "the treasure and {gifts.offense_cost(state.game, court)} credit"
+
+  match secretary.advice(item, court) {
+    :safe => <p class="advice note good">"They have never owned or seen it."</p>
+    :unsure => <p class="advice note doubtful">
+      "Its history has gaps. If they know it, you lose {loss}."
+    </p>
+    :owned_it => <p class="advice note bad">"They have owned it. You would lose {loss}."</p>
+    :saw_it => <p class="advice note bad">"They have seen it. You would lose {loss}."</p>
+  }
+}
+
+view Forecast(court: Court, item: Treasure, reception: Reception) {
+  due = state.game.month + court.delay
+  aim = answers.aim(court, item.esteem(court))
+  finer = answers.presents_for_you(state.game, court).filter(other => other.worth() > item.worth())
+
+  <p class="forecast">
+    <b>"{words.signed(reception.credit)} credit. "</b>
+    if reception.mood == :satisfied {
+      "It settles what you owe, so nothing comes back."
+    } else if due > last_month + 1 {
+      "You will have sailed home before they answer."
+    } else if finer.is_empty() {
+      "They have nothing finer to send. Unless they find something by {words.month_name(due)}, "
+      "you get the credit again instead of a present."
+    } else if finer.any(other => other.worth() <= aim) {
+      "In {words.month_name(due)} they answer with something finer, worth up to {aim}."
+    } else {
+      "In {words.month_name(due)} they answer with the next finer thing that they have."
+    }
+  </p>
+}

@@ -1,0 +1,15 @@
+/* A room hangs from the top, so that its buttons stay put when its contents grow. */
+.room {
+  --piece-size: 70px;
+  width: min(940px, 100vw - 16px);
+  max-width: none;
+  max-height: 94dvh;
+  margin: 3dvh auto auto;
+  padding: 14px clamp(12px, 2vw, 24px) 20px;
+  border: 3px solid var(--gilt);
+  color: var(--ink);
+  background: var(--paper);
+}
+
+header { display: flex; align-items: center; justify-content: space-between; margin: 0 0 10px }
+h2 { margin: 0; font-size: 1.45rem }

@@ -1,0 +1,107 @@
+// Who the envoys are, and what they say.
+import ./rules/courts { Court }
+
+pub data Voice {
+  envoy: Text,
+  greeting: Text,
+  thanks: Text,
+  delight: Text,
+  waiting: Text,
+  expecting: Text,
+  owned_it: Text,
+  saw_it: Text,
+  treaty: Text,
+}
+
+pub fn voice(court: Court) -> Voice {
+  match court {
+    :aurelle => Voice {
+      envoy: "The Marquise de Frou",
+      greeting: "Pomfret? I had always taken it for a fish.",
+      thanks: "How brave of you. We must show you how it’s done.",
+      delight: "Oh! It very nearly deserves me.",
+      waiting: "One cannot hurry magnificence, Ambassador.",
+      expecting: "I have cleared a small space on the mantel. It is still clear.",
+      owned_it: "I grew tired of this once already. Must I do it twice?",
+      saw_it: "I sat opposite this for eleven courses. Good day.",
+      treaty: "Very well. Pomfret is in fashion.",
+    }
+    :borovia => Voice {
+      envoy: "Prince Grumov",
+      greeting: "Come in, little ambassador! You look underfed.",
+      thanks: "Ha! You give me this, I give you bigger.",
+      delight: "Look, I am weeping. Into the beard it goes.",
+      waiting: "It comes by sledge. There have been wolves.",
+      expecting: "I gave with my whole heart. Now I wait with it.",
+      owned_it: "Here is the mark of my own teeth. You wound me!",
+      saw_it: "I have drunk to this thing’s health before. I forget nothing!",
+      treaty: "Brothers! Somebody break a glass.",
+    }
+    :dunmarrow => Voice {
+      envoy: "The Laird of Muckle",
+      greeting: "You’ll have had your tea.",
+      thanks: "That’s kind. I’ll see what’s in the attic.",
+      delight: "Now that is a sensible object.",
+      waiting: "It’s a large attic.",
+      expecting: "There’s no hurry. I’ve only written down the date.",
+      owned_it: "That held our scullery door open. I’d know it anywhere.",
+      saw_it: "I don’t dine out often, so I mind what’s on the table.",
+      treaty: "Aye, go on. Use your own ink.",
+    }
+    :hochstolz => Voice {
+      envoy: "Marshal von Prunk",
+      greeting: "You have four minutes. You have used one.",
+      thanks: "A present! We shall retaliate.",
+      delight: "Magnificent. My mustache is at attention.",
+      waiting: "Our reply is being mobilized.",
+      expecting: "We have fired the first present. We await your volley.",
+      owned_it: "Inventory number 4,417. It is OURS, Ambassador.",
+      saw_it: "I have inspected this object before. This is an ambush!",
+      treaty: "Peace! How disappointing. Where do I sign?",
+    }
+    :kinsai => Voice {
+      envoy: "Grand Secretary Lan",
+      greeting: "Our maps show Pomfret. We had thought it was a tea stain.",
+      thanks: "The Ministry of Replies will be informed.",
+      delight: "I may be moved to a short poem.",
+      waiting: "Your present has reached the sixth of nine committees.",
+      expecting: "The archive has left a line blank for you.",
+      owned_it: "Our archive has a scroll on this object. Shall I read it aloud?",
+      saw_it: "I wrote a poem about this once, at dinner. It was not kind.",
+      treaty: "Let it stand for a thousand years, on a trial basis.",
+    }
+    :serenza => Voice {
+      envoy: "Contessa Sottovoce",
+      greeting: "I know why you’ve come, but do tell me anyway.",
+      thanks: "What a surprise! My spies said it would be tomorrow.",
+      delight: "Who told you? No, don’t. I’ll find out.",
+      waiting: "Leave a window open, and ask no questions.",
+      expecting: "You owe me nothing, darling. I shall tell everyone how much.",
+      owned_it: "My letter is still in the secret compartment. Really, darling.",
+      saw_it: "We have met before, this trinket and I. Everyone shall hear of it.",
+      treaty: "Signed, and with my real name.",
+    }
+    :tulpen => Voice {
+      envoy: "Burgomaster Florijn",
+      greeting: "Wipe your feet. What are you offering?",
+      thanks: "Received in good order. You’ll have it back with interest.",
+      delight: "Sound workmanship! I may even leave it unsold.",
+      waiting: "Terms are thirty days, Ambassador.",
+      expecting: "A friendly reminder that your friendship is outstanding.",
+      owned_it: "That is our price, on the bottom, in my handwriting.",
+      saw_it: "I valued this once over the soup. It was not new then.",
+      treaty: "In triplicate, please.",
+    }
+    :zaffara => Voice {
+      envoy: "The Vizier Bulbul",
+      greeting: "A guest! The morning is improved.",
+      thanks: "You are too generous, and I shall have to be more so.",
+      delight: "The moon will be jealous. Let her.",
+      waiting: "My astronomers are choosing the right afternoon.",
+      expecting: "A present is a question, my friend. I do love an answer.",
+      owned_it: "Swallows come home, and are welcome. This is not a swallow.",
+      saw_it: "A tale told twice is a poor tale, and I have heard this one.",
+      treaty: "It was written in the stars. Now let us have it on paper.",
+    }
+  }
+}
