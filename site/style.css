@@ -26,6 +26,15 @@ body {
   background: repeating-linear-gradient(90deg, transparent 0 26px, #ffffff07 26px 52px) var(--baize);
 }
 
+h3 {
+  margin: 4px 0 0;
+  border-bottom: 1px solid var(--rule);
+  color: var(--faded-ink);
+  font-size: 0.75rem;
+  letter-spacing: 0.14em;
+  text-transform: uppercase;
+}
+
 /* Every picture is drawn in the same pen. */
 .inked {
   stroke: var(--ink);

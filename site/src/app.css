@@ -4,12 +4,28 @@
 main {
   display: grid;
   grid-template-columns: minmax(0, 1fr) 340px;
+  grid-template-areas: "square desk" "cupboard desk";
   gap: 12px 14px;
 }
 
-main > :global(section) { grid-column: 1 }
+/* The desk takes its height from the square and the cupboard, and scrolls if it needs more. */
+aside {
+  grid-area: desk;
+  display: flex;
+  flex-direction: column;
+  gap: 8px;
+  contain: size;
+  overflow-y: auto;
+  padding: 16px 18px;
+  border-radius: 4px;
+  background: var(--paper);
+  box-shadow: inset 0 0 40px #c9a55a44, 0 4px 14px #0007;
+}
+
+aside :global(h2) { margin: 0; font-size: 1.4rem }
 
 @media (width < 1040px) {
-  .page { padding-inline: 8px }
-  main { grid-template-columns: minmax(0, 1fr) }
+  .page { padding: 0 8px 76px }
+  main { grid-template-columns: minmax(0, 1fr); grid-template-areas: "cupboard" "desk" "square" }
+  aside { contain: none }
 }

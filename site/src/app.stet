@@ -1,17 +1,26 @@
+import widgets/dialog
 import widgets/tooltips
 import ./state
 import ./views/audience { Audience }
 import ./views/cupboard { Cupboard }
+import ./views/masthead { Masthead }
+import ./views/post { Post }
 import ./views/square { Square }
 
 view Page() {
   <div class="page light">
-    <main><Square/><Cupboard/></main>
+    <Masthead/>
+    <main>
+      <Cupboard/>
+      <aside aria-label="Your desk"><Post/></aside>
+      <Square/>
+    </main>
     if state.room is some(place) {
       match place {
         :audience(court) => <Audience court={court}/>
       }
     }
+    <dialog.ConfirmDialog/>
     <tooltips.Tooltips/>
   </div>
 }

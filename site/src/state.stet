@@ -42,3 +42,8 @@ pub fn give(id: TreasureId, court: Court) -> Reception {
   @picked_id = none
   reception
 }
+
+pub fn end_month() {
+  play(:end_month)
+  @picked_id = none
+}

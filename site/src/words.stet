@@ -50,3 +50,12 @@ pub fn crowns(sum: Int) -> Text { sum.with_noun("crown", "crowns") }
 pub fn signed(number: Int) -> Text {
   if number < 0 { "−{-number}" } else { "+{number}" }
 }
+
+pub fn date(month: Int) -> Text { "{month_name(month)} {1784 + (month + 1) / 12}" }
+
+// Joins names as in "A, B and C".
+pub fn countries(courts: [Court]) -> Text {
+  names = courts.map(court => "{country(court)}")
+  if names.size < 2 { return names.join("") }
+  "{names[..names.size - 1].join(", ")} and {names[names.size - 1]}"
+}

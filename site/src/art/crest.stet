@@ -32,3 +32,10 @@ pub view Shield(holder: Holder) {
   <path d="M1 1h18v11q0 7-9 10-9-3-9-10z" fill={color(holder)} stroke="#33241f" stroke-width="1"/>
   <path d={charge(holder)} fill="#fdf1cf" stroke="none"/>
 }
+
+// A shield that stands in a line of text.
+pub view Crest(holder: Holder) {
+  <svg viewBox="0 0 20 23" width="22" height="25" aria-hidden="true" style.flex="none">
+    <Shield holder={holder}/>
+  </svg>
+}

@@ -7,6 +7,7 @@ import ./news { News, Report }
 import ./treasure { Treasure, TreasureId }
 
 pub const last_month = 24
+pub const treaties_wanted = 5
 
 pub type Crowns = Int where it >= 0
 

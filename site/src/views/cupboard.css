@@ -1,4 +1,5 @@
 #cupboard {
+  grid-area: cupboard;
   padding: 0 12px 10px;
   border-radius: 10px 10px 4px 4px;
   background: linear-gradient(#7a492b, var(--wood) 30px);

@@ -1,4 +1,5 @@
 #square {
+  grid-area: square;
   position: relative;
   display: grid;
   grid-template-columns: repeat(5, minmax(0, 1fr));

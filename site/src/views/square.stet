@@ -8,6 +8,7 @@ import ../rules/treasure { Treasure }
 import ../rules/treaties
 import ../state
 import ../words
+import ./couriers { Couriers }
 
 // The houses in reading order, in two rows of five.
 pub const plots: List<Holder> = [
@@ -24,6 +25,7 @@ pub view Square() {
         :dealer => <Premises holder={holder} purpose="Buy secondhand"/>
       }
     }
+    <Couriers key={state.game.month}/>
   </section>
 }
 

@@ -1,0 +1,142 @@
+// The month's letters, and the gossip of the square.
+import ../art/crest { Crest }
+import ../art/treasure_art { TreasureArt }
+import ../rules/courts { Court }
+import ../rules/game { last_month, treaties_wanted }
+import ../rules/kinds { Form }
+import ../rules/news { News }
+import ../rules/treasure { TreasureId, name_of }
+import ../state
+import ../words { country }
+
+pub view Post() {
+  if state.game.month == 1 {
+    <Instructions/>
+    return
+  }
+
+  letters = state.game.latest_news().filter(news => not news.is_rumor())
+
+  <h2>"The {words.month_name(state.game.month)} post"</h2>
+  if letters.is_empty() { <p class="muted">"Nothing for you this month."</p> }
+  <ul class="letters">
+    for i, news in letters key i { <li><Item news={news}/></li> }
+  </ul>
+  <h3>"Heard in the square"</h3>
+  <Rumors month={state.game.month}/>
+  if state.game.month > 2 {
+    <details>
+      <summary>"Older gossip"</summary>
+      for month in reverse 2..state.game.month {
+        <h3>{words.date(month)}</h3>
+        <Rumors month={month}/>
+      }
+    </details>
+  }
+}
+
+view Instructions() {
+  <h2>"Your instructions"</h2>
+  <blockquote>
+    <p>"Ambassador,"</p>
+    <p>
+      "Little Pomfret needs " <b>"{treaties_wanted} treaties in {last_month} months"</b>
+      ". There is no budget. I enclose three vases."
+    </p>
+    <p>
+      "Happily, no court can bear to be outdone. Give one a present, and it will send back a finer. "
+      "Give that to another, and so on until we are respected."
+    </p>
+    <p>"Only " <b>"never give a court anything that it has owned or seen"</b> "."</p>
+    <footer><Crest holder={:you}/>"The Minister"</footer>
+    <p>"P.S. One of the crates rattled."</p>
+  </blockquote>
+  <p class="note doubtful hint" role="status">
+    match state.game.cupboard().size {
+      0 => "Now press Next month until the answers come."
+      1..=2 => "Find homes for the rest, and then press Next month."
+      else => "Pick a vase from your cupboard, and then an embassy to give it to."
+    }
+  </p>
+}
+
+view Rumors(month: Int) {
+  <ul class="rumors">
+    for i, report in state.game.reports.filter(it => it.month == month and it.news.is_rumor())
+        key i {
+      <li><Item news={report.news}/></li>
+    }
+  </ul>
+}
+
+table parcel_hint(form: Form) -> Str {
+  :vase     => "A crate marked “fragile”"
+  :clock    => "A ticking parcel"
+  :teapot   => "A parcel with a spout"
+  :saber    => "A long, sharp parcel"
+  :fan      => "A flat, fluttery parcel"
+  :goblet   => "A box smelling of wine"
+  :songbird => "A chirping parcel"
+  :elephant => "A parcel with a trunk"
+}
+
+view Item(news: News) {
+  match news {
+    :answered(court, yours, theirs) => {
+      <Arrival id={theirs}>
+        "{country(court)} answers your {name_of(yours)} with the " <b>{name_of(theirs)}</b> "."
+      </Arrival>
+    }
+    :overture(court, theirs, due) => {
+      <Arrival id={theirs}>
+        "{country(court)} sends the " <b>{name_of(theirs)}</b>
+        " unasked, and expects something finer by the end of {words.month_name(due)}."
+      </Arrival>
+    }
+    :outdone(court, yours, credit) => {
+      <Judgment court={court} credit={credit}>
+        "{country(court)} can’t outdo your {name_of(yours)}, and admits it."
+      </Judgment>
+    }
+    :neglected(court, theirs, credit) => {
+      <Judgment court={court} credit={-credit}>
+        "You never answered {country(court)} for the {name_of(theirs)}."
+      </Judgment>
+    }
+    :income(crowns) => {
+      <span class="mark"><Crest holder={:you}/></span>
+      <p>"Your treaties pay " <b>{words.crowns(crowns)}</b> "."</p>
+    }
+    :parcel(
+      from, to, form,
+    ) => "{parcel_hint(form)} left {words.holder_name(from)} for {words.holder_name(to)}."
+    :dinner(host, guests, material) => {
+      "{country(host)} showed something {material.name} to {words.countries(guests)}."
+    }
+  }
+}
+
+view Arrival(id: TreasureId, children: view()) {
+  item = state.game.treasure(id)
+
+  <button
+    type="button"
+    class="plain mark"
+    aria-label="Examine the {item.name()}"
+    disabled={not state.game.is_yours(id)}
+    on.click={state.toggle_pick(id)}
+  >
+    <TreasureArt item={item}/>
+  </button>
+  <p>
+    children()
+    if item.history.stays.any(stay => stay.holder == :you and stay.since < state.game.month) {
+      <i>" It has been yours before. You say nothing."</i>
+    }
+  </p>
+}
+
+view Judgment(court: Court, credit: Int, children: view()) {
+  <span class="mark"><Crest holder={:court(court)}/></span>
+  <p>children() <b>" {words.signed(credit)} credit."</b></p>
+}

@@ -1,0 +1,40 @@
+import test_tabs { css, wait }
+import ../visits { open_game, opening }
+
+with test_tabs
+
+test "the month turns once for a double click, and brings an answer and gossip" {
+  tab = open_game(moves: opening(0))
+  expect tab.texts(css("header dd")) == ["0", "64", "0 of 5"]
+  expect tab.is_visible("Nothing here but dust.")
+
+  tab.double_click("Next month")
+  expect tab.texts(css("#date")) == ["April 1784"] and tab.texts(css("#fortune")) == ["67"]
+  expect tab.texts(css(".letters p")) == ["Tulpen answers your Copper Vase with the Copper Teapot."]
+  expect tab.texts(css("#cupboard .ticket")) == ["Copper Teapot 23"]
+  expect tab.is_visible("A crate marked “fragile” left Tulpen for Zaffara.")
+  expect tab.is_visible("Aurelle showed something lapis to Hochstolz and Dunmarrow.")
+
+  // Tulpen's door is the second in its row, and yours is the third.
+  flight = tab.attribute(css(".parcel.for-you"), "style") else ""
+  expect flight.contains("--from-x: 27%") and flight.contains("left: 47%")
+}
+
+test "you're warned before an unanswered present costs you credit" {
+  tab = open_game(moves: opening(5))
+  expect tab.texts(css("#at-dunmarrow small")) == ["Beat 32 by August"]
+  tab.click("Next month")
+  expect tab.is_visible("You haven’t answered Dunmarrow, which will cost 14 credit.")
+  tab.click("Not yet")
+  expect tab.texts(css("#date")) == ["August 1784"]
+
+  tab.click("Next month")
+  tab.click("Let it end")
+  expect tab.is_visible("You never answered Dunmarrow for the Gold Fan. −14 credit.")
+  wait(1s)
+  tab.click("Dunmarrow")
+  expect tab.is_visible("Nose in the air") and tab.is_visible("Your credit: -14")
+}
+
+expect [1, 10, 11, 24].map(words.date)
+  == ["March 1784", "December 1784", "January 1785", "February 1786"]
