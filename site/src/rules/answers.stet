@@ -11,18 +11,16 @@ pub fn presents_for_you(game: Game, court: Court) -> List<Treasure> {
   game.treasures.held_by(:court(court)).filter(item => item.history.latest().giver != :you)
 }
 
-// The most that a court's pride makes it spend, to outdo a present.
+// What a court's pride tells it to spend, to outdo a present.
 pub fn aim(court: Court, esteem: Int) -> Int { esteem * court.pride.outdo_percent / 100 }
 
-// The court sends its best within its aim, or else the least that's still finer than your present.
+// Of its treasures that are finer than your present, the court sends the one nearest to its aim.
 fn choose(game: Game, court: Court, debt: Debt) -> TreasureId? {
   claim if result is some(id) { game.treasure(id).holder() == :court(court) }
   claim if result is some(id) { game.treasure(id).worth() > debt.worth }
 
   finer = presents_for_you(game, court).filter(item => item.worth() > debt.worth)
-  within_aim = finer.filter(item => item.worth() <= aim(court, debt.esteem))
-  if within_aim.max_by(item => item.worth()) is some(best) { return best.id }
-  finer.min_by(item => item.worth())?.id
+  finer.min_by(item => (item.worth() - aim(court, debt.esteem)).abs())?.id
 }
 
 // Returns the return gift. A court that has nothing finer admits that it's outdone, and pays the

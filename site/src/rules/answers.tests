@@ -10,8 +10,9 @@ fn answer_to(worth: Int, esteem: Int) -> TreasureId? {
 }
 
 test "a court sends more for a present that it likes" {
-  expect answer_to(50, 99) == gold_saber
-  expect answer_to(50, 100) == gold_goblet
+  expect answer_to(50, 80) == gold_saber
+  expect answer_to(50, 82) == gold_goblet
+  expect answer_to(75, 150) == gold_teapot
 }
 
 test "an answer is finer even when the court disliked the present" {

@@ -10,7 +10,7 @@ test "a present is appraised, given and bowed to, and outlasts a reload" {
   expect tab.texts(css(".appraisal"))
     == ["They value the Porcelain Vase at 36, since they love porcelain (+50%)."]
   expect tab.texts(css(".forecast"))
-    == ["+7 credit. In June they answer with something finer, worth up to 57."]
+    == ["+7 credit. In June they send something finer, as near to 57 as they have."]
 
   tab.click("Present it")
   expect tab.texts(css(".outcome")) == ["+7 credit. They will answer the Porcelain Vase in June."]
@@ -35,7 +35,7 @@ test "a present can be chosen at the door, and leaving gives nothing away" {
   tab.click("Aurelle")
   tab.click(css("dialog [aria-label='Copper Vase']"))
   expect tab.texts(css(".forecast"))
-    == ["+5 credit. In June they answer with the next finer thing that they have."]
+    == ["+5 credit. In June they send the next finer thing that they have."]
   tab.press("escape")
   expect tab.count(css("dialog")) == 0 and tab.count(css("#cupboard .piece")) == 3
 }

@@ -84,10 +84,10 @@ view Forecast(court: Court, item: Treasure, reception: Reception) {
     } else if finer.is_empty() {
       "They have nothing finer to send. Unless they find something by {words.month_name(due)}, "
       "you get the credit again instead of a present."
-    } else if finer.any(other => other.worth() <= aim) {
-      "In {words.month_name(due)} they answer with something finer, worth up to {aim}."
+    } else if aim <= item.worth() {
+      "In {words.month_name(due)} they send the next finer thing that they have."
     } else {
-      "In {words.month_name(due)} they answer with the next finer thing that they have."
+      "In {words.month_name(due)} they send something finer, as near to {aim} as they have."
     }
   </p>
 }

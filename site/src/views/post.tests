@@ -9,11 +9,11 @@ test "the month turns once for a double click, and brings an answer and gossip" 
   expect tab.is_visible("Nothing here but dust.")
 
   tab.double_click("Next month")
-  expect tab.texts(css("#date")) == ["April 1784"] and tab.texts(css("#fortune")) == ["67"]
-  expect tab.texts(css(".letters p")) == ["Tulpen answers your Copper Vase with the Copper Teapot."]
-  expect tab.texts(css("#cupboard .ticket")) == ["Copper Teapot 23"]
+  expect tab.texts(css("#date")) == ["April 1784"] and tab.texts(css("#fortune")) == ["85"]
+  expect tab.texts(css(".letters p")) == ["Tulpen answers your Copper Vase with the Jade Goblet."]
+  expect tab.texts(css("#cupboard .ticket")) == ["Jade Goblet 41"]
   expect tab.is_visible("A crate marked “fragile” left Tulpen for Zaffara.")
-  expect tab.is_visible("Aurelle showed something lapis to Hochstolz and Dunmarrow.")
+  expect tab.is_visible("Hochstolz showed something porcelain to Borovia and Tulpen.")
 
   // Tulpen's door is the second in its row, and yours is the third.
   flight = tab.attribute(css(".parcel.for-you"), "style") else ""
