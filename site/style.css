@@ -35,6 +35,14 @@ h3 {
   text-transform: uppercase;
 }
 
+button:where(:not(.plain, .primary, .danger, .ghost, table *)) {
+  border: 1px solid #b79a5f;
+  color: var(--ink);
+  background: #f3e2b5;
+
+  &:where(:hover:enabled) { background: #ecd394 }
+}
+
 /* Every picture is drawn in the same pen. */
 .inked {
   stroke: var(--ink);

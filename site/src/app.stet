@@ -3,6 +3,7 @@ import widgets/tooltips
 import ./state
 import ./views/audience { Audience }
 import ./views/cupboard { Cupboard }
+import ./views/dossier { Dossier }
 import ./views/masthead { Masthead }
 import ./views/post { Post }
 import ./views/square { Square }
@@ -12,7 +13,9 @@ view Page() {
     <Masthead/>
     <main>
       <Cupboard/>
-      <aside aria-label="Your desk"><Post/></aside>
+      <aside aria-label="Your desk">
+        if state.picked is some(item) { <Dossier item={item}/> } else { <Post/> }
+      </aside>
       <Square/>
     </main>
     if state.room is some(place) {

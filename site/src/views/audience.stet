@@ -8,6 +8,7 @@ import ../state
 import ../voices { voice }
 import ../words
 import ./cupboard { OwnShelf }
+import ./history { History }
 import ./offer { Offer }
 import ./room { Room }
 
@@ -135,4 +136,6 @@ view Outcome(court: Court, item: Treasure, reception: Reception) {
   <button type="button" class="primary" autofocus on.click={state.leave()}>
     "Take your leave"
   </button>
+  <h3>"Its history"</h3>
+  <History item={state.game.treasure(item.id)}/>
 }

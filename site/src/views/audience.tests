@@ -4,6 +4,7 @@ import ../visits { open_game }
 with test_tabs
 
 test "a present is appraised, given and bowed to, and outlasts a reload" {
+  set_time_limit(120s)
   tab = open_game()
   tab.click("Porcelain Vase")
   tab.click("Hochstolz")

@@ -4,9 +4,12 @@ import ../rules/courts { Court }
 import ../rules/game { last_month }
 import ../rules/gifts { Reception }
 import ../rules/secretary
+import ../rules/shop
 import ../rules/treasure { Opinion, Treasure }
 import ../state
 import ../words
+import ./dossier { Expense, Repair }
+import ./history { History, Inquiry }
 
 pub view Offer(court: Court, item: Treasure, on.present) {
   hoped = some(gifts.hoped_reception(state.game, item.id, court)) catch _ { none }
@@ -35,7 +38,30 @@ pub view Offer(court: Court, item: Treasure, on.present) {
         :owned_it | :saw_it => "Give offense"
       }
     </button>
+    if not will_offend { <Improvements court={court} item={item}/> }
   </div>
+  <h3>"Its history"</h3>
+  <Inquiry item={item}/>
+  <History item={item}/>
+}
+
+// These keep their places once they're done, so that a double click never lands on another button.
+view Improvements(court: Court, item: Treasure) {
+  engraved = Treasure { ..item, engraved_for: court }
+
+  <span class="end row">
+    <Repair item={item}/>
+    if item == engraved {
+      <button type="button" disabled>"Engraved with their arms"</button>
+    } else {
+      <Expense
+        verb="Engrave their arms"
+        price={shop.engraving_price(item)}
+        data-tip="They would value it at {engraved.esteem(court)}"
+        on.pay={state.play(:engrave(item.id, court))}
+      />
+    }
+  </span>
 }
 
 fn reason(opinion: Opinion, court: Court) -> Text {

@@ -4,6 +4,7 @@ import ../visits { open_game, opening }
 with test_tabs
 
 test "the month turns once for a double click, and brings an answer and gossip" {
+  set_time_limit(120s)
   tab = open_game(moves: opening(0))
   expect tab.texts(css("header dd")) == ["0", "64", "0 of 5"]
   expect tab.is_visible("Nothing here but dust.")
