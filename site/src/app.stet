@@ -3,7 +3,9 @@ import widgets/tooltips
 import ./state
 import ./views/audience { Audience }
 import ./views/cupboard { Cupboard }
+import ./views/dinner { Dinner }
 import ./views/dossier { Dossier }
+import ./views/magpie { Magpie }
 import ./views/masthead { Masthead }
 import ./views/post { Post }
 import ./views/square { Square }
@@ -21,6 +23,8 @@ view Page() {
     if state.room is some(place) {
       match place {
         :audience(court) => <Audience court={court}/>
+        :dinner => <Dinner/>
+        :shop => <Magpie/>
       }
     }
     <dialog.ConfirmDialog/>

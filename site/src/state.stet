@@ -5,7 +5,7 @@ import ./rules/gifts { Reception }
 import ./rules/moves { Diary, Move }
 import ./rules/treasure { TreasureId }
 
-pub type Place = | audience(Court)
+pub type Place = audience(Court) | dinner | shop
 
 pub var room: Place? = none
 var first_diary = new_diary()
@@ -29,11 +29,14 @@ pub fn enter(place: Place) { @room = place }
 pub fn leave() { @room = none }
 
 // The move is tried on a copy first, so that one which is refused is never saved.
-pub fn play(move: Move) {
+pub fn try_play(move: Move) -> Bool {
   var trial = copy @game
-  moves.play(edit trial, move) catch _ { return }
+  moves.play(edit trial, move) catch _ { return false }
   @saved.change(diary => diary.moves.push(move))
+  true
 }
+
+pub fn play(move: Move) { _ = try_play(move) }
 
 pub fn give(id: TreasureId, court: Court) -> Reception {
   var trial = copy @game

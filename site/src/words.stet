@@ -1,5 +1,6 @@
 // What the page calls people, dates and sums.
 import ./rules/courts { Court, Holder }
+import ./rules/secretary { Advice }
 import ./rules/treaties { deepest_bow }
 
 pub table country(court: Court) -> Str {
@@ -19,6 +20,13 @@ pub fn holder_name(holder: Holder) -> Str {
     :dealer => "Magpie’s shop"
     :court(court) => country(court)
   }
+}
+
+pub table acquaintance(advice: Advice) -> Str {
+  :safe     => "new to them"
+  :unsure   => "may know it"
+  :owned_it => "owned it"
+  :saw_it   => "has seen it"
 }
 
 pub fn bow_name(degrees: Int) -> Str {

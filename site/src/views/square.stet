@@ -3,7 +3,7 @@ import ../art/envoy { Envoy }
 import ../art/house { House }
 import ../art/treasure_art { TreasureArt }
 import ../rules/courts { Court, Holder }
-import ../rules/secretary { Advice }
+import ../rules/secretary
 import ../rules/treasure { Treasure }
 import ../rules/treaties
 import ../state
@@ -21,8 +21,12 @@ pub view Square() {
     for i, holder in plots key i {
       match holder {
         :court(court) => <Embassy court={court}/>
-        :you => <Premises holder={holder} purpose="Give a dinner"/>
-        :dealer => <Premises holder={holder} purpose="Buy secondhand"/>
+        :you => <Premises holder={holder} purpose="Give a dinner" on.click={state.enter(:dinner)}/>
+        :dealer => <Premises
+          holder={holder}
+          purpose="Buy secondhand"
+          on.click={state.enter(:shop)}
+        />
       }
     }
     <Couriers key={state.game.month}/>
@@ -83,13 +87,6 @@ view Business(court: Court) {
   }
 }
 
-table verdict_text(advice: Advice) -> Str {
-  :safe     => "new to them"
-  :unsure   => "may know it"
-  :owned_it => "owned it"
-  :saw_it   => "has seen it"
-}
-
 // What a court would make of the treasure in your hand.
 view Verdict(item: Treasure, court: Court) {
   advice = secretary.advice(item, court)
@@ -100,6 +97,6 @@ view Verdict(item: Treasure, court: Court) {
         if item.esteem(court) > item.worth() { "♥ " } "{item.esteem(court)} "
       </b>
     }
-    {verdict_text(advice)}
+    {words.acquaintance(advice)}
   </span>
 }

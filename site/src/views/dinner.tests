@@ -1,0 +1,38 @@
+import test_tabs { css }
+import ../visits { open_game, opening }
+
+with test_tabs
+
+test "a dinner earns credit and gossip, and spoils its centerpiece for the guests" {
+  tab = open_game(moves: opening(3) + [:sell(52)])
+  tab.click("Porcelain Fan")
+  tab.click("Your embassy")
+  expect tab.is_disabled("Choose your guests")
+  expect tab.texts(css("#prospect-serenza > *")) == ["Serenza, +6 credit", "15 crowns · their gift"]
+
+  for guest in ["Serenza", "Aurelle", "Tulpen"] { tab.click("Invite {guest}") }
+  expect tab.is_disabled("Invite Kinsai") and tab.count(css("dialog .envoy")) == 3
+  expect tab.is_disabled("Serve dinner for 45") and tab.is_visible("You’re 15 crowns short.")
+
+  tab.click("Invite Aurelle")
+  tab.click("Serve dinner for 25")
+  expect tab.has_text(css("dialog .note"), "Credit: Serenza +6, Tulpen +3.")
+  expect tab.texts(css("dialog .history p")) == ["Shown to Kinsai", "Shown to Serenza and Tulpen"]
+
+  tab.click("See them out")
+  expect tab.texts(css("#purse")) == ["5"] and tab.texts(css("#at-serenza .credit")) == ["13/90"]
+  expect tab.texts(css("#verdict-tulpen")) == ["has seen it"]
+  tab.click("Your embassy")
+  expect tab.is_visible("Your cook can manage only one dinner a month.")
+}
+
+test "a dinner that's abandoned costs nothing, and its guest list is forgotten" {
+  tab = open_game(moves: [:sell(0)])
+  tab.click("Copper Vase")
+  tab.click("Your embassy")
+  tab.click("Invite Tulpen")
+  tab.click("Close")
+  expect tab.texts(css("#purse")) == ["14"] and tab.count(css(".verdict.is-safe")) == 8
+  tab.click("Your embassy")
+  expect not tab.is_checked("Invite Tulpen")
+}
