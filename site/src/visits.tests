@@ -1,6 +1,7 @@
 // Helpers for the page tests.
 import json
 import test_tabs { BrowserTab, open_tab }
+import ./rules/players
 import ./rules/moves { Diary, Move }
 
 // Opens the page on a saved game.
@@ -20,4 +21,10 @@ pub fn open_game(moves: List<Move> = [], seed: u32 = 1) -> BrowserTab {
 pub fn opening(months: Size) -> List<Move> {
   vases: List<Move> = [:give(0, :hochstolz), :give(1, :tulpen), :give(2, :serenza)]
   vases + List.filled(months, Move.end_month)
+}
+
+// The moves of a well played game, up to the first one that matches.
+pub fn moves_until(is_next: fn(Move) -> Bool) -> List<Move> {
+  played = players.whole_game(1, :lavish).moves
+  played[..played.find_where(is_next) else panic("the player never made such a move")]
 }

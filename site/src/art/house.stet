@@ -15,7 +15,7 @@ table wall_color(holder: Holder) -> Literal {
   :court(:zaffara)   => "#fbf3df"
 }
 
-pub view House(holder: Holder) {
+pub view House(holder: Holder, is_shabby: Bool = false) {
   <g class="inked" style.color={color(holder)} fill={wall_color(holder)}>
     <path class="trees" d="M104 128c-12-30 6-46 18-40 2-30 38-32 40-6 20-2 22 26 16 46z"/>
     <path class="pavement" d="M-2 128h184v14H-2z"/>
@@ -29,7 +29,7 @@ pub view House(holder: Holder) {
     <path class="livery" d="M54 128v-18a10 10 0 0 1 20 0v18zM64 100v28"/>
     <path class="stone" d="M49 127h30v4H49z"/>
     <g transform="translate(54 73)"><Shield holder={holder}/></g>
-    if holder == :you { <Disrepair/> }
+    if is_shabby { <Disrepair/> }
     if holder == :dealer { <Awning/> }
   </g>
 }

@@ -5,8 +5,15 @@ import ./crest { Shield, color }
 import ./envoy { Envoy }
 import ./treasure_art { TreasureArt }
 
-pub view Stage(court: Court, bow: Int, present: Treasure?) {
-  <svg class="inked" viewBox="0 0 240 180" aria-hidden="true" style.display="block">
+pub type Gesture = still | thanking | fuming
+
+pub view Stage(court: Court, bow: Int, gesture: Gesture, present: Treasure?) {
+  <svg
+    class="inked is-{gesture.name}"
+    viewBox="0 0 240 180"
+    aria-hidden="true"
+    style.display="block"
+  >
     <g stroke="none" fill={color(:court(court))}>
       <path d="M0 0h240v180H0z" fill="#f7ecd2"/>
       <path d="M0 0h240v150H0zM60 150h120V72a60 54 0 0 0-120 0z" opacity=".2"/>

@@ -1,5 +1,5 @@
 // A call on a foreign court, where presents are given.
-import ../art/stage { Stage }
+import ../art/stage { Gesture, Stage }
 import ../rules/courts { Court }
 import ../rules/gifts { Reception }
 import ../rules/treasure { Treasure }
@@ -11,9 +11,10 @@ import ./cupboard { OwnShelf }
 import ./history { History }
 import ./offer { Offer }
 import ./room { Room }
+import ./standing { Standing }
 
 // What has just happened on this visit. `item` is the present as it was before you gave it.
-type Event = arrived | gave(item: Treasure, reception: Reception)
+type Event = arrived | signed | gave(item: Treasure, reception: Reception)
 
 pub view Audience(court: Court) {
   var latest = Event.arrived
@@ -26,7 +27,12 @@ pub view Audience(court: Court) {
     <div class="two-sides">
       <div class="stack">
         <figure>
-          <Stage court={court} bow={bow} present={on_pedestal(court, @latest)}/>
+          <Stage
+            court={court}
+            bow={bow}
+            gesture={gesture(@latest)}
+            present={on_pedestal(court, @latest)}
+          />
           <figcaption>
             <q>{speech(court, @latest)}</q><small>{words.bow_name(bow)}</small>
           </figcaption>
@@ -34,15 +40,27 @@ pub view Audience(court: Court) {
         <Tastes court={court}/>
       </div>
       <div class="stack">
-        <Standing court={court}/>
+        <Standing court={court} on.sign={if state.try_play(:sign(court)) { @latest = :signed }}/>
         if @latest is :gave(item, reception) {
           <Outcome court={court} item={item} reception={reception}/>
+        } else if state.game.is_over() {
+          <button type="button" class="primary" autofocus on.click={state.leave()}>
+            "Write to the Minister"
+          </button>
         } else {
           <Business court={court} on.present={present(value)}/>
         }
       </div>
     </div>
   </Room>
+}
+
+fn gesture(latest: Event) -> Gesture {
+  match latest {
+    :arrived => :still
+    :gave(_, reception) if reception.mood == :offended => :fuming
+    :gave(_, _) | :signed => :thanking
+  }
 }
 
 fn on_pedestal(court: Court, latest: Event) -> Treasure? {
@@ -61,6 +79,7 @@ fn speech(court: Court, latest: Event) -> Text {
       if item.history.was_held_by(:court(court)) { lines.owned_it } else { lines.saw_it }
     }
     :gave(item, _) => if item.esteem(court) > item.worth() { lines.delight } else { lines.thanks }
+    :signed => lines.treaty
     :arrived => match state.game.relation(court).exchange {
       :settled => lines.greeting
       :they_owe(_) => lines.waiting
@@ -77,21 +96,6 @@ view Tastes(court: Court) {
     <dd>"{court.pride.name}: aims {court.pride.outdo_percent - 100}% above a present"</dd>
     <dt>"Answers"</dt><dd>"in {court.delay.with_noun("month", "months")}"</dd>
   </dl>
-}
-
-view Standing(court: Court) {
-  relation = state.game.relation(court)
-  price = court.pride.treaty_price
-
-  <div class="standing">
-    <b>"Your credit: {relation.credit}"</b>
-    <span>"A treaty costs {price}, and pays {words.crowns(court.income)} a month"</span>
-    <progress
-      aria-label="Credit toward a treaty"
-      max={price}
-      value={relation.credit.clamp(0, price)}
-    ></progress>
-  </div>
 }
 
 view Business(court: Court, on.present: Treasure) {

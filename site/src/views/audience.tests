@@ -1,5 +1,5 @@
 import test_tabs { css }
-import ../visits { open_game }
+import ../visits { open_game, opening }
 
 with test_tabs
 
@@ -39,4 +39,21 @@ test "a present can be chosen at the door, and leaving gives nothing away" {
     == ["+5 credit. In June they send the next finer thing that they have."]
   tab.press("escape")
   expect tab.count(css("dialog")) == 0 and tab.count(css("#cupboard .piece")) == 3
+}
+
+test "a court's own present has to be answered with a finer one" {
+  tab = open_game(moves: opening(2) + [:inquire(43)])
+  tab.click("Gold Fan")
+  tab.click("Dunmarrow")
+  expect tab.has_text(
+    css(".debt"),
+    "By the end of August they expect something that they value above 32.",
+  )
+  expect tab.is_visible("It isn’t fine enough to answer their present.")
+    and tab.is_disabled("Give offense")
+
+  tab.click(css("dialog [aria-label='Jade Goblet']"))
+  tab.click("Present it")
+  expect tab.texts(css(".outcome"))
+    == ["+16 credit. The Jade Goblet answers their present, and you are even."]
 }

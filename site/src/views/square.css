@@ -50,6 +50,8 @@
 .plate small { width: 100%; color: var(--faded-ink); font-size: 0.85rem }
 .plate .awaited { color: #27548f; font-style: italic }
 .plate .owed { color: var(--bad); font-weight: bold }
+.plate .ready { color: var(--good); font-weight: bold }
+.plate:has(.ready) { background: #ffe9a3 }
 .credit { font-size: 0.85rem }
 
 .verdict {

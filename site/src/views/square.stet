@@ -1,5 +1,6 @@
 // Embassy Square: the nine embassies and the dealer's shop.
 import ../art/envoy { Envoy }
+import ../art/honors { Bunting, Flagpole }
 import ../art/house { House }
 import ../art/treasure_art { TreasureArt }
 import ../rules/courts { Court, Holder }
@@ -34,8 +35,13 @@ pub view Square() {
 }
 
 view Premises(holder: Holder, purpose: Str, ...button) {
+  allies = Court.all.filter(court => state.game.relation(court).has_treaty)
+
   <button type="button" class="plain plot" aria-label={words.holder_name(holder)} ...>
-    <svg viewBox="0 0 180 140" aria-hidden="true"><House holder={holder}/></svg>
+    <svg viewBox="0 0 180 140" aria-hidden="true">
+      <House holder={holder} is_shabby={holder == :you and allies.size < 2}/>
+      if holder == :you { <Flagpole allies={allies}/> }
+    </svg>
     <span class="plate"><b>{words.holder_name(holder)}</b><small>{purpose}</small></span>
   </button>
 }
@@ -54,6 +60,7 @@ view Embassy(court: Court) {
   >
     <svg viewBox="0 0 180 140" aria-hidden="true">
       <House holder={:court(court)}/>
+      if relation.has_treaty { <Bunting/> }
       if relation.exchange is :they_owe(debt) {
         <svg class="on-step" x="42" y="93" width="44" height="44">
           <TreasureArt item={state.game.treasure(debt.treasure)}/>
@@ -68,8 +75,17 @@ view Embassy(court: Court) {
     }
     <span class="plate" id="plate-{court.name}">
       <b>{words.country(court)}</b>
-      <span class="credit" data-tip="Your credit, and the price of a treaty">
-        "{relation.credit}/{price}"
+      <span
+        class="credit"
+        data-tip={
+          if relation.has_treaty {
+            "Your credit. The treaty is signed."
+          } else {
+            "Your credit, and the price of a treaty"
+          }
+        }
+      >
+        if relation.has_treaty { "{relation.credit} ✓" } else { "{relation.credit}/{price}" }
       </span>
       <Business court={court}/>
     </span>
@@ -78,6 +94,11 @@ view Embassy(court: Court) {
 
 // The most pressing thing between you and a court.
 view Business(court: Court) {
+  if treaties.can_sign(state.game, court) {
+    <small class="ready">"Ready to sign!"</small>
+    return
+  }
+
   match state.game.relation(court).exchange {
     :settled => <small>"♥ {court.material.name}, {court.form.plural}"</small>
     :they_owe(debt) => <small class="awaited">"Answers in {words.month_name(debt.due)}"</small>
