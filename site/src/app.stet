@@ -5,6 +5,7 @@ import ./views/audience { Audience }
 import ./views/cupboard { Cupboard }
 import ./views/dinner { Dinner }
 import ./views/dossier { Dossier }
+import ./views/ending { Ending }
 import ./views/magpie { Magpie }
 import ./views/masthead { Masthead }
 import ./views/post { Post }
@@ -13,13 +14,7 @@ import ./views/square { Square }
 view Page() {
   <div class="page light">
     <Masthead/>
-    <main>
-      <Cupboard/>
-      <aside aria-label="Your desk">
-        if state.picked is some(item) { <Dossier item={item}/> } else { <Post/> }
-      </aside>
-      <Square/>
-    </main>
+    if state.game.is_over() { <Ending game={state.game}/> } else { <Posting/> }
     if state.room is some(place) {
       match place {
         :audience(court) => <Audience court={court}/>
@@ -30,4 +25,14 @@ view Page() {
     <dialog.ConfirmDialog/>
     <tooltips.Tooltips/>
   </div>
+}
+
+view Posting() {
+  <main>
+    <Cupboard/>
+    <aside aria-label="Your desk">
+      if state.picked is some(item) { <Dossier item={item}/> } else { <Post/> }
+    </aside>
+    <Square/>
+  </main>
 }

@@ -11,7 +11,8 @@ pub var room: Place? = none
 var first_diary = new_diary()
 var picked_id: TreasureId? = none
 
-live saved = storage.slot("diary", @first_diary)
+// A move in another tab may overtake whatever this one was in the middle of.
+live saved = storage.slot("diary", @first_diary, on.outside_change: put_everything_down())
 
 pub live game = @saved.value.replay()
 
@@ -49,4 +50,14 @@ pub fn give(id: TreasureId, court: Court) -> Reception {
 pub fn end_month() {
   play(:end_month)
   @picked_id = none
+}
+
+pub fn start_over() {
+  @saved.set(new_diary())
+  put_everything_down()
+}
+
+fn put_everything_down() {
+  @picked_id = none
+  @room = none
 }

@@ -59,9 +59,12 @@ pub fn Game.treaty_count(self) -> Int { @relations.count(relation => relation.ha
 
 pub fn Game.is_over(self) -> Bool { @month > last_month or @treaty_count() == Court.all.size }
 
-// Your purse, your cupboard, and the presents that courts have yet to answer.
+// Your purse, your cupboard, and the presents that courts will answer by the time you sail.
 pub fn Game.fortune(self) -> Int {
-  awaited = @relations.sum(it => if it.exchange is :they_owe(debt) { debt.worth } else { 0 })
+  awaited = @relations.sum(it => {
+    if it.exchange is :they_owe(debt) and debt.due <= last_month + 1 { debt.worth } else { 0 }
+  })
+
   @purse + @cupboard().sum(item => item.worth()) + awaited
 }
 

@@ -19,6 +19,7 @@ pub fn advance(edit game: Game) {
   game.has_inquired = false
   for court in Court.all { settle(edit game, court) }
   collect_income(edit game)
+  if game.month > last_month { return sign_on_the_quay(edit game) }
 
   // Each month has its own stream, so that a saved game replays exactly.
   var rng = random.stream(game.seed, game.month)
@@ -52,6 +53,13 @@ fn settle(edit game: Game, court: Court) {
       game.report(:neglected(court, debt.treasure, neglect_cost(court, debt)))
     }
     else => {}
+  }
+}
+
+// Credit can arrive with the very last post, when you've no move left to spend it.
+fn sign_on_the_quay(edit game: Game) {
+  for court in Court.all {
+    if treaties.can_sign(game, court) { treaties.sign(edit game, court) }
   }
 }
 

@@ -41,3 +41,14 @@ test "an empty cupboard brings a present" (seed: u32) {
   expect game.cupboard().size == 1
   expect game.relations.count(it => it.exchange is :you_owe(debt) and debt.due == 5) == 1
 }
+
+test "credit that comes with the last post still buys its treaty" {
+  var game = scene([])
+  game.month = last_month
+  game.relation(:tulpen).exchange =
+    :they_owe(Debt { treasure: 0, worth: 600, esteem: 600, due: 25 })
+  game.relation(:kinsai).exchange = :they_owe(Debt { treasure: 1, worth: 70, esteem: 70, due: 26 })
+  expect game.fortune() == 600
+  advance(edit game)
+  expect game.is_over() and game.relation(:tulpen).has_treaty and game.fortune() == 0
+}

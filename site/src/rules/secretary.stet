@@ -44,6 +44,11 @@ pub fn has_gaps(item: Treasure) -> Bool {
   false
 }
 
+// Once the posting is over, nothing is secret.
+pub fn in_hindsight(item: Treasure) -> Treasure {
+  Treasure { ..item, traced: item.history.stays.size }
+}
+
 pub type Advice = safe | unsure | owned_it | saw_it
 
 pub fn advice(item: Treasure, court: Court) -> Advice {

@@ -32,7 +32,7 @@ pub view Portrait(item: Treasure) {
       <h2>{item.name()}</h2>
       <p>"Worth " <b>{words.crowns(item.worth())}</b></p>
       if item.condition != :perfect {
-        <p>"It’s {item.condition.name}, or would be worth {item.full_worth}."</p>
+        <p>"It’s {item.condition.name}. Repaired, it would be worth {item.full_worth}."</p>
       }
       if item.engraved_for is some(court) { <p>"It bears the arms of {words.country(court)}."</p> }
     </div>

@@ -21,7 +21,7 @@ pub view Masthead() {
         <dd id="treaties">"{state.game.treaty_count()} of {treaty_goal(state.game)}"</dd>
       </div>
     </dl>
-    <Calendar/>
+    if not state.game.is_over() { <Calendar/> }
   </header>
 }
 
@@ -35,7 +35,9 @@ view Calendar() {
       <small>"Month {state.game.month} of {last_month}"</small>
       <b id="date">{words.date(state.game.month)}</b>
     </p>
-    <button type="button" on.click={end_month()}>"Next month"</button>
+    <button type="button" on.click={end_month()}>
+      if state.game.month == last_month { "Sail home" } else { "Next month" }
+    </button>
   </div>
 }
 

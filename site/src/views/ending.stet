@@ -1,0 +1,84 @@
+// The end of the posting: the Minister's verdict, the envoys' farewell, and where the vases went.
+import ../art/envoy { Envoy }
+import ../rules/courts { Court }
+import ../rules/deal { your_vases }
+import ../rules/game { Game, last_month }
+import ../rules/secretary
+import ../rules/treaties
+import ../state
+import ../words
+import ./dossier { Portrait }
+import ./fortune_chart { FortuneChart }
+import ./history { History }
+
+table verdict(treaty_count: Int) -> (Str, Str) {
+  0     => ("Recalled in disgrace", "Not one treaty. Come home, and bring the vases.")
+  1..=2 => ("Recalled without comment", "I asked for five. A post is open at the Office of Drains.")
+  3..=4 => ("Recalled with regret", "So nearly five! Your successor will be given four vases.")
+  5..=6 => ("Knighted", "Pomfret is respected at last. Your medal is enclosed. It has had only two owners.")
+  7     => ("Ennobled", "Seven treaties, and all for nothing! We are abolishing the other budgets too.")
+  else  => ("Cast in bronze", "Every court has signed. Your statue is ordered, and we mean to give it to Aurelle.")
+}
+
+// The last bar is your final fortune, with any answers that reached you on the quay.
+fn monthly_fortunes(game: Game) -> List<Int> {
+  game.fortunes[..min(game.month, last_month) - 1] + [game.fortune()]
+}
+
+pub view Ending(game: Game) {
+  (title, letter) = verdict(game.treaty_count())
+
+  <main>
+    <h2>{title}</h2>
+    <p class="letter"><q>{letter}</q>" — The Minister"</p>
+    <Farewell game={game}/>
+    <div class="accounts">
+      <div class="stack">
+        <dl class="stats">
+          <div><dt>"Treaties"</dt><dd>"{game.treaty_count()}"</dd></div>
+          <div><dt>"Final fortune"</dt><dd>{game.fortune().with_commas()}</dd></div>
+          <div><dt>"Caught regifting"</dt><dd>"{game.offenses}"</dd></div>
+        </dl>
+        <button type="button" class="primary" on.click={state.start_over()}>
+          "Accept another posting"
+        </button>
+      </div>
+      <FortuneChart fortunes={monthly_fortunes(game)}/>
+    </div>
+    <h3>"What became of the three vases"</h3>
+    <div class="vases">
+      for id in your_vases {
+        <div class="stack">
+          <Portrait item={game.treasure(id)}/>
+          <History item={secretary.in_hindsight(game.treasure(id))}/>
+        </div>
+      }
+    </div>
+  </main>
+}
+
+view Farewell(game: Game) {
+  <ul class="farewell">
+    for court in Court.all {
+      relation = game.relation(court)
+      bow = if relation.has_treaty {
+        treaties.deepest_bow
+      } else {
+        treaties.bow(court, relation.credit)
+      }
+      <li>
+        <svg viewBox="-82 -132 122 134" role="img" aria-label={words.bow_name(bow)}>
+          <Envoy court={court} bow={bow}/>
+        </svg>
+        <b>{words.country(court)}</b>
+        <small>
+          if relation.has_treaty {
+            "signed"
+          } else {
+            "{relation.credit}/{court.pride.treaty_price}"
+          }
+        </small>
+      </li>
+    }
+  </ul>
+}

@@ -1,0 +1,49 @@
+import test_tabs { css }
+import ../rules/moves { Move }
+import ../rules/players
+import ../visits { moves_until, open_game, opening }
+
+with test_tabs
+
+test "an idle ambassador is recalled after 24 months, and can start again" {
+  tab = open_game(moves: opening(23))
+  expect tab.texts(css("#date")) == ["February 1786"]
+  tab.click("Sail home")
+  if tab.is_visible("Let it end") { tab.click("Let it end") }
+  expect tab.is_visible("Recalled in disgrace") and not tab.is_visible("Sail home")
+
+  // The bars are in proportion, and the last is the tallest, since nothing more was given away.
+  fortune = tab.texts(css(".stats dd"))[1].replace(",", "").to_int() else panic("it's a number")
+  expect tab.count(css(".chart rect")) == 24
+  expect tab.attribute(css("rect[data-tip='April 1784: 85 crowns']"), "height")
+    == "{8500 / fortune}"
+  expect tab.attribute(css("rect:last-of-type"), "height") == "100"
+
+  // Every secret is told.
+  expect tab.texts(css(".history b"))[..2] == ["Your embassy", "Hochstolz"]
+  expect tab.count(css(".history li")) > 6 and tab.count(css(".gap")) == 0
+
+  tab.click("Accept another posting")
+  expect tab.texts(css("#date")) == ["March 1784"] and tab.count(css("#cupboard .piece")) == 3
+}
+
+test "the eighth treaty ends the posting at once" {
+  diary = players.whole_game(22, :lavish)
+  :sign(court) = diary.moves[diary.moves.size - 1] else panic("this game ends with a treaty")
+  tab = open_game(moves: diary.moves[..diary.moves.size - 1], seed: diary.seed)
+  expect tab.texts(css("#treaties")) == ["7 of 8"]
+  tab.click(words.country(court))
+  tab.click("Sign the treaty for {court.pride.treaty_price} credit")
+  tab.click("Write to the Minister")
+  expect tab.is_visible("Cast in bronze") and tab.count(css(".farewell small", text: "signed")) == 8
+}
+
+test "a treaty that you can afford is signed as you sail" {
+  var played = moves_until(move => move is :sign(_))
+  while played.count(move => move == :end_month) < 23 { played.push(Move.end_month) }
+  tab = open_game(moves: played)
+  ready = tab.count(css(".ready"))
+  tab.click("Sail home")
+  if tab.is_visible("Let it end") { tab.click("Let it end") }
+  expect tab.texts(css(".stats dd"))[0] == "{ready}" and ready > 0
+}
