@@ -24,6 +24,10 @@ aside {
 
 aside :global(h2) { margin: 0; font-size: 1.4rem }
 
+footer { display: flex; justify-content: center; padding-top: 10px }
+footer button { color: #f3d48a }
+footer button:hover { background: #fff2 }
+
 @media (width < 1040px) {
   .page { padding: 0 8px 76px }
   main { grid-template-columns: minmax(0, 1fr); grid-template-areas: "cupboard" "desk" "square" }

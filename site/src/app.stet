@@ -6,20 +6,25 @@ import ./views/cupboard { Cupboard }
 import ./views/dinner { Dinner }
 import ./views/dossier { Dossier }
 import ./views/ending { Ending }
+import ./views/help { Help }
 import ./views/magpie { Magpie }
 import ./views/masthead { Masthead }
 import ./views/post { Post }
+import ./views/register { Register }
 import ./views/square { Square }
 
 view Page() {
   <div class="page light">
     <Masthead/>
     if state.game.is_over() { <Ending game={state.game}/> } else { <Posting/> }
+    <Footer/>
     if state.room is some(place) {
       match place {
         :audience(court) => <Audience court={court}/>
         :dinner => <Dinner/>
         :shop => <Magpie/>
+        :register => <Register/>
+        :help => <Help/>
       }
     }
     <dialog.ConfirmDialog/>
@@ -35,4 +40,25 @@ view Posting() {
     </aside>
     <Square/>
   </main>
+}
+
+view Footer() {
+  <footer>
+    <button type="button" class="ghost" on.click={state.enter(:help)}>"How to play"</button>
+    <button type="button" class="ghost" on.click={state.enter(:register)}>"Gift register"</button>
+    <button type="button" class="ghost" on.click={await resign()}>"Start over"</button>
+  </footer>
+}
+
+fn resign() {
+  detail = "This game will be lost, and the treasures dealt afresh."
+  if await dialog.confirm(
+    "Resign your post?",
+    detail: detail,
+    accept: "Resign",
+    decline: "Stay on",
+    is_destructive: true,
+  ) {
+    state.start_over()
+  }
 }

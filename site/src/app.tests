@@ -1,4 +1,5 @@
-import test_tabs { css, open_tab }
+import test_tabs { css, open_tab, wait }
+import ./visits { open_game, opening }
 
 with test_tabs
 
@@ -17,4 +18,75 @@ test "picking a treasure shows what each court would make of it" {
   expect tab.count(css(".verdict.is-safe")) == 8
   tab.click("Copper Vase")
   expect tab.count(css(".verdict")) == 0
+}
+
+test "starting over asks first" {
+  tab = open_game(moves: opening(2))
+  tab.click("Start over")
+  tab.click("Stay on")
+  expect tab.texts(css("#date")) == ["May 1784"]
+  tab.click("Start over")
+  tab.click("Resign")
+  tab.reload()
+  expect tab.texts(css("#date")) == ["March 1784"] and tab.is_visible("Your instructions")
+}
+
+test "two tabs can't give the same vase twice" {
+  first = open_game()
+  second = open_tab("/")
+  for (tab, court) in [(first, "Tulpen"), (second, "Dunmarrow")] {
+    tab.click("Copper Vase")
+    tab.click(court)
+  }
+
+  expect second.is_visible("Present it")
+  first.click("Present it")
+  expect not second.is_visible("Present it")
+  expect second.texts(css("#at-tulpen small")) == ["Answers in April"]
+}
+
+test "a first game keeps its deal when it's reloaded" {
+  tab = open_tab("/")
+  tab.click("Next month")
+  gossip = tab.texts(css(".rumors li"))
+  tab.reload()
+  expect gossip.size > 0 and tab.texts(css(".rumors li")) == gossip
+}
+
+test "a damaged save gives a new game" {
+  tab = open_tab("/")
+  tab.store(
+    :local,
+    "diary",
+    each("nonsense", `{"seed":1,"moves":[{"sell":64}]}`, `{"seed":1,"moves":[{"sell":9}]}`),
+  )
+  tab.reload()
+  expect tab.count(css("#cupboard .piece")) == 3 and tab.texts(css("#purse")) == ["0"]
+}
+
+test "the game goes on when it can't be saved" {
+  tab = open_tab("/")
+  tab.set_storage_full(true)
+  tab.click("Next month")
+  wait(1s)
+  tab.click("Next month")
+  expect tab.texts(css("#date")) == ["May 1784"]
+}
+
+test "every screen fits a phone" {
+  set_time_limit(180s)
+  tab = open_game(moves: opening(3))
+  tab.resize(360, 740)
+  tab.click("Amethyst Songbird")
+  expect not tab.overflows_horizontally(css("html"))
+  for door in ["Zaffara", "Your embassy", "Magpie’s shop", "Gift register", "How to play"] {
+    tab.click(door)
+    expect not tab.overflows_horizontally(css("dialog"))
+    tab.click("Close")
+  }
+}
+
+test "random clicking breaks nothing" {
+  set_time_limit(180s)
+  open_game(moves: opening(3) + [:sell(52)]).run_random_steps(80)
 }

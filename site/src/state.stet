@@ -5,7 +5,7 @@ import ./rules/gifts { Reception }
 import ./rules/moves { Diary, Move }
 import ./rules/treasure { TreasureId }
 
-pub type Place = audience(Court) | dinner | shop
+pub type Place = audience(Court) | dinner | shop | register | help
 
 pub var room: Place? = none
 var first_diary = new_diary()
