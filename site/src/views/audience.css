@@ -7,6 +7,11 @@ figcaption small { color: var(--faded-ink); font-size: 0.72rem; letter-spacing: 
 .tastes dt { color: var(--faded-ink) }
 .tastes dd { margin: 0 }
 
-.standing { display: flex; flex-wrap: wrap; justify-content: space-between; gap: 4px 12px }
-.standing progress { width: 100% }
 .outcome { padding: 14px; font-size: 1.15rem }
+
+/* On a phone the envoy is smaller, so that the bow and the buttons fit on one screen. */
+@media (width < 760px) {
+  figure { display: grid; grid-template-columns: 1fr 1fr; align-items: center; background: #fffaf0 }
+  figcaption { padding: 4px 8px; border: 0 }
+  q, .tastes, .tastes dt { font-size: 0.92rem; line-height: 1.25 }
+}

@@ -57,3 +57,18 @@ test "a court's own present has to be answered with a finer one" {
   expect tab.texts(css(".outcome"))
     == ["+16 credit. The Jade Goblet answers their present, and you are even."]
 }
+
+test "a double click on an embassy doesn't press the button that opens under the pointer" {
+  set_time_limit(120s)
+  tab = open_game()
+  tab.resize(1366, 768)
+  tab.click("Copper Vase")
+  tab.click("Zaffara")
+  button = tab.bounding_box("Present it")
+  tab.click("Close")
+
+  door = tab.bounding_box("Zaffara")
+  tab.point_at("Zaffara", button.x + 20.0 - door.x, button.y + 16.0 - door.y)
+  tab.double_click("Zaffara")
+  expect tab.is_visible("Present it") and tab.count(css("#cupboard .piece")) == 3
+}

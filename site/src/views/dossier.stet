@@ -17,6 +17,9 @@ pub view Dossier(item: Treasure) {
     <Repair item={item}/>
     <button type="button" on.click={await sell(item)}>"Sell for {shop.sale_price(item)}"</button>
   </div>
+  if item.condition != :perfect and shop.repair_price(item) > state.game.purse {
+    <small>"To raise the money, sell something or sign a treaty."</small>
+  }
   <h3>"Its history"</h3>
   <Inquiry item={item}/>
   <History item={item}/>

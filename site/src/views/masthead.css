@@ -7,7 +7,7 @@ dt, small { display: block; color: #bfd0c4; font-size: 0.7rem; letter-spacing: 0
 dd, b { margin: 0; font-size: 1.3rem; font-weight: bold; line-height: 1.2 }
 
 .calendar { display: flex; align-items: center; justify-content: space-between; gap: 10px }
-.calendar p { margin: 0 }
+.calendar p { margin: 0; text-align: start }
 
 .calendar button {
   height: 44px;

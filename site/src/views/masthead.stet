@@ -7,7 +7,7 @@ import ../state
 import ../words
 
 pub view Masthead() {
-  <header>
+  <header id="masthead">
     <h1>"The Ambassador’s Cupboard"</h1>
     <dl>
       <div data-tip="Crowns to spend on repairs, engraving and dinners">
@@ -57,6 +57,7 @@ action end_month() {
   }
 
   state.end_month()
+  Window.scroll_into_view("masthead")  // On a phone, the post is far above the square.
 
   // The pause keeps a double click from spending two months.
   await sleep(400ms)

@@ -1,5 +1,5 @@
-.register { display: grid; grid-template-columns: minmax(0, 1fr) 310px; gap: 14px 22px; align-items: start }
+.register { display: grid; grid-template-columns: minmax(0, 1fr) 280px; gap: 14px 22px; align-items: start }
 
-@media (width < 860px) {
+@media (width < 960px) {
   .register { grid-template-columns: minmax(0, 1fr) }
 }

@@ -44,8 +44,10 @@ fn entries(game: Game) -> List<Entry> {
 pub view Register() {
   var opened: TreasureId? = none
   live columns = [
-    column("name", "Treasure"), column("month", "Received"), column("from", "From"),
-    column("to", "To"),
+    column("name", "Treasure"),
+    column("month", "Received"),
+    column("from", "From", cell_class: "wrap"),
+    column("to", "To", cell_class: "wrap"),
   ]
   live table = data_table.table(
     entries(state.game),

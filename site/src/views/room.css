@@ -11,6 +11,6 @@
   background: var(--paper);
 }
 
-header { display: flex; align-items: center; gap: 12px; margin: 0 0 10px }
-h2 { margin: 0; font-size: 1.45rem }
+header { display: flex; flex-wrap: nowrap; align-items: center; gap: 12px; margin: 0 0 10px }
+h2 { margin: 0; font-size: clamp(1.1rem, 3vw, 1.45rem) }
 .purse { margin-left: auto; color: var(--faded-ink); white-space: nowrap }

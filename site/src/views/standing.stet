@@ -9,20 +9,19 @@ pub view Standing(court: Court, on.sign) {
   price = court.pride.treaty_price
   income = "{words.crowns(court.income)} a month"
 
-  <div class="row standing">
+  <div class="standing">
     <b>"Your credit: {relation.credit}"</b>
     if not relation.has_treaty {
-      <span class="end">"A treaty costs {price}, and pays {income}"</span>
+      <span>"A treaty costs {price}, and pays {income}"</span>
       <progress
         aria-label="Credit toward a treaty"
-        style.width="100%"
         max={price}
         value={relation.credit.clamp(0, price)}
       ></progress>
     } else if relation.credit >= 0 {
-      <span class="end success">"Your treaty pays {income}"</span>
+      <span class="success">"Your treaty pays {income}"</span>
     } else {
-      <span class="end danger">"Your treaty pays nothing until that’s back to 0"</span>
+      <span class="danger">"Your treaty pays nothing until that’s back to 0"</span>
     }
   </div>
   if treaties.can_sign(state.game, court) {
