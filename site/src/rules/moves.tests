@@ -1,3 +1,4 @@
+import ./answers
 import ./players { Style, whole_game }
 
 test "in whole games, no history is ever rewritten, and only a regift offends" {
@@ -42,4 +43,40 @@ test "a refused move changes nothing" (seed: u32, moves: List<Move>) {
     before = copy game
     play(edit game, move) catch _ { expect game == before }
   }
+}
+
+test "a court that has something finer when you give always sends something finer" {
+  diary = whole_game(u32(each(1..9)), :lavish)
+  var game = Game(diary.seed), promised = Map<Court, Int>(), kept = 0
+  for move in diary.moves {
+    if move is :give(id, court) and game.relation(court).exchange == :settled {
+      worth = game.treasure(id).worth()
+      if answers.presents_for_you(game, court).any(item => item.worth() > worth) {
+        promised[court] = worth
+      }
+    }
+
+    play(edit game, move)
+    if move != :end_month { continue }
+    for news in game.latest_news() {
+      if news is :outdone(court, _, _) { expect not promised.has(court) }
+      if news is :answered(court, _, theirs) and promised.swap_remove(court) is some(worth) {
+        expect game.treasure(theirs).worth() > worth
+        kept += 1
+      }
+    }
+  }
+
+  expect kept >= 3
+}
+
+test "heeding history is what wins" {
+  wins = Style.all.map(style => {
+    List
+      .filled_by(10, seed => whole_game(u32(seed), style).replay().treaty_count())
+      .count(signed => signed >= 5)
+  })
+
+  [reckless, careful, lavish] = wins else panic("there are three styles")
+  expect reckless == 0 and 0 < careful <= lavish < 10
 }
