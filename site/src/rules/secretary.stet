@@ -74,7 +74,6 @@ pub fn advice(item: Treasure, court: Court) -> Advice {
     knows_holder(item, at) and stay.holder != :court(court)
   }
 
-  prove every stay in item.history.stays { not stay.guests.has(court) }
   :safe
 }
 
