@@ -88,5 +88,5 @@ test "every screen fits a phone" {
 
 test "random clicking breaks nothing" {
   set_time_limit(180s)
-  open_game(moves: opening(3) + [:sell(52)]).run_random_steps(80)
+  open_game(moves: opening(3) + [:sell(visits.amethyst_songbird)]).run_random_steps(80)
 }

@@ -1,8 +1,13 @@
 // Helpers for the page tests.
 import json
 import test_tabs { BrowserTab, open_tab }
+import ./rules/deal { copper_vase, lacquer_vase, porcelain_vase }
 import ./rules/players
 import ./rules/moves { Diary, Move }
+import ./rules/treasure { id_of }
+
+pub const jade_goblet = id_of(:jade, :goblet)
+pub const amethyst_songbird = id_of(:amethyst, :songbird)
 
 // Opens the page on a saved game.
 pub fn open_game(moves: List<Move> = [], seed: u32 = 1) -> BrowserTab {
@@ -19,7 +24,11 @@ pub fn open_game(moves: List<Move> = [], seed: u32 = 1) -> BrowserTab {
 //   (32) unasked.
 // - June: Hochstolz sends the Amethyst Songbird (100, cracked), which it bought in April.
 pub fn opening(months: Size) -> List<Move> {
-  vases: List<Move> = [:give(0, :hochstolz), :give(1, :tulpen), :give(2, :serenza)]
+  vases: List<Move> = [
+    :give(porcelain_vase, :hochstolz),
+    :give(copper_vase, :tulpen),
+    :give(lacquer_vase, :serenza),
+  ]
   vases + List.filled(months, Move.end_month)
 }
 

@@ -1,4 +1,5 @@
 import test_tabs { css }
+import ../rules/deal { porcelain_vase }
 import ../visits { open_game, opening }
 
 with test_tabs
@@ -25,7 +26,7 @@ test "a present is appraised, given and bowed to, and outlasts a reload" {
 }
 
 test "a court that is choosing its answer takes no second present" {
-  tab = open_game(moves: [:give(0, :hochstolz)])
+  tab = open_game(moves: [:give(porcelain_vase, :hochstolz)])
   tab.click("Copper Vase")
   tab.click("Hochstolz")
   expect tab.is_visible("Our reply is being mobilized.") and not tab.is_visible("Present it")
@@ -42,7 +43,7 @@ test "a present can be chosen at the door, and leaving gives nothing away" {
 }
 
 test "a court's own present has to be answered with a finer one" {
-  tab = open_game(moves: opening(2) + [:inquire(43)])
+  tab = open_game(moves: opening(2) + [:inquire(visits.jade_goblet)])
   tab.click("Gold Fan")
   tab.click("Dunmarrow")
   expect tab.has_text(

@@ -1,10 +1,11 @@
 import test_tabs { css }
+import ../rules/deal { porcelain_vase }
 import ../visits { open_game, opening }
 
 with test_tabs
 
 test "a dinner earns credit and gossip, and spoils its centerpiece for the guests" {
-  tab = open_game(moves: opening(3) + [:sell(52)])
+  tab = open_game(moves: opening(3) + [:sell(visits.amethyst_songbird)])
   tab.click("Porcelain Fan")
   tab.click("Your embassy")
   expect tab.is_disabled("Choose your guests")
@@ -27,7 +28,7 @@ test "a dinner earns credit and gossip, and spoils its centerpiece for the guest
 }
 
 test "a dinner that's abandoned costs nothing, and its guest list is forgotten" {
-  tab = open_game(moves: [:sell(0)])
+  tab = open_game(moves: [:sell(porcelain_vase)])
   tab.click("Copper Vase")
   tab.click("Your embassy")
   tab.click("Invite Tulpen")

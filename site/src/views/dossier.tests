@@ -1,4 +1,5 @@
 import test_tabs { css }
+import ../rules/deal { copper_vase }
 import ../visits { open_game, opening }
 
 with test_tabs
@@ -6,6 +7,8 @@ with test_tabs
 test "tracing fills in a history, and the square then shows who remembers" {
   tab = open_game(moves: opening(2))
   tab.click("Jade Goblet")
+  expect tab.texts(css(".portrait p"))
+    == ["Worth 41 crowns", "It’s chipped. Repaired, it would be worth 55."]
   expect tab.texts(css(".history b, .history p"))
     == ["An unknown court", "Tulpen", "Shown to 1 unknown guest", "Your embassy"]
   expect tab.count(css(".verdict.is-unsure")) == 6
@@ -39,7 +42,7 @@ test "a gamble on an untraced treasure can be found out" {
 }
 
 test "selling vases pays to repair and engrave another" {
-  tab = open_game(moves: [:sell(1)])
+  tab = open_game(moves: [:sell(copper_vase)])
   tab.click("Porcelain Vase")
   tab.click("Sell for 14")
   tab.click("Keep it")

@@ -47,3 +47,10 @@ test "a treaty that you can afford is signed as you sail" {
   if tab.is_visible("Let it end") { tab.click("Let it end") }
   expect tab.texts(css(".stats dd"))[0] == "{ready}" and ready > 0
 }
+
+test "the verdict counts the times that you were caught" {
+  tab = open_game(
+    moves: opening(1) + [:give(visits.jade_goblet, :tulpen)] + List.filled(23, Move.end_month)
+  )
+  expect tab.texts(css(".stats dd"))[2] == "1"
+}

@@ -1,10 +1,11 @@
 import test_tabs { css }
+import ../rules/deal { copper_vase, porcelain_vase }
 import ../visits { open_game }
 
 with test_tabs
 
 test "the dealer sells what you can afford" {
-  tab = open_game(moves: [:sell(0), :sell(1)])
+  tab = open_game(moves: [:sell(porcelain_vase), :sell(copper_vase)])
   tab.click("Magpie’s shop")
   expect tab.texts(css("dialog .ticket b")) == ["16", "18", "20", "22", "24", "30", "50"]
   tab.click("Amethyst Saber")

@@ -1,5 +1,6 @@
 import test_tabs { css, wait }
-import ../visits { open_game, opening }
+import ../rules/treasure { id_of }
+import ../visits { moves_until, open_game, opening }
 
 with test_tabs
 
@@ -39,3 +40,22 @@ test "you're warned before an unanswered present costs you credit" {
 
 expect [1, 10, 11, 24].map(words.date)
   == ["March 1784", "December 1784", "January 1785", "February 1786"]
+
+test "the post gives an unasked present's deadline, and keeps last month's gossip" {
+  tab = open_game(moves: opening(2))
+  expect tab.texts(css(".letters p")) == [
+    "Serenza answers your Lacquer Vase with the Porcelain Fan.",
+    "Dunmarrow sends the Gold Fan unasked, and expects something finer by the end of August.",
+  ]
+
+  tab.click("Older gossip")
+  expect tab.texts(css("details h3")) == ["April 1784"]
+  expect tab.texts(css("details li"))[0] == "A crate marked “fragile” left Tulpen for Zaffara."
+  tab.click("Examine the Gold Fan")
+  expect tab.texts(css(".portrait h2")) == ["Gold Fan"]
+}
+
+test "a court that's outdone says so" {
+  tab = open_game(moves: moves_until(move => move == :give(id_of(:silver, :elephant), :tulpen)))
+  expect tab.is_visible("Serenza can’t outdo your Copper Elephant, and admits it. +71 credit.")
+}
