@@ -1,4 +1,5 @@
 // Automatic players, which take the tests through whole games.
+import random { Rng }
 import ./courts { Court }
 import ./game { Game }
 import ./gifts
@@ -63,5 +64,36 @@ fn Run.shop_and_dine(edit self) {
   finest = @game.cupboard().max_by(item => item.worth()) else return
   if finest.worth() > 150 and finest.history.latest().giver is some(:court(giver)) {
     @attempt(:dine(finest.id, [giver]))
+  }
+}
+
+// A whole game of moves made at random, including those that no sensible player would make.
+pub fn erratic_game(seed: u32) -> Diary {
+  var run = Run { game: Game(seed), diary: Diary { seed } }, rng = random.new(seed)
+  while not run.game.is_over() {
+    for _ in 0..rng.below(10) {
+      if whim(run.game, edit rng) is some(move) { run.attempt(move) }
+    }
+
+    run.attempt(:end_month)
+  }
+
+  run.diary
+}
+
+fn whim(game: Game, edit rng: Rng) -> Move? {
+  if rng.chance(0.2) {
+    return Move.buy((try rng.choice(game.treasures.held_by(:dealer))).id)
+  }
+
+  id = (try rng.choice(game.cupboard())).id
+  courts = rng.sample(Court.all, rng.between(1, 3))
+  match rng.below(7) {
+    0 => Move.sell(id)
+    1 => Move.repair(id)
+    2 => Move.engrave(id, courts[0])
+    3 => Move.inquire(id)
+    4 => Move.dine(id, courts)
+    else => Move.give(id, courts[0])
   }
 }

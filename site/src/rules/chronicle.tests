@@ -1,0 +1,129 @@
+// Whole games, in which what the histories gain at each move is set beside what the player did and
+// heard. Neither may have anything that the other lacks.
+import ./courts { Court, Holder }
+import ./game { Game }
+import ./moves { Diary, Move, play }
+import ./news { News }
+import ./players { erratic_game, whole_game }
+import ./treasure { TreasureId, form_of, material_of }
+
+data Handover { id: TreasureId, from: Holder?, to: Holder, month: Int }
+data Sighting { id: TreasureId, at: Int, guest: Court }
+
+test "histories record just what happened, and when, in erratic games" (seed: u32) {
+  set_time_limit(120s)
+  audit(erratic_game(seed))
+}
+
+test "histories record just what happened, and when, in well played games" {
+  audit(whole_game(u32(each(1..5)), :lavish))
+}
+
+// It never earns a treaty, so signing is left to the well played games.
+test "the erratic player tries the other moves, and sells engraved treasures" {
+  moves = List.filled_by(10, seed => erratic_game(u32(seed))).flat_map(diary => diary.moves)
+  expect moves.any(it => it is :give(_, _)) and moves.any(it => it is :dine(_, _))
+  expect moves.any(it => it is :buy(_)) and moves.any(it => it is :repair(_))
+  expect moves.any(it => it is :inquire(_))
+  expect any i in 1..moves.size { moves[i - 1] is :engrave(id, _) and moves[i] == :sell(id) }
+}
+
+fn audit(diary: Diary) {
+  var game = Game(diary.seed), month = 1
+  for move in diary.moves {
+    before = copy game
+    play(edit game, move)
+    if move == :end_month { month += 1 }
+    heard: List<News> = if move == :end_month { game.latest_news() } else { [] }
+
+    (handovers, sightings) = new_entries(before, game)
+    expect handovers.all(handover => handover.month == month)
+    audit_handovers(handovers, move, heard)
+    audit_sightings(sightings, move, heard, game)
+  }
+}
+
+fn new_entries(before: Game, after: Game) -> (List<Handover>, List<Sighting>) {
+  var handovers = List<Handover>(), sightings = List<Sighting>()
+  for item in after.treasures.items {
+    for at, stay in item.history.stays {
+      earlier = before.treasure(item.id).history.stays.get(at)
+      if earlier is some(was) {
+        expect (stay.holder, stay.giver, stay.since) == (was.holder, was.giver, was.since)
+        expect stay.guests[..was.guests.size] == was.guests
+      } else {
+        handovers.push(Handover {
+          id: item.id,
+          from: stay.giver,
+          to: stay.holder,
+          month: stay.since,
+        })
+      }
+
+      for guest in stay.guests[(earlier?.guests.size else 0)..] {
+        sightings.push(Sighting { id: item.id, at, guest })
+      }
+    }
+  }
+
+  (handovers, sightings)
+}
+
+fn audit_handovers(take unexplained: List<Handover>, move: Move, heard: [News]) {
+  match move {
+    :give(id, court) => tick_off(edit unexplained, :you, :court(court), it => it == id)
+    :sell(id) => tick_off(edit unexplained, :you, :dealer, it => it == id)
+    :buy(id) => tick_off(edit unexplained, :dealer, :you, it => it == id)
+    else => {}
+  }
+
+  for news in heard {
+    match news {
+      :answered(court, _, id) | :overture(court, id, _) => {
+        tick_off(edit unexplained, :court(court), :you, it => it == id)
+      }
+      :parcel(from, to, form) => tick_off(edit unexplained, from, to, it => form_of(it) == form)
+      else => {}
+    }
+  }
+
+  expect unexplained == []
+}
+
+fn tick_off(
+  edit handovers: List<Handover>,
+  from: Holder,
+  to: Holder,
+  fits: fn(TreasureId) -> Bool,
+) {
+  found = handovers.find_where(it => it.from == from and it.to == to and fits(it.id))
+  handovers.remove(found else panic("no history has this handover"))
+}
+
+// A guest who has seen a centerpiece at that table before isn't entered again.
+fn audit_sightings(sightings: [Sighting], move: Move, heard: [News], game: Game) {
+  // A dinner has only one centerpiece.
+  expect sightings.all(it => (it.id, it.at) == (sightings[0].id, sightings[0].at))
+
+  if move is :dine(id, guests) {
+    history = game.treasure(id).history
+    expect guests.all(guest => history.latest().guests.has(guest))
+    expect sightings.all(
+      it => it.id == id and it.at == history.stays.size - 1 and guests.has(it.guest)
+    )
+  } else if heard.first_where(it => it is :dinner(_, _, _))
+      is some(:dinner(host, guests, material)) {
+    expect sightings.all(it => guests.has(it.guest) and material_of(it.id) == material)
+    stays = if sightings.first() is some(seen) {
+      List.filled(1, game.treasure(seen.id).history.stays[seen.at])
+    } else {
+      game.treasures.items
+        .filter(it => material_of(it.id) == material)
+        .flat_map(it => it.history.stays)
+    }
+
+    expect stays.any(stay => stay.holder == :court(host) and guests.all(it => stay.guests.has(it)))
+  } else {
+    expect sightings.is_empty()
+  }
+}
