@@ -35,6 +35,8 @@ pub fn Collection.held_by(self, holder: Holder) -> List<Treasure> {
 pub fn Collection.hand_over(edit self, id: TreasureId, from: Holder, to: Holder, month: Int) {
   proved require @get(id).holder() == from
   claim @get(id).holder() == to
+  claim @get(id).history.adds_stay((old self).get(id).history, to, month)
+  claim @get(id) == Treasure { ..(old self).get(id), history: @get(id).history }
   claim @get(id).worth() == (old self).get(id).worth()
   claim @differs_only_in(old self, id)
 
@@ -44,6 +46,8 @@ pub fn Collection.hand_over(edit self, id: TreasureId, from: Holder, to: Holder,
 pub fn Collection.show(edit self, id: TreasureId, guest: Court) {
   claim @get(id).holder() == (old self).get(id).holder()
   claim @get(id).history.is_remembered_by(guest)
+  claim @get(id).history.adds_guests((old self).get(id).history, [guest])
+  claim @get(id) == Treasure { ..(old self).get(id), history: @get(id).history }
   claim @differs_only_in(old self, id)
 
   @items[id].history.show_to(guest)
@@ -72,6 +76,21 @@ pub spec fn Collection.differs_only_in(self, other: Collection, id: TreasureId) 
   every each: TreasureId { each == id or @get(each) == other.get(each) }
 }
 
-spec fn Collection.continues(self, earlier: Collection) -> Bool {
+// Whether the only news in any history is that this treasure changed hands in this month.
+pub spec fn Collection.records_handover(
+  self,
+  earlier: Collection,
+  id: TreasureId,
+  from: Holder,
+  to: Holder,
+  month: Int,
+) -> Bool {
+  earlier.get(id).holder() == from
+    and @get(id).history.adds_stay(earlier.get(id).history, to, month)
+    and @get(id).worth() == earlier.get(id).worth()
+    and @differs_only_in(earlier, id)
+}
+
+pub spec fn Collection.continues(self, earlier: Collection) -> Bool {
   every id: TreasureId { @get(id).history.continues(earlier.get(id).history) }
 }

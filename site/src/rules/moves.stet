@@ -52,3 +52,20 @@ pub fn Diary.replay(self) -> Game {
 
   game
 }
+
+// Nothing calls this. It makes the moves as the page does, to prove that they never make a profit.
+pub fn selling_back_never_pays(
+  edit game: Game,
+  id: TreasureId,
+  repairs: Bool,
+  arms: Court?,
+) -> Bool {
+  claim if succeeds { result }
+
+  purse_before = game.purse
+  play(edit game, :buy(id))
+  if repairs { play(edit game, :repair(id)) }
+  if arms is some(court) { play(edit game, :engrave(id, court)) }
+  play(edit game, :sell(id))
+  game.purse <= purse_before
+}

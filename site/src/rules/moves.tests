@@ -1,5 +1,6 @@
 import ./answers
 import ./players { Style, whole_game }
+import ./scenes { jade_clock, scene }
 
 test "in whole games, no history is ever rewritten, and only a regift offends" {
   diary = whole_game(u32(each(1..6)), each(Style.reckless, Style.lavish))
@@ -79,4 +80,12 @@ test "heeding history is what wins" {
 
   [reckless, careful, lavish] = wins else panic("there are three styles")
   expect reckless == 0 and 0 < careful <= lavish < 10
+}
+
+test "a cracked treasure can be bought, mended, engraved and sold back, at a loss" {
+  var game = scene([(jade_clock, :dealer, 100)])
+  game.treasures.set_condition(jade_clock, :cracked)
+  game.purse = 100
+  expect selling_back_never_pays(edit game, jade_clock, true, :kinsai)
+  expect game.purse == 100 - 50 - 17 - 15 + 60
 }

@@ -32,10 +32,28 @@ pub fn Provenance.is_remembered_by(self, court: Court) -> Bool {
   @was_held_by(:court(court)) or @stays.any(stay => stay.guests.has(court))
 }
 
-// Whether this history has all that an earlier one had, in the same order.
+// Whether this history has all that an earlier one had, in the same order and with the same dates.
 pub spec fn Provenance.continues(self, earlier: Provenance) -> Bool {
   @stays.size >= earlier.stays.size and every i, stay in earlier.stays {
-    @stays[i].holder == stay.holder and every guest in stay.guests { @stays[i].guests.has(guest) }
+    @stays[i].holder == stay.holder
+      and @stays[i].giver == stay.giver
+      and @stays[i].since == stay.since
+      and every guest in stay.guests { @stays[i].guests.has(guest) }
+  }
+}
+
+// Whether this is the earlier history and one more stay, at which there have been no guests.
+pub spec fn Provenance.adds_stay(self, earlier: Provenance, holder: Holder, month: Int) -> Bool {
+  @stays == earlier.stays + [Stay { holder, giver: earlier.holder(), since: month }]
+}
+
+// Whether this is the earlier history, with just these guests added to its last stay.
+pub spec fn Provenance.adds_guests(self, earlier: Provenance, guests: [Court]) -> Bool {
+  @stays.size == earlier.stays.size and @continues(earlier) and every i, stay in earlier.stays {
+    every court: Court {
+      @stays[i].guests.has(court)
+        == (stay.guests.has(court) or (i == @stays.size - 1 and guests.has(court)))
+    }
   }
 }
 
@@ -47,7 +65,7 @@ pub fn Provenance.pass_to(edit self, receiver: Holder, month: Int) {
 }
 
 pub fn Provenance.show_to(edit self, guest: Court) {
-  claim @holder() == old @holder() and @continues(old self)
+  claim @holder() == old @holder() and @adds_guests(old self, [guest])
   claim every court: Court {
     @is_remembered_by(court) == (court == guest or (old self).is_remembered_by(court))
   }
