@@ -4,9 +4,15 @@ import ./game { Debt, Game }
 import ./gifts
 import ./treasure { Treasure, TreasureId }
 
+// The court has the treasure, and didn't have it straight from you.
+pub spec fn may_send_you(court: Court, item: Treasure) -> Bool {
+  item.holder() == :court(court) and item.history.latest().giver != :you
+}
+
 // A court would never hand you back your own present.
 pub fn presents_for_you(game: Game, court: Court) -> List<Treasure> {
   claim every item in result { item == game.treasure(item.id) }
+  claim every item in result { may_send_you(court, item) }
 
   game.treasures.held_by(:court(court)).filter(item => item.history.latest().giver != :you)
 }
@@ -16,7 +22,7 @@ pub fn aim(court: Court, esteem: Int) -> Int { esteem * court.pride.outdo_percen
 
 // Of its treasures that are finer than your present, the court sends the one nearest to its aim.
 fn choose(game: Game, court: Court, debt: Debt) -> TreasureId? {
-  claim if result is some(id) { game.treasure(id).holder() == :court(court) }
+  claim if result is some(id) { may_send_you(court, game.treasure(id)) }
   claim if result is some(id) { game.treasure(id).worth() > debt.worth }
 
   finer = presents_for_you(game, court).filter(item => item.worth() > debt.worth)
@@ -31,6 +37,11 @@ pub fn answer(edit game: Game, court: Court, debt: Debt) -> TreasureId? {
       and game.is_yours(id)
       and game.treasure(id).worth() > debt.worth
       and game.treasures.differs_only_in(old game.treasures, id)
+  }
+
+  claim if result is some(id) {
+    may_send_you(court, (old game).treasure(id))
+      and game.treasures.records_handover(old game.treasures, id, :court(court), :you, game.month)
   }
 
   // A court never pleads that it's outdone while it has something finer to send.

@@ -29,6 +29,16 @@ pub fn host(edit game: Game, centerpiece: TreasureId, guests: [Court]) {
   // Seeing a treasure again offends nobody.
   claim every court: Court {
     game.relation(court).credit >= (old game).relation(court).credit
+      and game.relation(court).exchange == (old game).relation(court).exchange
+      and game.relation(court).has_treaty == (old game).relation(court).has_treaty
+  }
+
+  // The centerpiece is seen by all who were invited and by nobody else, and nothing else is seen.
+  claim if succeeds {
+    (old game).is_yours(centerpiece)
+      and game.treasure(centerpiece).history
+        .adds_guests((old game).treasure(centerpiece).history, guests)
+      and game.treasures.differs_only_in(old game.treasures, centerpiece)
   }
 
   if not game.is_yours(centerpiece) { fail Refusal.not_yours }
@@ -38,7 +48,17 @@ pub fn host(edit game: Game, centerpiece: TreasureId, guests: [Court]) {
   game.pay(price(seated))
   game.has_dined = true
 
-  for guest in seated {
+  spec before = game
+  for at, guest in seated {
+    invariant game.treasures.differs_only_in(before.treasures, centerpiece)
+    invariant game.treasure(centerpiece).history
+      .adds_guests(before.treasure(centerpiece).history, seated[..at])
+    invariant every court: Court {
+      game.relation(court).credit >= before.relation(court).credit
+        and game.relation(court).exchange == before.relation(court).exchange
+        and game.relation(court).has_treaty == before.relation(court).has_treaty
+    }
+
     game.relation(guest).credit += credit_from(game.treasure(centerpiece), guest)
     game.treasures.show(centerpiece, guest)
   }

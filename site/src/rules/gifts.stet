@@ -50,6 +50,21 @@ pub fn give(edit game: Game, id: TreasureId, court: Court) -> Reception {
     (old game).is_yours(id) and game.treasure(id).holder() == :court(court)
   }
 
+  // The present is entered under this month, and no other treasure is touched.
+  claim if succeeds {
+    game.treasures.records_handover(old game.treasures, id, :you, :court(court), old game.month)
+  }
+
+  // What the court has to outdo is the present's real worth.
+  spec given = (old game).treasure(id)
+  claim if succeeds and result.mood == :pleased {
+    game.relation(court).exchange is :they_owe(owed)
+      and owed.treasure == id
+      and owed.worth == given.worth()
+      and owed.esteem == given.esteem(court)
+      and owed.due == old game.month + court.delay
+  }
+
   claim if fails { identical(game, old game) }
 
   var reception = hoped_reception(game, id, court)
