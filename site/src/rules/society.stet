@@ -2,13 +2,49 @@
 import random { Rng }
 import ./courts { Court, Holder }
 import ./game { Game }
+import ./gossip { all_is_told }
 import ./treasure { Treasure, TreasureId, form_of, material_of }
 
 const presents_a_month = 3
 const dealer_stock = 5
 
+// Nothing here is taken from you, or from a court that owes you an answer.
+pub spec fn is_free_to_give(game: Game, holder: Holder) -> Bool {
+  match holder {
+    :you => false
+    :dealer => true
+    :court(court) => game.relation(court).exchange is not :they_owe(_)
+  }
+}
+
+// Whether the others have kept to their own affairs, and taken, sent and revealed nothing of yours.
+pub spec fn leaves_you_alone(earlier: Game, game: Game) -> Bool {
+  game.relations == earlier.relations
+    and game.purse == earlier.purse
+    and game.offenses == earlier.offenses
+    and every id: TreasureId {
+      if is_free_to_give(earlier, earlier.treasure(id).holder()) {
+        not game.is_yours(id) and game.treasure(id).traced == earlier.treasure(id).traced
+      } else {
+        game.treasure(id).history.stays.size == earlier.treasure(id).history.stays.size
+          and game.treasure(id).holder() == earlier.treasure(id).holder()
+          and game.treasure(id)
+            == Treasure { ..earlier.treasure(id), history: game.treasure(id).history }
+          and (not earlier.is_yours(id) or game.treasure(id) == earlier.treasure(id))
+      }
+    }
+}
+
+proof fn leaving_alone_adds_up(first: Game, second: Game, third: Game) {
+  about leaves_you_alone(first, second), leaves_you_alone(second, third)
+  claim if leaves_you_alone(first, second) and leaves_you_alone(second, third) {
+    leaves_you_alone(first, third)
+  }
+}
+
 pub fn stir(edit game: Game, edit rng: Rng) {
   claim game.relations == old game.relations and game.purse == old game.purse
+  claim all_is_told(old game, game) and leaves_you_alone(old game, game)
 
   for _ in 0..presents_a_month { pass_a_present(edit game, edit rng) }
   hold_a_dinner(edit game, edit rng)
@@ -19,6 +55,10 @@ pub fn stir(edit game: Game, edit rng: Rng) {
 // A court that owes you an answer parts with nothing until it has chosen one. None parts with its
 // last few treasures.
 fn spare_treasures(game: Game) -> List<Treasure> {
+  claim every item in result {
+    item == game.treasure(item.id) and is_free_to_give(game, item.holder())
+  }
+
   Court.all.flat_map(court => {
     held = game.treasures.held_by(:court(court))
     if game.relation(court).exchange is :they_owe(_) or held.size <= 4 { [] } else { held }
@@ -26,16 +66,20 @@ fn spare_treasures(game: Game) -> List<Treasure> {
 }
 
 fn pass_a_present(edit game: Game, edit rng: Rng) {
+  claim all_is_told(old game, game) and leaves_you_alone(old game, game)
+
   spare = spare_treasures(game)
 
   // The courts are regifters too, and your presents tend to be the first to go.
   from_you = spare.filter(item => item.history.latest().giver == :you)
   choices = if not from_you.is_empty() and rng.chance(0.6) { from_you } else { spare }
   present = rng.choice(choices) else return
-  send_to_a_stranger(edit game, present.id, edit rng)
+  send_to_a_stranger(edit game, present.id, present.holder(), edit rng)
 }
 
 fn hold_a_dinner(edit game: Game, edit rng: Rng) {
+  claim all_is_told(old game, game) and leaves_you_alone(old game, game)
+
   [host, first, second] = rng.sample(Court.all, 3) else return
   centerpiece = rng.choice(game.treasures.held_by(:court(host))) else return
   game.treasures.show(centerpiece.id, first)
@@ -44,29 +88,39 @@ fn hold_a_dinner(edit game: Game, edit rng: Rng) {
 }
 
 fn sell_from_the_window(edit game: Game, edit rng: Rng) {
+  claim all_is_told(old game, game) and leaves_you_alone(old game, game)
+
   dearest = game.treasures.held_by(:dealer).max_by(item => item.worth()) else return
-  send_to_a_stranger(edit game, dearest.id, edit rng)
+  send_to_a_stranger(edit game, dearest.id, :dealer, edit rng)
 }
 
 fn restock_the_window(edit game: Game, edit rng: Rng) {
+  claim all_is_told(old game, game) and leaves_you_alone(old game, game)
+
   if game.treasures.held_by(:dealer).size >= dealer_stock { return }
   castoff = rng.sample(spare_treasures(game), 3).min_by(item => item.worth()) else return
-  send(edit game, castoff.id, :dealer)
+  send(edit game, castoff.id, castoff.holder(), :dealer)
   game.treasures.set_condition(castoff.id, :cracked)
 }
 
 // The courts know their own business, and never make the mistake that you might.
-fn send_to_a_stranger(edit game: Game, id: TreasureId, edit rng: Rng) {
+fn send_to_a_stranger(edit game: Game, id: TreasureId, from: Holder, edit rng: Rng) {
+  proved require game.treasure(id).holder() == from and is_free_to_give(game, from)
+  claim all_is_told(old game, game) and leaves_you_alone(old game, game)
+
   strangers = Court.all.filter(court => not game.treasure(id).history.is_remembered_by(court))
   receiver = rng.choice(strangers) else return
-  send(edit game, id, :court(receiver))
+  send(edit game, id, from, :court(receiver))
   if game.treasure(id).condition == :perfect and rng.chance(0.3) {
     game.treasures.set_condition(id, :chipped)
   }
 }
 
-fn send(edit game: Game, id: TreasureId, to: Holder) {
-  from = game.treasure(id).holder()
+fn send(edit game: Game, id: TreasureId, from: Holder, to: Holder) {
+  proved require game.treasure(id).holder() == from and is_free_to_give(game, from)
+  proved require to != :you
+  claim all_is_told(old game, game) and leaves_you_alone(old game, game)
+
   game.treasures.hand_over(id, from, to, game.month)
   game.report(:parcel(from, to, form_of(id)))
 }

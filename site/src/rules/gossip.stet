@@ -1,0 +1,122 @@
+// What it means for the news to account for the histories. All of this is only for proofs.
+import ./collection { Collection }
+import ./courts { Court, Holder }
+import ./game { Game }
+import ./news { News, Report }
+import ./treasure { TreasureId, form_of, material_of }
+
+// A letter names what comes to you, and a rumor hints at what goes anywhere else.
+pub spec fn tells_of_handover(
+  reports: [Report],
+  month: Int,
+  id: TreasureId,
+  giver: Holder?,
+  holder: Holder,
+) -> Bool {
+  any report in reports {
+    report.month == month and match report.news {
+      :answered(court, _, theirs) =>
+        giver == some(Holder.court(court)) and holder == :you and theirs == id
+      :overture(court, theirs, _) =>
+        giver == some(Holder.court(court)) and holder == :you and theirs == id
+      :parcel(from, to, form) => giver == some(from) and holder == to and form == form_of(id)
+      else => false
+    }
+  }
+}
+
+pub spec fn tells_of_guest(
+  reports: [Report],
+  month: Int,
+  id: TreasureId,
+  holder: Holder,
+  guest: Court,
+) -> Bool {
+  any report in reports {
+    report.month == month
+      and report.news is :dinner(host, guests, material)
+      and holder == :court(host)
+      and guests.has(guest)
+      and material == material_of(id)
+  }
+}
+
+// Whether every stay that's new is dated this month, and is in this month's news.
+pub spec fn new_stays_are_told(earlier: Game, game: Game) -> Bool {
+  every id: TreasureId {
+    every at, stay in game.treasure(id).history.stays {
+      at < earlier.treasure(id).history.stays.size
+        or (stay.since == game.month
+          and tells_of_handover(game.reports, game.month, id, stay.giver, stay.holder))
+    }
+  }
+}
+
+// Whether every guest that's new is named in this month's news.
+pub spec fn new_guests_are_told(earlier: Game, game: Game) -> Bool {
+  every id: TreasureId {
+    every at, stay in game.treasure(id).history.stays {
+      every guest: Court {
+        not stay.guests.has(guest)
+          or (at < earlier.treasure(id).history.stays.size
+            and earlier.treasure(id).history.stays[at].guests.has(guest))
+          or tells_of_guest(game.reports, game.month, id, stay.holder, guest)
+      }
+    }
+  }
+}
+
+spec fn changed_hands(
+  treasures: Collection,
+  id: TreasureId,
+  from: Holder,
+  to: Holder,
+  month: Int,
+) -> Bool {
+  any stay in treasures.get(id).history.stays {
+    stay.giver == some(from) and stay.holder == to and stay.since == month
+  }
+}
+
+spec fn was_shown(treasures: Collection, id: TreasureId, host: Court, guests: [Court]) -> Bool {
+  any stay in treasures.get(id).history.stays {
+    stay.holder == :court(host) and every guest in guests { stay.guests.has(guest) }
+  }
+}
+
+spec fn is_borne_out(treasures: Collection, news: News, month: Int) -> Bool {
+  match news {
+    :answered(court, _, theirs) => changed_hands(treasures, theirs, :court(court), :you, month)
+    :overture(court, theirs, _) => changed_hands(treasures, theirs, :court(court), :you, month)
+    :parcel(from, to, form) => any id: TreasureId {
+      form_of(id) == form and changed_hands(treasures, id, from, to, month)
+    }
+    :dinner(host, guests, material) => any id: TreasureId {
+      material_of(id) == material and was_shown(treasures, id, host, guests)
+    }
+    :outdone(_, _, _) | :neglected(_, _, _) | :income(_) => true
+  }
+}
+
+// Whether every report that's new is dated this month, and has a history to bear it out.
+pub spec fn new_reports_are_true(earlier: Game, game: Game) -> Bool {
+  every at, report in game.reports {
+    at < earlier.reports.size
+      or (report.month == game.month and is_borne_out(game.treasures, report.news, game.month))
+  }
+}
+
+// Whether the news and the histories agree on all that has happened since earlier in the month.
+pub spec fn all_is_told(earlier: Game, game: Game) -> Bool {
+  game.month == earlier.month
+    and earlier.reports.is_prefix_of(game.reports)
+    and game.treasures.continues(earlier.treasures)
+    and new_stays_are_told(earlier, game)
+    and new_guests_are_told(earlier, game)
+    and new_reports_are_true(earlier, game)
+}
+
+pub proof fn telling_adds_up(first: Game, second: Game, third: Game) {
+  about all_is_told(first, second), all_is_told(second, third)
+  claim if all_is_told(first, second) and all_is_told(second, third) { all_is_told(first, third) }
+}
