@@ -2,6 +2,7 @@
 import ./courts { Court }
 import ./game { Debt, Game }
 import ./gifts
+import ./news { Report }
 import ./treasure { Treasure, TreasureId }
 
 // The court has the treasure, and didn't have it straight from you.
@@ -27,6 +28,22 @@ fn choose(game: Game, court: Court, debt: Debt) -> TreasureId? {
 
   finer = presents_for_you(game, court).filter(item => item.worth() > debt.worth)
   finer.min_by(item => (item.worth() - aim(court, debt.esteem)).abs())?.id
+}
+
+// Whether the court has sent you something finer from what it had, and written to say so, or else
+// had nothing finer to send.
+pub spec fn has_answered(earlier: Game, game: Game, court: Court, debt: Debt) -> Bool {
+  has_sent = any id: TreasureId {
+    is_fit_answer(earlier, court, debt, id)
+      and game.is_yours(id)
+      and game.reports.has(Report { month: game.month, news: :answered(court, debt.treasure, id) })
+  }
+
+  has_sent or every id: TreasureId { not is_fit_answer(earlier, court, debt, id) }
+}
+
+pub spec fn is_fit_answer(game: Game, court: Court, debt: Debt, id: TreasureId) -> Bool {
+  may_send_you(court, game.treasure(id)) and game.treasure(id).worth() > debt.worth
 }
 
 // Returns the return gift. A court that has nothing finer admits that it's outdone, and pays the

@@ -106,17 +106,47 @@ pub spec fn new_reports_are_true(earlier: Game, game: Game) -> Bool {
   }
 }
 
-// Whether the news and the histories agree on all that has happened since earlier in the month.
-pub spec fn all_is_told(earlier: Game, game: Game) -> Bool {
-  game.month == earlier.month
-    and earlier.reports.is_prefix_of(game.reports)
+// Whether the news and the histories agree on all that has happened since the earlier game.
+pub spec fn matches_histories(earlier: Game, game: Game) -> Bool {
+  earlier.reports.is_prefix_of(game.reports)
     and game.treasures.continues(earlier.treasures)
     and new_stays_are_told(earlier, game)
     and new_guests_are_told(earlier, game)
     and new_reports_are_true(earlier, game)
 }
 
+// The same within one month, where it holds of several steps if it holds of each.
+pub spec fn all_is_told(earlier: Game, game: Game) -> Bool {
+  game.month == earlier.month and matches_histories(earlier, game)
+}
+
 pub proof fn telling_adds_up(first: Game, second: Game, third: Game) {
   about all_is_told(first, second), all_is_told(second, third)
   claim if all_is_told(first, second) and all_is_told(second, third) { all_is_told(first, third) }
+}
+
+pub proof fn dinner_is_told(
+  earlier: Game,
+  game: Game,
+  id: TreasureId,
+  host: Court,
+  guests: List<Court>,
+) {
+  require game.month == earlier.month and earlier.treasure(id).holder() == :court(host)
+  require game.treasures.differs_only_in(earlier.treasures, id)
+  require game.treasure(id).history.adds_guests(earlier.treasure(id).history, guests)
+  require game.reports
+    == earlier.reports
+      + [Report { month: game.month, news: :dinner(host, guests, material_of(id)) }]
+  claim all_is_told(earlier, game)
+
+  prove game.reports[earlier.reports.size].news == :dinner(host, guests, material_of(id))
+  prove every guest in guests {
+    tells_of_guest(game.reports, game.month, id, :court(host), guest)
+  }
+
+  prove game.treasure(id).history.latest().holder == :court(host)
+  prove was_shown(game.treasures, id, host, guests)
+  prove new_guests_are_told(earlier, game)
+  prove new_reports_are_true(earlier, game)
 }

@@ -1,11 +1,13 @@
 // The turn of the month.
 import random { Rng }
-import ./answers
+import ./answers { has_answered, may_send_you }
 import ./courts { Court }
 import ./game { Debt, Game, last_month }
 import ./gifts
+import ./gossip { all_is_told }
 import ./news { News }
 import ./society
+import ./treasure { Treasure, TreasureId }
 import ./treaties
 
 pub const months_to_answer = 4
@@ -13,11 +15,17 @@ pub const months_to_answer = 4
 pub fn neglect_cost(court: Court, debt: Debt) -> Int { court.pride.slight + debt.worth / 8 }
 
 pub fn advance(edit game: Game) {
+  claim succeeds
+  claim game.month == old game.month + 1 and game.offenses == old game.offenses
+  claim gossip.matches_histories(old game, game)
+  claim every id: TreasureId { is_left_fairly(old game, game, id) }
+  claim every court: Court { keeps_its_word(old game, game, court) }
+
   game.fortunes.push(game.fortune())
   game.month += 1
   game.has_dined = false
   game.has_inquired = false
-  for court in Court.all { settle(edit game, court) }
+  settle_all(edit game)
   collect_income(edit game)
   if game.month > last_month { return sign_on_the_quay(edit game) }
 
@@ -25,6 +33,69 @@ pub fn advance(edit game: Game) {
   var rng = random.stream(game.seed, game.month)
   send_overture(edit game, edit rng)
   society.stir(edit game, edit rng)
+}
+
+// Whether the turn of a month has kept its hands off what's yours, and off a present that awaits
+// its answer, and has brought you only what a court may send.
+pub spec fn is_left_fairly(earlier: Game, game: Game, id: TreasureId) -> Bool {
+  (was, now) = (earlier.treasure(id), game.treasure(id))
+  now.traced == was.traced and match was.holder() {
+    :you => now == was
+    :dealer => now.holder() != :you
+    :court(court) => if game.relation(court).exchange is :they_owe(_) {
+      now.holder() == was.holder() and now.worth() == was.worth()
+    } else {
+      now.holder() != :you or (may_send_you(court, was) and now.worth() == was.worth())
+    }
+  }
+}
+
+// Whether a court that owed you an answer still owes the same, or has answered now that it's due.
+pub spec fn keeps_its_word(earlier: Game, game: Game, court: Court) -> Bool {
+  exchange = game.relation(court).exchange
+  match earlier.relation(court).exchange {
+    :they_owe(debt) if game.month < debt.due => exchange == :they_owe(debt)
+    :they_owe(debt) => exchange is not :they_owe(_) and has_answered(earlier, game, court, debt)
+    else => exchange is not :they_owe(_)
+  }
+}
+
+// Whether the only treasures to have changed are presents to you, from courts that owe you nothing
+// more.
+spec fn only_brings_presents(earlier: Game, game: Game) -> Bool {
+  game.offenses == earlier.offenses and every id: TreasureId {
+    (was, now) = (earlier.treasure(id), game.treasure(id))
+    now == was
+      or (was.holder() is :court(court)
+        and may_send_you(court, was)
+        and game.relation(court).exchange is not :they_owe(_)
+        and now.holder() == :you
+        and now == Treasure { ..was, history: now.history })
+  }
+}
+
+fn settle_all(edit game: Game) {
+  claim all_is_told(old game, game) and only_brings_presents(old game, game)
+  claim every court: Court { keeps_its_word(old game, game, court) }
+
+  for at, court in Court.all {
+    invariant all_is_told(old game, game) and only_brings_presents(old game, game)
+    invariant every other: Court {
+      if Int(other) < at {
+        keeps_its_word(old game, game, other)
+      } else {
+        is_untouched(old game, game, other)
+      }
+    }
+
+    settle(edit game, court)
+  }
+}
+
+spec fn is_untouched(earlier: Game, game: Game, court: Court) -> Bool {
+  game.relation(court) == earlier.relation(court) and every id: TreasureId {
+    earlier.treasure(id).holder() != :court(court) or game.treasure(id) == earlier.treasure(id)
+  }
 }
 
 // A court's answer comes at the start of the month that it's due, and yours may take all of it.
@@ -37,6 +108,10 @@ fn settle(edit game: Game, court: Court) {
   claim if before.exchange is :they_owe(debt) {
     (game.relation(court).exchange == :settled) == (game.month >= debt.due)
   }
+
+  claim all_is_told(old game, game) and only_brings_presents(old game, game)
+  claim keeps_its_word(old game, game, court)
+  claim every other: Court { other == court or is_untouched(old game, game, other) }
 
   match game.relation(court).exchange {
     :they_owe(debt) if game.month >= debt.due => {
@@ -58,12 +133,19 @@ fn settle(edit game: Game, court: Court) {
 
 // Credit can arrive with the very last post, when you've no move left to spend it.
 fn sign_on_the_quay(edit game: Game) {
+  claim succeeds and identical(game, Game { ..old game, relations: game.relations })
+  claim every court: Court {
+    game.relation(court).exchange == (old game).relation(court).exchange
+  }
+
   for court in Court.all {
     if treaties.can_sign(game, court) { treaties.sign(edit game, court) }
   }
 }
 
 fn collect_income(edit game: Game) {
+  claim all_is_told(old game, game)
+
   income = treaties.income(game)
   if income == 0 { return }
   game.purse += income
@@ -73,6 +155,12 @@ fn collect_income(edit game: Game) {
 // Now and then a court sends a present unasked. One always does if you've no treasure left and
 // none on its way, so that no mistake ends the game.
 fn send_overture(edit game: Game, edit rng: Rng) {
+  claim all_is_told(old game, game) and only_brings_presents(old game, game)
+  claim every each: Court {
+    (was, now) = ((old game).relation(each).exchange, game.relation(each).exchange)
+    now == was or (was == :settled and now is :you_owe(_))
+  }
+
   due = game.month + months_to_answer - 1
   is_destitute = game.fortune() == game.purse
   if due > last_month or not (is_destitute or rng.chance(0.35)) { return }

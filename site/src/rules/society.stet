@@ -85,6 +85,7 @@ fn hold_a_dinner(edit game: Game, edit rng: Rng) {
   game.treasures.show(centerpiece.id, first)
   game.treasures.show(centerpiece.id, second)
   game.report(:dinner(host, [first, second], material_of(centerpiece.id)))
+  proof gossip.dinner_is_told(old game, game, centerpiece.id, host, [first, second])
 }
 
 fn sell_from_the_window(edit game: Game, edit rng: Rng) {
