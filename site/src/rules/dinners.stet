@@ -33,6 +33,8 @@ pub fn host(edit game: Game, centerpiece: TreasureId, guests: [Court]) {
       and game.relation(court).has_treaty == (old game).relation(court).has_treaty
   }
 
+  claim if fails { identical(game, old game) } else { game.purse <= old game.purse }
+
   // The centerpiece is seen by all who were invited and by nobody else, and nothing else is seen.
   claim if succeeds {
     (old game).is_yours(centerpiece)

@@ -12,7 +12,7 @@ pub const treaties_wanted = 5
 pub type Crowns = Int where it >= 0
 
 // A present that's still to be answered, with its `worth` and `esteem` on the day it was given.
-pub data Debt { treasure: TreasureId, worth: Int, esteem: Int, due: Int }
+pub data Debt { treasure: TreasureId, worth: Crowns, esteem: Crowns, due: Int }
 
 pub type Exchange = settled | they_owe(Debt) | you_owe(Debt)
 

@@ -20,6 +20,7 @@ pub fn advance(edit game: Game) {
   claim gossip.matches_histories(old game, game)
   claim every id: TreasureId { is_left_fairly(old game, game, id) }
   claim every court: Court { keeps_its_word(old game, game, court) }
+  claim every court: Court { keeps_its_regard(old game, game, court) }
 
   game.fortunes.push(game.fortune())
   game.month += 1
@@ -60,8 +61,15 @@ pub spec fn keeps_its_word(earlier: Game, game: Game, court: Court) -> Bool {
   }
 }
 
-// Whether the only treasures to have changed are presents to you, from courts that owe you nothing
-// more.
+// Whether a court has kept its treaty, and taken no credit except for a new one or for neglect.
+pub spec fn keeps_its_regard(earlier: Game, game: Game, court: Court) -> Bool {
+  (was, now) = (earlier.relation(court), game.relation(court))
+  is_neglected = was.exchange is :you_owe(debt) and game.month > debt.due
+  spent = if now.has_treaty and not was.has_treaty { court.pride.treaty_price } else { 0 }
+  (now.has_treaty or not was.has_treaty) and (is_neglected or now.credit >= was.credit - spent)
+}
+
+// Whether all that has changed among the treasures is that courts have sent you some.
 spec fn only_brings_presents(earlier: Game, game: Game) -> Bool {
   game.offenses == earlier.offenses and every id: TreasureId {
     (was, now) = (earlier.treasure(id), game.treasure(id))
@@ -77,8 +85,10 @@ spec fn only_brings_presents(earlier: Game, game: Game) -> Bool {
 fn settle_all(edit game: Game) {
   claim all_is_told(old game, game) and only_brings_presents(old game, game)
   claim every court: Court { keeps_its_word(old game, game, court) }
+  claim every court: Court { keeps_its_regard(old game, game, court) }
 
   for at, court in Court.all {
+    invariant every other: Court { keeps_its_regard(old game, game, other) }
     invariant all_is_told(old game, game) and only_brings_presents(old game, game)
     invariant every other: Court {
       if Int(other) < at {
@@ -110,7 +120,7 @@ fn settle(edit game: Game, court: Court) {
   }
 
   claim all_is_told(old game, game) and only_brings_presents(old game, game)
-  claim keeps_its_word(old game, game, court)
+  claim keeps_its_word(old game, game, court) and keeps_its_regard(old game, game, court)
   claim every other: Court { other == court or is_untouched(old game, game, other) }
 
   match game.relation(court).exchange {
@@ -134,6 +144,7 @@ fn settle(edit game: Game, court: Court) {
 // Credit can arrive with the very last post, when you've no move left to spend it.
 fn sign_on_the_quay(edit game: Game) {
   claim succeeds and identical(game, Game { ..old game, relations: game.relations })
+  claim every court: Court { treaties.spends_only_on_treaty(old game, game, court) }
   claim every court: Court {
     game.relation(court).exchange == (old game).relation(court).exchange
   }

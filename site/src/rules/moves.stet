@@ -4,6 +4,7 @@ import ./courts { Court }
 import ./dinners
 import ./game { Game, Refusal }
 import ./gifts
+import ./gossip
 import ./months
 import ./secretary
 import ./shop
@@ -26,8 +27,32 @@ pub data Diary { seed: u32 = 0, moves: List<Move> = [] }
 pub Move is Json
 pub Diary is Json
 
+// The page changes the game in no other way, so these claims cover a move that's added later too.
 pub fn play(edit game: Game, move: Move) {
   claim if fails { identical(game, old game) }
+  claim if (old game).is_over() { fails } else { succeeds or not is_always_open(old game, move) }
+  claim if succeeds {
+    game.month == old game.month + (if move == :end_month { 1 } else { 0 })
+  }
+
+  claim if succeeds { is_recorded(old game, game, move) }
+
+  // Only a regift offends.
+  claim if succeeds {
+    game.offenses == old game.offenses + (if is_regift(old game, move) { 1 } else { 0 })
+  }
+
+  claim every court: Court { takes_no_other_offense(old game, game, move, court) }
+
+  // A treasure of yours stays just as it is until you do something with it.
+  claim every id: TreasureId {
+    if (old game).is_yours(id) and subject(move) != id {
+      game.treasure(id) == (old game).treasure(id)
+    }
+  }
+
+  // Only a sale or the month's income brings money.
+  claim move is :sell(_) | :end_month or game.purse <= old game.purse
 
   if game.is_over() { fail Refusal.posting_is_over }
   match move {
@@ -40,6 +65,59 @@ pub fn play(edit game: Game, move: Move) {
     :dine(id, guests) => dinners.host(edit game, id, guests)
     :sign(court) => treaties.sign(edit game, court)
     :end_month => months.advance(edit game)
+  }
+}
+
+// The moves that cost no money or credit, and so can't be refused.
+spec fn is_always_open(game: Game, move: Move) -> Bool {
+  match move {
+    :give(id, court) => game.is_yours(id) and game.relation(court).exchange == :settled
+    :sell(id) => game.is_yours(id)
+    :end_month => true
+    else => false
+  }
+}
+
+// Whether the histories have gained just what happened in this move, under the right month.
+spec fn is_recorded(earlier: Game, game: Game, move: Move) -> Bool {
+  (was, now) = (earlier.treasures, game.treasures)
+  match move {
+    :give(id, court) => now.records_handover(was, id, :you, :court(court), earlier.month)
+    :sell(id) => now.records_handover(was, id, :you, :dealer, earlier.month)
+    :buy(id) => now.records_handover(was, id, :dealer, :you, earlier.month)
+    :dine(id, guests) => {
+      earlier.is_yours(id)
+        and now.get(id).history.adds_guests(was.get(id).history, guests)
+        and now.differs_only_in(was, id)
+    }
+    :end_month => gossip.matches_histories(earlier, game)
+    else => every id: TreasureId { now.get(id).history == was.get(id).history }
+  }
+}
+
+spec fn is_regift(game: Game, move: Move) -> Bool {
+  move is :give(id, court) and any stay in game.treasure(id).history.stays {
+    stay.holder == :court(court) or stay.guests.has(court)
+  }
+}
+
+// Whether a court has kept its treaty, and taken credit only for a regift, a treaty or neglect.
+spec fn takes_no_other_offense(earlier: Game, game: Game, move: Move, court: Court) -> Bool {
+  (was, now) = (earlier.relation(court), game.relation(court))
+  match move {
+    :give(_, receiver) if receiver == court and is_regift(earlier, move) =>
+      now.has_treaty == was.has_treaty
+    :sign(signer) if signer == court => treaties.spends_only_on_treaty(earlier, game, court)
+    :end_month => months.keeps_its_regard(earlier, game, court)
+    else => now.has_treaty == was.has_treaty and now.credit >= was.credit
+  }
+}
+
+spec fn subject(move: Move) -> TreasureId? {
+  match move {
+    :give(id, _) | :engrave(id, _) | :dine(id, _) => some(id)
+    :sell(id) | :buy(id) | :repair(id) | :inquire(id) => some(id)
+    :sign(_) | :end_month => none
   }
 }
 

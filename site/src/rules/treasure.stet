@@ -33,7 +33,12 @@ pub fn Treasure.name(self) -> Text { name_of(@id) }
 
 pub fn Treasure.holder(self) -> Holder { @history.holder() }
 
-pub fn Treasure.worth(self) -> Int { @full_worth * @condition.percent / 100 }
+pub fn Treasure.worth(self) -> Int {
+  claim 0 <= result <= @full_worth
+  claim if @condition == :perfect { result == @full_worth }
+
+  @full_worth * @condition.percent / 100
+}
 
 // Why a court thinks more or less of a treasure than the market does.
 pub table Opinion | percent: Int {

@@ -36,6 +36,15 @@ pub fn sign(edit game: Game, court: Court) {
   relation.has_treaty = true
 }
 
+// Whether a court is as it was, or else has signed its treaty for exactly the price.
+pub spec fn spends_only_on_treaty(earlier: Game, game: Game, court: Court) -> Bool {
+  (was, now) = (earlier.relation(court), game.relation(court))
+  now == was
+    or (not was.has_treaty
+      and now.has_treaty
+      and now.credit == was.credit - court.pride.treaty_price)
+}
+
 // A treaty pays nothing while your credit with its court is below zero.
 pub fn income(game: Game) -> Int {
   Court.all
