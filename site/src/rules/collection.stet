@@ -12,6 +12,8 @@ pub type Collection { pub readonly items: List<Treasure> }
 
 // `origin` gives a treasure's first holder and its worth.
 pub fn Collection.new(origin: fn(TreasureId) -> (Holder, Size)) -> Collection {
+  claim result.is_dated_up_to(0)
+
   var items = List<Treasure>()
   for id in 0..treasure_count {
     (holder, full_worth) = origin(id)
@@ -89,6 +91,16 @@ pub spec fn Collection.records_handover(
     and @get(id).history.adds_stay(earlier.get(id).history, to, month)
     and @get(id).worth() == earlier.get(id).worth()
     and @differs_only_in(earlier, id)
+}
+
+// Whether no history has a date that's after this month, or before an earlier holder's.
+pub spec fn Collection.is_dated_up_to(self, month: Int) -> Bool {
+  every id: TreasureId {
+    stays = @get(id).history.stays
+    every at, stay in stays {
+      stay.since <= month and (at == 0 or stays[at - 1].since <= stay.since)
+    }
+  }
 }
 
 pub spec fn Collection.continues(self, earlier: Collection) -> Bool {

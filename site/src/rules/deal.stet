@@ -15,6 +15,8 @@ const dealer_rungs = [24, 32, 44, 60, 100]
 const vase_worths = [24, 20, 40]
 
 pub fn deal(edit rng: Rng) -> Collection {
+  claim result.is_dated_up_to(0)
+
   var lots = List<(Holder, Size)>()
   for court in Court.all {
     for rung in court_rungs {
@@ -45,6 +47,8 @@ fn route_to(holder: Holder, edit rng: Rng) -> List<Holder> {
 }
 
 fn follow(edit treasures: Collection, id: TreasureId, route: [Holder], edit rng: Rng) {
+  claim if (old treasures).is_dated_up_to(0) { treasures.is_dated_up_to(0) }
+
   for step, holder in route {
     if step > 0 {
       treasures.hand_over(id, treasures.get(id).holder(), holder, 0)

@@ -82,3 +82,17 @@ pub fn Game.pay(edit self, price: Int) {
 pub fn Game.cupboard(self) -> List<Treasure> {
   @treasures.held_by(:you).sorted_by(item => item.history.latest().since)
 }
+
+// Each present that awaits an answer is still with its court, and is really worth what's recorded.
+pub spec fn Game.debts_are_true(self) -> Bool {
+  every court: Court {
+    if @relation(court).exchange is :they_owe(debt) {
+      stay = @treasure(debt.treasure).history.latest()
+      stay.holder == :court(court)
+        and stay.giver == :you
+        and debt.worth == @treasure(debt.treasure).worth()
+        and debt.due == stay.since + court.delay
+        and @month < debt.due
+    }
+  }
+}

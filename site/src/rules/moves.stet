@@ -37,6 +37,11 @@ pub fn play(edit game: Game, move: Move) {
 
   claim if succeeds { is_recorded(old game, game, move) }
 
+  claim if (old game).debts_are_true() { game.debts_are_true() }
+  claim if (old game.treasures).is_dated_up_to(old game.month) {
+    game.treasures.is_dated_up_to(game.month)
+  }
+
   // Only a regift offends.
   claim if succeeds {
     game.offenses == old game.offenses + (if is_regift(old game, move) { 1 } else { 0 })
@@ -123,6 +128,8 @@ spec fn subject(move: Move) -> TreasureId? {
 
 // A diary that was edited by hand may have moves that the rules refuse, and those are passed over.
 pub fn Diary.replay(self) -> Game {
+  claim result.debts_are_true() and result.treasures.is_dated_up_to(result.month)
+
   var game = Game(@seed)
   for move in @moves {
     play(edit game, move) catch Refusal(_) { continue }
