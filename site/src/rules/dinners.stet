@@ -43,6 +43,10 @@ pub fn host(edit game: Game, centerpiece: TreasureId, guests: [Court]) {
       and game.treasures.differs_only_in(old game.treasures, centerpiece)
   }
 
+  claim if succeeds {
+    game.treasure(centerpiece).traced == (old game).treasure(centerpiece).history.stays.size
+  }
+
   if not game.is_yours(centerpiece) { fail Refusal.not_yours }
   if game.has_dined { fail Refusal.once_a_month }
   seated = Court.all.filter(court => guests.has(court))

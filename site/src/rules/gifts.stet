@@ -65,6 +65,10 @@ pub fn give(edit game: Game, id: TreasureId, court: Court) -> Reception {
       and owed.due == old game.month + court.delay
   }
 
+  claim if succeeds {
+    game.treasure(id).traced == (if has_owned_or_seen { past.size } else { given.traced })
+  }
+
   claim if fails { identical(game, old game) }
 
   var reception = hoped_reception(game, id, court)

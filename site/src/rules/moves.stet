@@ -56,6 +56,14 @@ pub fn play(edit game: Game, move: Move) {
     }
   }
 
+  // Gaps are filled only by an inquiry, a dinner or an offense, and only in the history so far.
+  claim every id: TreasureId {
+    (was, now) = ((old game).treasure(id), game.treasure(id))
+    tells_all = move is :inquire(_) | :dine(_, _) or is_regift(old game, move)
+    now.traced == was.traced
+      or (tells_all and subject(move) == id and now.traced == was.history.stays.size)
+  }
+
   // Only a sale or the month's income brings money.
   claim move is :sell(_) | :end_month or game.purse <= old game.purse
 

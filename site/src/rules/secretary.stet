@@ -21,6 +21,19 @@ fn knows_holder(item: Treasure, at: Int) -> Bool {
 pub data KnownStay { holder: Holder?, since: Int, guests: List<Court?> }
 
 pub fn known_stays(item: Treasure) -> List<KnownStay> {
+  // Every stay is listed under its own date, and a name is either right or left out. None is left
+  // out of a stay that has been traced.
+  claim result.size == item.history.stays.size
+  claim every at, stay in item.history.stays {
+    shown = result[at]
+    shown.since == stay.since
+      and (shown.holder == stay.holder or (shown.holder is none and at >= item.traced))
+      and shown.guests.size == stay.guests.size
+      and every seat, guest in stay.guests {
+        shown.guests[seat] == guest or (shown.guests[seat] is none and at >= item.traced)
+      }
+  }
+
   List.filled_by(item.history.stays.size, at => {
     stay = item.history.stays[at]
     KnownStay {
@@ -61,6 +74,9 @@ pub fn advice(item: Treasure, court: Court) -> Advice {
 
   claim if item.traced == item.history.stays.size { result != :unsure }
 
+  // It's just what you could work out from the history that you're shown.
+  claim result == reading(known_stays(item), court)
+
   for at, stay in item.history.stays {
     if knows_holder(item, at) and stay.holder == :court(court) { return :owned_it }
   }
@@ -75,6 +91,12 @@ pub fn advice(item: Treasure, court: Court) -> Advice {
   }
 
   :safe
+}
+
+spec fn reading(shown: [KnownStay], court: Court) -> Advice {
+  if any stay in shown { stay.holder == some(Holder.court(court)) } { return :owned_it }
+  if any stay in shown { stay.guests.has(some(court)) } { return :saw_it }
+  if any stay in shown { stay.holder is none or stay.guests.has(none) } { :unsure } else { :safe }
 }
 
 pub fn inquire(edit game: Game, id: TreasureId) {

@@ -30,3 +30,24 @@ test "the secretary traces one treasure a month" {
   expect inquire(edit game, jade_clock) fails Refusal.already_done
   expect inquire(edit game, gold_saber) fails Refusal.once_a_month
 }
+
+test "tracing tells nothing of where a treasure goes afterward" {
+  var game = with_secrets()
+  inquire(edit game, jade_clock)
+  for court in [Court.serenza, :zaffara, :borovia] {
+    game.treasures.hand_over(jade_clock, game.treasure(jade_clock).holder(), :court(court), 3)
+  }
+
+  game.treasures.show(jade_clock, :dunmarrow)
+  game.treasures.hand_over(jade_clock, :court(:borovia), :you, 4)
+
+  clock = game.treasure(jade_clock)
+  expect known_stays(clock)[3..] == [
+    KnownStay { holder: :court(:serenza), since: 3, guests: [] },
+    KnownStay { holder: none, since: 3, guests: [] },
+    KnownStay { holder: :court(:borovia), since: 3, guests: [none] },
+    KnownStay { holder: :you, since: 4, guests: [] },
+  ]
+  expect Court.all.filter(court => advice(clock, court) == :unsure)
+    == [:dunmarrow, :hochstolz, :zaffara]
+}

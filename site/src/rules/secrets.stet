@@ -1,0 +1,62 @@
+// Proofs that nothing you're told about a treasure depends on the names in its history's gaps.
+import ./courts { Court }
+import ./dinners
+import ./game { Game, Refusal }
+import ./gifts { Reception }
+import ./secretary { advice, has_gaps, known_stays }
+import ./treasure { Treasure, TreasureId }
+
+// What's secret is said afresh here, so that a slip in the secretary's code isn't shared.
+spec fn has_secret_guests(item: Treasure, at: Int) -> Bool {
+  0 <= at < item.history.stays.size and at >= item.traced and item.history.stays[at].holder != :you
+}
+
+spec fn has_secret_holder(item: Treasure, at: Int) -> Bool {
+  stays = item.history.stays
+  has_secret_guests(item, at)
+    and stays[at].holder is :court(_)
+    and (at == 0 or stays[at - 1].holder != :you)
+    and (at == stays.size - 1 or stays[at + 1].holder != :you)
+}
+
+spec fn differ_only_in_secrets(a: Treasure, b: Treasure) -> Bool {
+  a == Treasure { ..b, history: a.history }
+    and a.history.stays.size == b.history.stays.size
+    and every at, stay in a.history.stays {
+      other = b.history.stays[at]
+      stay.since == other.since
+        and stay.guests.size == other.guests.size
+        and (stay.guests == other.guests or has_secret_guests(a, at))
+        and (stay.holder == other.holder
+          or (has_secret_holder(a, at) and other.holder is :court(_)))
+    }
+}
+
+pub proof fn the_secretary_keeps_secrets(a: Treasure, b: Treasure, court: Court) {
+  require differ_only_in_secrets(a, b)
+
+  claim known_stays(a) == known_stays(b)
+  claim has_gaps(a) == has_gaps(b)
+  claim advice(a, court) == advice(b, court)
+}
+
+pub proof fn invitations_keep_secrets(a: Treasure, b: Treasure, guest: Court) {
+  require differ_only_in_secrets(a, b) and a.holder() == :you
+
+  claim dinners.reaction(a, guest) == dinners.reaction(b, guest)
+  claim dinners.credit_from(a, guest) == dinners.credit_from(b, guest)
+}
+
+// A refusal could give a secret away too.
+type Forecast = accepted(Reception) | refused(Refusal)
+
+fn forecast(game: Game, id: TreasureId, court: Court) -> Forecast {
+  :accepted(gifts.hoped_reception(game, id, court) catch refusal { return :refused(refusal) })
+}
+
+pub proof fn forecasts_keep_secrets(a: Game, b: Game, id: TreasureId, court: Court) {
+  require a.relations == b.relations and differ_only_in_secrets(a.treasure(id), b.treasure(id))
+
+  claim forecast(a, id, court) == forecast(b, id, court)
+  claim gifts.offense_cost(a, court) == gifts.offense_cost(b, court)
+}
