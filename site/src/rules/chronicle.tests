@@ -40,6 +40,7 @@ fn audit(diary: Diary) {
     expect handovers.all(handover => handover.month == month)
     audit_handovers(handovers, move, heard)
     audit_sightings(sightings, move, heard, game)
+    for news in heard { audit_letter(news, before, game) }
   }
 }
 
@@ -125,5 +126,23 @@ fn audit_sightings(sightings: [Sighting], move: Move, heard: [News], game: Game)
     expect stays.any(stay => stay.holder == :court(host) and guests.all(it => stay.guests.has(it)))
   } else {
     expect sightings.is_empty()
+  }
+}
+
+fn audit_letter(news: News, before: Game, game: Game) {
+  if news is :answered(_, yours, theirs) {
+    expect game.treasure(theirs).worth() > before.treasure(yours).worth()
+  }
+
+  if news is :overture(court, theirs, due) {
+    :you_owe(debt) = game.relation(court).exchange else panic("an unasked present needs an answer")
+    expect (debt.treasure, debt.worth) == (theirs, game.treasure(theirs).worth())
+    expect debt.due == due and due == game.month + 3
+  }
+
+  // You've never given it to this court, however long ago.
+  if news is :answered(court, _, theirs) | :overture(court, theirs, _) {
+    stays = game.treasure(theirs).history.stays
+    expect not stays.any(stay => stay.holder == :court(court) and stay.giver == :you)
   }
 }

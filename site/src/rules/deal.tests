@@ -14,3 +14,10 @@ test "each court starts with seven treasures, and the dealer with five damaged o
   for court in Court.all { expect treasures.held_by(:court(court)).size == 7 }
   expect treasures.held_by(:dealer).count(item => item.condition != :perfect) == 5
 }
+
+test "every past is dated before you came, and none of it has been traced" (seed: u32) {
+  var rng = random.new(seed)
+  for item in deal(edit rng).items {
+    expect item.traced == 0 and item.history.stays.all(stay => stay.since == 0)
+  }
+}

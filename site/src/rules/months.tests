@@ -42,6 +42,16 @@ test "an empty cupboard brings a present" (seed: u32) {
   expect game.relations.count(it => it.exchange is :you_owe(debt) and debt.due == 5) == 1
 }
 
+test "an empty cupboard brings a present in any month but the last three" (seed: u32) {
+  var game = Game(seed)
+  for vase in your_vases { shop.sell(edit game, vase) }
+  for month in 20..=24 {
+    var later = Game { ..game, month: month - 1 }
+    advance(edit later)
+    expect later.cupboard().size == if month <= 21 { 1 } else { 0 }
+  }
+}
+
 test "credit that comes with the last post still buys its treaty" {
   var game = scene([])
   game.month = last_month
