@@ -140,13 +140,5 @@ pub proof fn dinner_is_told(
       + [Report { month: game.month, news: :dinner(host, guests, material_of(id)) }]
   claim all_is_told(earlier, game)
 
-  prove game.reports[earlier.reports.size].news == :dinner(host, guests, material_of(id))
-  prove every guest in guests {
-    tells_of_guest(game.reports, game.month, id, :court(host), guest)
-  }
-
-  prove game.treasure(id).history.latest().holder == :court(host)
   prove was_shown(game.treasures, id, host, guests)
-  prove new_guests_are_told(earlier, game)
-  prove new_reports_are_true(earlier, game)
 }
