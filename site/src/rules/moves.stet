@@ -35,11 +35,21 @@ pub fn play(edit game: Game, move: Move) {
     game.month == old game.month + (if move == :end_month { 1 } else { 0 })
   }
 
+  // The histories gain just what happened, and their dates stay in order.
   claim if succeeds { is_recorded(old game, game, move) }
-
-  claim if (old game).debts_are_true() { game.debts_are_true() }
   claim if (old game.treasures).is_dated_up_to(old game.month) {
     game.treasures.is_dated_up_to(game.month)
+  }
+
+  // A court owes you an answer to your present's real worth until it's due, and then gives it.
+  claim if (old game).debts_are_true() { game.debts_are_true() }
+  claim every court: Court {
+    exchange = (old game).relation(court).exchange
+    if succeeds and move == :end_month {
+      months.keeps_its_word(old game, game, court)
+    } else {
+      exchange is not :they_owe(_) or game.relation(court).exchange == exchange
+    }
   }
 
   // Only a regift offends.
@@ -81,7 +91,7 @@ pub fn play(edit game: Game, move: Move) {
   }
 }
 
-// The moves that cost no money or credit, and so can't be refused.
+// The moves that are never refused while the posting lasts.
 spec fn is_always_open(game: Game, move: Move) -> Bool {
   match move {
     :give(id, court) => game.is_yours(id) and game.relation(court).exchange == :settled
@@ -146,7 +156,7 @@ pub fn Diary.replay(self) -> Game {
   game
 }
 
-// Nothing calls this. It makes the moves as the page does, to prove that they never make a profit.
+// This is here for its claim. It makes the moves as the page does, and they never make a profit.
 pub fn selling_back_never_pays(
   edit game: Game,
   id: TreasureId,

@@ -9,7 +9,7 @@ const presents_a_month = 3
 const dealer_stock = 5
 
 // Nothing here is taken from you, or from a court that owes you an answer.
-pub spec fn is_free_to_give(game: Game, holder: Holder) -> Bool {
+spec fn is_free_to_give(game: Game, holder: Holder) -> Bool {
   match holder {
     :you => false
     :dealer => true
