@@ -35,8 +35,9 @@ pub fn play(edit game: Game, move: Move) {
     game.month == old game.month + (if move == :end_month { 1 } else { 0 })
   }
 
-  // The histories gain just what happened, and their dates stay in order.
+  // The histories and the news gain just what happened, and the dates stay in order.
   claim if succeeds { is_recorded(old game, game, move) }
+  claim move == :end_month or game.reports == old game.reports
   claim if (old game.treasures).is_dated_up_to(old game.month) {
     game.treasures.is_dated_up_to(game.month)
   }
