@@ -34,6 +34,7 @@ pub fn host(edit game: Game, centerpiece: TreasureId, guests: [Court]) {
   }
 
   claim if fails { identical(game, old game) } else { game.purse <= old game.purse }
+  claim if (old game).debts_are_true() { game.debts_are_true() }
 
   // The centerpiece is seen by all who were invited and by nobody else, and nothing else is seen.
   claim if succeeds {

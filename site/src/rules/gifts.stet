@@ -70,6 +70,7 @@ pub fn give(edit game: Game, id: TreasureId, court: Court) -> Reception {
   }
 
   claim if fails { identical(game, old game) }
+  claim if (old game).debts_are_true() { game.debts_are_true() }
 
   var reception = hoped_reception(game, id, court)
   present = game.treasure(id)

@@ -18,6 +18,7 @@ pub fn advance(edit game: Game) {
   claim succeeds
   claim game.month == old game.month + 1 and game.offenses == old game.offenses
   claim gossip.matches_histories(old game, game)
+  claim if (old game).debts_are_true() { game.debts_are_true() }
   claim every id: TreasureId { is_left_fairly(old game, game, id) }
   claim every court: Court { keeps_its_word(old game, game, court) }
   claim every court: Court { keeps_its_regard(old game, game, court) }
