@@ -1,3 +1,4 @@
+import json
 import test_tabs { css, open_tab }
 import ./visits { open_game, opening }
 
@@ -10,4 +11,17 @@ test "agreeing to end a month that another tab has ended doesn't end the next on
   second.click("Let it end")
   if first.is_visible("Let it end") { first.click("Let it end") }
   expect first.texts(css("#date")) == ["September 1784"]
+}
+
+test "every question goes when another tab changes the game" (later: List<Move>, seed: u32) {
+  set_time_limit(120s)
+  tab = open_game(moves: opening(5))
+  tab.click("Porcelain Fan")
+  tab.click(each("Next month", "Sell for 28", "Start over"))
+  expect tab.count(css("dialog")) == 1
+
+  played_on = Diary { seed: 1, moves: opening(5) + [:inquire(visits.jade_goblet)] + later }
+  other = json.encode(each(played_on, Diary { seed }))
+  tab.store(:local, "diary", other)
+  expect tab.count(css("dialog")) == 0 and tab.stored(:local, "diary") == other
 }
