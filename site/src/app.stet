@@ -13,6 +13,9 @@ import ./views/post { Post }
 import ./views/register { Register }
 import ./views/square { Square }
 
+// No question outlasts the game that it was asked about.
+claim never uses dialog.confirm except [state.confirm]
+
 view Page() {
   <div class="page light">
     <Masthead/>
@@ -52,9 +55,9 @@ view Footer() {
 
 fn resign() {
   detail = "This game will be lost, and the treasures dealt afresh."
-  if await dialog.confirm(
+  if await state.confirm(
     "Resign your post?",
-    detail: detail,
+    detail,
     accept: "Resign",
     decline: "Stay on",
     is_destructive: true,

@@ -1,5 +1,6 @@
 // The game in progress, and what you're looking at.
 import storage
+import widgets/dialog
 import ./rules/courts { Court }
 import ./rules/gifts { Reception }
 import ./rules/moves { Diary, Move }
@@ -28,6 +29,30 @@ pub fn toggle_pick(id: TreasureId) {
 pub fn enter(place: Place) { @room = place }
 
 pub fn leave() { @room = none }
+
+// A question is about the game as it stands, so it's withdrawn if another tab changes that.
+pub fn confirm(
+  title: Str,
+  detail: Str,
+  accept: Str? = none,
+  decline: Str? = none,
+  is_destructive: Bool = false,
+) -> Bool {
+  asked_about = @saved.value
+  await race(
+    () => await dialog.confirm(
+      title,
+      detail: detail,
+      accept: accept,
+      decline: decline,
+      is_destructive: is_destructive,
+    ),
+    () => {
+      await until @saved.value != asked_about
+      false
+    },
+  )
+}
 
 // The move is tried on a copy first, so that one which is refused is never saved.
 pub fn try_play(move: Move) -> Bool {

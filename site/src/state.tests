@@ -13,15 +13,24 @@ test "agreeing to end a month that another tab has ended doesn't end the next on
   expect first.texts(css("#date")) == ["September 1784"]
 }
 
-test "every question goes when another tab changes the game" (later: List<Move>, seed: u32) {
+test "every question goes when another tab changes the game" {
   set_time_limit(120s)
   tab = open_game(moves: opening(5))
   tab.click("Porcelain Fan")
   tab.click(each("Next month", "Sell for 28", "Start over"))
   expect tab.count(css("dialog")) == 1
 
-  played_on = Diary { seed: 1, moves: opening(5) + [:inquire(visits.jade_goblet)] + later }
-  other = json.encode(each(played_on, Diary { seed }))
+  other = each(saves_from_another_tab(opening(5)))
   tab.store(:local, "diary", other)
   expect tab.count(css("dialog")) == 0 and tab.stored(:local, "diary") == other
+}
+
+// It has made a move, or ended the month, or got just as far in a new game.
+fn saves_from_another_tab(played: List<Move>) -> List<Text> {
+  diaries = [
+    Diary { seed: 1, moves: played + [:inquire(visits.jade_goblet)] },
+    Diary { seed: 1, moves: played + [:end_month] },
+    Diary { seed: 2, moves: played },
+  ]
+  diaries.map(diary => json.encode(diary))
 }

@@ -1,6 +1,5 @@
 // The treasure in your hand: its picture, its history, and what can be done with it.
 import icons { Icon }
-import widgets/dialog
 import ../art/treasure_art { TreasureArt }
 import ../rules/shop
 import ../rules/treasure { Treasure }
@@ -56,12 +55,7 @@ pub view Expense(verb: Str, price: Int, on.pay, ...button) {
 
 fn sell(item: Treasure) {
   offer = "Mrs. Magpie offers {words.crowns(shop.sale_price(item))}, and will sell it on."
-  if await dialog.confirm(
-    "Sell the {item.name()}?",
-    detail: offer,
-    accept: "Sell it",
-    decline: "Keep it",
-  ) {
+  if await state.confirm("Sell the {item.name()}?", offer, accept: "Sell it", decline: "Keep it") {
     state.play(:sell(item.id))
   }
 }

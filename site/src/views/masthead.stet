@@ -1,5 +1,4 @@
 // The title, the figures that you play by, and the button that turns the month.
-import widgets/dialog
 import ../rules/courts { Court }
 import ../rules/game { Game, last_month, treaties_wanted }
 import ../rules/months
@@ -47,12 +46,8 @@ action end_month() {
   losses = losses_at_month_end(state.game)
   if not losses.is_empty() {
     detail = losses.join(" ")
-    is_sure = await dialog.confirm(
-      "Let the month end?",
-      detail: detail,
-      accept: "Let it end",
-      decline: "Not yet",
-    )
+    is_sure =
+      await state.confirm("Let the month end?", detail, accept: "Let it end", decline: "Not yet")
     if not is_sure { return }
   }
 
