@@ -25,6 +25,14 @@ test "every question goes when another tab changes the game" {
   expect tab.count(css("dialog")) == 0 and tab.stored(:local, "diary") == other
 }
 
+// A tab that's frozen, or kept for the Back button, doesn't hear what other tabs save.
+test "an old ending doesn't erase a game that it never heard of" {
+  tab = open_game(moves: opening(24))
+  tab.store(:local, "diary", json.encode(Diary { seed: 5, moves: opening(2) }), is_heard: false)
+  tab.click("Accept another posting")
+  expect tab.texts(css("#date")) == ["May 1784"]
+}
+
 // It has made a move, or ended the month, or got just as far in a new game.
 fn saves_from_another_tab(played: List<Move>) -> List<Text> {
   diaries = [
