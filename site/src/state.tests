@@ -33,6 +33,31 @@ test "an old ending doesn't erase a game that it never heard of" {
   expect tab.texts(css("#date")) == ["May 1784"]
 }
 
+const ways_to_change_the_game: List<List<Text>> = [
+  ["Next month"],
+  ["Start over", "Resign"],
+  ["Porcelain Fan", "Sell for 28", "Sell it"],
+  ["Porcelain Fan", "Have it traced"],
+  ["Porcelain Fan", "Aurelle", "Risk it"],
+  ["Porcelain Fan", "Aurelle", "Engrave their arms for 8"],
+  ["Porcelain Fan", "Your embassy", "Invite Tulpen", "Serve dinner for 10"],
+  ["Jade Goblet", "Repair for 5"],
+  ["Magpie’s shop", "Porcelain Vase", "Buy for 12"],
+]
+
+test "no control changes a game that its tab hasn't shown, and the tab catches up instead" {
+  set_time_limit(120s)
+  played = opening(3) + [:sell(visits.amethyst_songbird)]
+  tab = open_game(moves: played)
+  other = each(saves_from_another_tab(played))
+  tab.store(:local, "diary", other, is_heard: false)
+
+  for control in each(ways_to_change_the_game) { tab.click(control) }
+  expect tab.stored(:local, "diary") == other
+  expect tab.count(css("dialog")) == 0
+  expect tab.texts(css("main")) == open_tab("/").texts(css("main"))
+}
+
 // It has made a move, or ended the month, or got just as far in a new game.
 fn saves_from_another_tab(played: List<Move>) -> List<Text> {
   diaries = [
