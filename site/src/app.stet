@@ -16,6 +16,9 @@ import ./views/square { Square }
 // No question outlasts the game that it was asked about.
 claim never uses dialog.confirm except [state.confirm]
 
+// Nothing is saved over a game that this tab hasn't shown.
+claim never uses Storage.set except [state.save]
+
 view Page() {
   <div class="page light">
     <Masthead/>

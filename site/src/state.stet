@@ -54,12 +54,22 @@ pub fn confirm(
   )
 }
 
+// Replaces the game that this tab shows, and no other. A tab that was frozen may have missed
+// another's saves, and then this only catches it up, and returns false.
+fn save(next: Diary) -> Bool {
+  shown = @saved.value
+  @saved.change(diary => {
+    if diary != shown { return false }
+    diary = next
+    true
+  })
+}
+
 // The move is tried on a copy first, so that one which is refused is never saved.
 pub fn try_play(move: Move) -> Bool {
   var trial = copy @game
   moves.play(edit trial, move) catch _ { return false }
-  @saved.change(diary => diary.moves.push(move))
-  true
+  save(Diary { ..@saved.value, moves: @saved.value.moves + [move] })
 }
 
 pub fn play(move: Move) { _ = try_play(move) }
@@ -78,7 +88,7 @@ pub fn end_month() {
 }
 
 pub fn start_over() {
-  @saved.set(new_diary())
+  _ = save(new_diary())
   put_everything_down()
 }
 
