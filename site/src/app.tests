@@ -1,4 +1,4 @@
-import test_tabs { css, open_tab, wait }
+import test_tabs { css, open_tab, role, wait }
 import ./visits { open_game, opening }
 
 with test_tabs
@@ -62,6 +62,13 @@ test "a damaged save gives a new game" {
   )
   tab.reload()
   expect tab.count(css("#cupboard .piece")) == 3 and tab.texts(css("#purse")) == ["0"]
+}
+
+test "you're told when your save can't be read" {
+  tab = open_tab("/")
+  tab.store(:local, "diary", `{"seed":5,"moves":["end_month","end_mo`)
+  tab.reload()
+  expect tab.texts(role(:alert)) == ["Your saved game couldn’t be read, so this is a new one."]
 }
 
 test "the game goes on when it can't be saved" {
