@@ -4,6 +4,8 @@
 /* Stet's own parts are printed on the same paper. */
 .page { --background: var(--paper); --card: var(--paper); --popover: var(--paper); --border: var(--rule) }
 
+.page > .note { margin-bottom: 12px }
+
 main {
   display: grid;
   grid-template-columns: minmax(0, 1fr) 340px;

@@ -22,6 +22,9 @@ claim never uses Storage.set except [state.save]
 view Page() {
   <div class="page light">
     <Masthead/>
+    if state.is_save_unreadable {
+      <p role="alert" class="note bad">"Your saved game couldn’t be read, so this is a new one."</p>
+    }
     if state.game.is_over() { <Ending game={state.game}/> } else { <Posting/> }
     <Footer/>
     if state.room is some(place) {

@@ -69,6 +69,9 @@ test "you're told when your save can't be read" {
   tab.store(:local, "diary", `{"seed":5,"moves":["end_month","end_mo`)
   tab.reload()
   expect tab.texts(role(:alert)) == ["Your saved game couldn’t be read, so this is a new one."]
+
+  tab.click("Next month")
+  expect tab.count(role(:alert)) == 0
 }
 
 test "the game goes on when it can't be saved" {

@@ -16,6 +16,7 @@ var picked_id: TreasureId? = none
 live saved = storage.slot("diary", @first_diary, on.outside_change: put_everything_down())
 
 pub live game = @saved.value.replay()
+pub live is_save_unreadable = @saved.is_unreadable
 
 // The treasure in your hand. It's put down by itself when it stops being yours.
 pub live picked = @game.cupboard().first_where(item => item.id == @picked_id)
