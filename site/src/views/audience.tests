@@ -73,3 +73,10 @@ test "a double click on an embassy doesn't press the button that opens under the
   tab.double_click("Zaffara")
   expect tab.is_visible("Present it") and tab.count(css("#cupboard .piece")) == 3
 }
+
+test "a present that's given too late isn't promised an answer" {
+  tab = open_game(moves: opening(23))
+  for control in ["Jade Goblet", "Aurelle", "Risk it"] { tab.click(control) }
+  expect tab.texts(css(".outcome"))
+    == ["+8 credit. They will answer the Jade Goblet after you sail."]
+}
