@@ -1,5 +1,7 @@
 import test_tabs { css }
 import ../rules/deal { porcelain_vase }
+import ../rules/game { last_month }
+import ../rules/moves { Diary, Move }
 import ../visits { open_game, opening }
 
 with test_tabs
@@ -79,4 +81,28 @@ test "a present that's given too late isn't promised an answer" {
   for control in ["Jade Goblet", "Aurelle", "Risk it"] { tab.click(control) }
   expect tab.texts(css(".outcome"))
     == ["+8 credit. They will answer the Jade Goblet after you sail."]
+}
+
+test "every screen names an answer's month if it will reach you, and otherwise says that it won't" {
+  set_time_limit(120s)
+  court = each(Court.tulpen, Court.serenza, Court.aurelle, Court.kinsai)  // One for each delay.
+  waiting = List.filled(each(20..last_month), Move.end_month)
+  var seed: u32 = 0
+  while Diary { seed, moves: waiting }.replay().relation(court).exchange != :settled { seed += 1 }
+
+  to_the_end = waiting + [:give(porcelain_vase, court)] + List.filled(last_month, Move.end_month)
+  reports = Diary { seed, moves: to_the_end }.replay().reports
+  answer = reports.first_where(report => report.news is :answered(_, _, _))
+  truth = answer.map(report => words.month_name(report.month)) else "sail"
+
+  tab = open_game(moves: waiting, seed: seed)
+  tab.click("Porcelain Vase")
+  tab.click(words.country(court))
+  expect tab.has_text(css(".forecast"), truth)
+  tab.click("Present it")
+  expect tab.has_text(css(".outcome"), truth)
+  tab.click("Take your leave")
+  expect tab.has_text(css("#at-{court.name} small"), truth)
+  tab.click(words.country(court))
+  expect tab.has_text(css("dialog .note"), truth)
 }
