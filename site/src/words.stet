@@ -1,5 +1,6 @@
 // What the page calls people, dates and sums.
 import ./rules/courts { Court, Holder }
+import ./rules/game { comes_in_time }
 import ./rules/secretary { Advice }
 import ./rules/treaties { deepest_bow }
 
@@ -52,6 +53,10 @@ const month_names: List<Text> = [
 ]
 
 pub fn month_name(month: Int) -> Text { month_names[(month - 1) % 12] }
+
+pub fn when_answered(due: Int) -> Text {
+  if comes_in_time(due) { "in {month_name(due)}" } else { "after you sail" }
+}
 
 pub fn crowns(sum: Int) -> Text { sum.with_noun("crown", "crowns") }
 

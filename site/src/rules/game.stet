@@ -14,6 +14,9 @@ pub type Crowns = Int where it >= 0
 // A present that's still to be answered, with its `worth` and `esteem` on the day it was given.
 pub data Debt { treasure: TreasureId, worth: Crowns, esteem: Crowns, due: Int }
 
+// One last post meets you on the quay.
+pub fn comes_in_time(due: Int) -> Bool { due <= last_month + 1 }
+
 pub type Exchange = settled | they_owe(Debt) | you_owe(Debt)
 
 pub data Relation { credit: Int = 0, exchange: Exchange = :settled, has_treaty: Bool = false }
@@ -62,7 +65,7 @@ pub fn Game.is_over(self) -> Bool { @month > last_month or @treaty_count() == Co
 // Your purse, your cupboard, and the presents that courts will answer by the time you sail.
 pub fn Game.fortune(self) -> Int {
   awaited = @relations.sum(it => {
-    if it.exchange is :they_owe(debt) and debt.due <= last_month + 1 { debt.worth } else { 0 }
+    if it.exchange is :they_owe(debt) and comes_in_time(debt.due) { debt.worth } else { 0 }
   })
 
   @purse + @cupboard().sum(item => item.worth()) + awaited

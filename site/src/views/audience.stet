@@ -103,8 +103,8 @@ view Business(court: Court, on.present: Treasure) {
 
   if exchange is :they_owe(debt) {
     <p class="note">
-      "They have your {state.game.treasure(debt.treasure).name()}, and will answer it in "
-      "{words.month_name(debt.due)}. A second present before then would be vulgar."
+      "They have your {state.game.treasure(debt.treasure).name()}, and will answer it "
+      "{words.when_answered(debt.due)}. A second present before then would be vulgar."
     </p>
     return
   }
@@ -132,7 +132,7 @@ view Outcome(court: Court, item: Treasure, reception: Reception) {
   >
     <b>"{words.signed(reception.credit)} credit. "</b>
     match reception.mood {
-      :pleased => "They will answer the {item.name()} in {words.month_name(state.game.month + court.delay)}."
+      :pleased => "They will answer the {item.name()} {words.when_answered(state.game.month + court.delay)}."
       :satisfied => "The {item.name()} answers their present, and you are even."
       :offended => "They remember the {item.name()}. They keep it, and send nothing back."
     }

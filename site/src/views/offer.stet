@@ -1,7 +1,7 @@
 // What would come of giving a treasure to a court, as far as you can know.
 import ../rules/answers
 import ../rules/courts { Court }
-import ../rules/game { last_month }
+import ../rules/game { comes_in_time }
 import ../rules/gifts { Reception }
 import ../rules/secretary
 import ../rules/shop
@@ -105,7 +105,7 @@ view Forecast(court: Court, item: Treasure, reception: Reception) {
     <b>"{words.signed(reception.credit)} credit. "</b>
     if reception.mood == :satisfied {
       "It settles what you owe, so nothing comes back."
-    } else if due > last_month + 1 {
+    } else if not comes_in_time(due) {
       "You will have sailed home before they answer."
     } else if finer.is_empty() {
       "They have nothing finer to send. Unless they find something by {words.month_name(due)}, "

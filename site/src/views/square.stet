@@ -101,7 +101,7 @@ view Business(court: Court) {
 
   match state.game.relation(court).exchange {
     :settled => <small>"♥ {court.material.name}, {court.form.plural}"</small>
-    :they_owe(debt) => <small class="awaited">"Answers in {words.month_name(debt.due)}"</small>
+    :they_owe(debt) => <small class="awaited">"Answers {words.when_answered(debt.due)}"</small>
     :you_owe(debt) => <small class="owed">
       "Beat {debt.worth} by {words.month_name(debt.due)}"
     </small>
