@@ -1,4 +1,4 @@
-import test_tabs { css }
+import test_tabs { css, role, wait }
 import ../rules/treasure { TreasureId, id_of, name_of }
 import ../visits { moves_until, open_game }
 
@@ -21,4 +21,15 @@ test "you're told when a court has nothing finer, even if its answer would meet 
 test "you're told when an answer would come too late" {
   expect forecast(id_of(:amethyst, :vase), :dunmarrow)
     == "+42 credit. You will have sailed home before they answer."
+}
+
+test "the keyboard can find out what engraving would do, before you can afford it" {
+  set_time_limit(120s)
+  tab = open_game()
+  tab.click("Lacquer Vase")
+  tab.click("Serenza")
+  tab.focus("Present it")
+  for _ in 0..2 { tab.press("tab") }
+  wait(1s)
+  expect tab.texts(role(:tooltip)) == ["They would value it at 38"]
 }
