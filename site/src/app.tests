@@ -83,6 +83,23 @@ test "the game goes on when it can't be saved" {
   expect tab.texts(css("#date")) == ["May 1784"]
 }
 
+test "on every screen, whatever has a tooltip can take the keyboard's focus" {
+  set_time_limit(120s)
+
+  // How to play explains a question mark, and an audience spells out your credit.
+  mouse_only = css("[data-tip]:not(button:enabled, [tabindex='0'], .doubt, .credit)")
+  tab = open_game(moves: opening(3) + [:inquire(visits.jade_goblet)])
+  expect tab.count(mouse_only) == 0
+  tab.click("Porcelain Fan")
+  for door in ["Zaffara", "Your embassy", "Magpie’s shop", "Gift register", "How to play"] {
+    tab.click(door)
+    expect tab.count(mouse_only) == 0
+    tab.click("Close")
+  }
+
+  expect open_game(moves: opening(24)).count(mouse_only) == 0
+}
+
 test "every screen fits a phone" {
   set_time_limit(180s)
   tab = open_game(moves: opening(3))
