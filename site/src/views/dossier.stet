@@ -46,9 +46,10 @@ pub view Repair(item: Treasure) {
   <Expense verb="Repair" price={shop.repair_price(item)} on.pay={state.play(:repair(item.id))}/>
 }
 
-// A button that costs crowns, and is disabled when you're short of them.
+// A button that costs crowns, and is disabled when you're short of them. It can still take the
+// focus then, which shows its tooltip.
 pub view Expense(verb: Str, price: Int, on.pay, ...button) {
-  <button type="button" disabled={price > state.game.purse} on.click={on.pay()} ...>
+  <button type="button" aria-disabled={price > state.game.purse} on.click={on.pay()} ...>
     "{verb} for {price}"
   </button>
 }

@@ -11,20 +11,24 @@ pub view FortuneChart(fortunes: [Int]) {
   <svg
     class="chart"
     viewBox="-12 0 408 138"
-    role="img"
+    role="group"
     aria-label={description}
     font-size="12"
     fill="#33241f"
   >
     for i, fortune in fortunes key i {
       height = fortune * tallest_bar / max(peak, 1)
+      figure = "{words.date(i + 1)}: {words.crowns(fortune)}"
       <rect
         x={i * 16}
         y={baseline - height}
         width="13"
         height={height}
         fill={if fortune == peak { "#8c2332" } else { "#c99b3a" }}
-        data-tip="{words.date(i + 1)}: {words.crowns(fortune)}"
+        tabindex="0"
+        role="img"
+        aria-label={figure}
+        data-tip={figure}
       />
       if fortunes.find(peak) == i {
         <text x={i * 16 + 6} y={baseline - height - 5} text-anchor="middle">

@@ -40,7 +40,7 @@ pub view Inquiry(item: Treasure) {
 
   <button
     type="button"
-    disabled={state.game.has_inquired}
+    aria-disabled={state.game.has_inquired}
     data-tip="Your secretary traces one treasure a month, for nothing"
     on.click={state.play(:inquire(item.id))}
   >

@@ -9,13 +9,19 @@ pub view Masthead() {
   <header id="masthead">
     <h1>"The Ambassador’s Cupboard"</h1>
     <dl>
-      <div data-tip="Crowns to spend on repairs, engraving and dinners">
+      <div tabindex="0" data-tip="Crowns to spend on repairs, engraving and dinners">
         <dt>"Purse"</dt><dd id="purse">{state.game.purse.with_commas()}</dd>
       </div>
-      <div data-tip="Your purse, your cupboard, and your presents that await an answer">
+      <div
+        tabindex="0"
+        data-tip="Your purse, your cupboard, and your presents that await an answer"
+      >
         <dt>"Fortune"</dt><dd id="fortune">{state.game.fortune().with_commas()}</dd>
       </div>
-      <div data-tip="The Minister wants {treaties_wanted}, and there are {Court.all.size} to be had">
+      <div
+        tabindex="0"
+        data-tip="The Minister wants {treaties_wanted}, and there are {Court.all.size} to be had"
+      >
         <dt>"Treaties"</dt>
         <dd id="treaties">"{state.game.treaty_count()} of {treaty_goal(state.game)}"</dd>
       </div>
