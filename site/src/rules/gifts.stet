@@ -29,6 +29,16 @@ pub fn offense_cost(game: Game, court: Court) -> Int {
   max(game.relation(court).credit, 0) / 2 + court.pride.slight
 }
 
+// Whether a present has put a court in your debt, or else has outdone its own and made you even.
+pub spec fn opens_or_answers(earlier: Game, game: Game, id: TreasureId, court: Court) -> Bool {
+  exchange = game.relation(court).exchange
+  match earlier.relation(court).exchange {
+    :settled => exchange is :they_owe(debt) and debt.treasure == id
+    :you_owe(debt) => exchange == :settled and earlier.treasure(id).esteem(court) > debt.worth
+    :they_owe(_) => false
+  }
+}
+
 // An offended court keeps the treasure, and neither owes nor forgives anything for it.
 pub fn give(edit game: Game, id: TreasureId, court: Court) -> Reception {
   spec past = (old game).treasure(id).history.stays
@@ -38,6 +48,7 @@ pub fn give(edit game: Game, id: TreasureId, court: Court) -> Reception {
   }
 
   claim if succeeds { (result.mood == :offended) == has_owned_or_seen }
+  claim if succeeds { game.relation(court).credit == credit_before + result.credit }
 
   // A present that's new to a court never costs you credit, there or anywhere else.
   claim if succeeds and not has_owned_or_seen { game.relation(court).credit > credit_before }

@@ -44,14 +44,7 @@ pub fn play(edit game: Game, move: Move) {
 
   // A court owes you an answer to your present's real worth until it's due, and then gives it.
   claim if (old game).debts_are_true() { game.debts_are_true() }
-  claim every court: Court {
-    exchange = (old game).relation(court).exchange
-    if succeeds and move == :end_month {
-      months.keeps_its_word(old game, game, court)
-    } else {
-      exchange is not :they_owe(_) or game.relation(court).exchange == exchange
-    }
-  }
+  claim every court: Court { fails or keeps_fair_accounts(old game, game, move, court) }
 
   // Only a regift offends.
   claim if succeeds {
@@ -59,6 +52,11 @@ pub fn play(edit game: Game, move: Move) {
   }
 
   claim every court: Court { takes_no_other_offense(old game, game, move, court) }
+
+  // A regift always costs credit.
+  claim if succeeds and move is :give(_, court) and is_regift(old game, move) {
+    game.relation(court).credit < (old game).relation(court).credit
+  }
 
   // A treasure of yours stays just as it is until you do something with it.
   claim every id: TreasureId {
@@ -95,7 +93,11 @@ pub fn play(edit game: Game, move: Move) {
 // The moves that are never refused while the posting lasts.
 spec fn is_always_open(game: Game, move: Move) -> Bool {
   match move {
-    :give(id, court) => game.is_yours(id) and game.relation(court).exchange == :settled
+    :give(id, court) => game.is_yours(id) and match game.relation(court).exchange {
+      :settled => true
+      :you_owe(debt) => game.treasure(id).esteem(court) > debt.worth
+      :they_owe(_) => false
+    }
     :sell(id) => game.is_yours(id)
     :end_month => true
     else => false
@@ -116,6 +118,16 @@ spec fn is_recorded(earlier: Game, game: Game, move: Move) -> Bool {
     }
     :end_month => gossip.matches_histories(earlier, game)
     else => every id: TreasureId { now.get(id).history == was.get(id).history }
+  }
+}
+
+// Whether a debt, yours or the court's, has begun or ended only by a present or by falling due.
+spec fn keeps_fair_accounts(earlier: Game, game: Game, move: Move, court: Court) -> Bool {
+  match move {
+    :give(id, receiver) if receiver == court and not is_regift(earlier, move) =>
+      gifts.opens_or_answers(earlier, game, id, court)
+    :end_month => months.keeps_its_word(earlier, game, court)
+    else => game.relation(court).exchange == earlier.relation(court).exchange
   }
 }
 
