@@ -22,6 +22,7 @@ pub fn advance(edit game: Game) {
   claim every id: TreasureId { is_left_fairly(old game, game, id) }
   claim every court: Court { keeps_its_word(old game, game, court) }
   claim every court: Court { keeps_its_regard(old game, game, court) }
+  claim every court: Court { asks_fairly(old game, game, court) }
 
   game.fortunes.push(game.fortune())
   game.month += 1
@@ -62,6 +63,19 @@ pub spec fn keeps_its_word(earlier: Game, game: Game, court: Court) -> Bool {
   }
 }
 
+// Whether you owe a court the same until its date, and after that only for a present that it has
+// just sent, at its real worth and with your full time to answer.
+pub spec fn asks_fairly(earlier: Game, game: Game, court: Court) -> Bool {
+  (was, now) = (earlier.relation(court).exchange, game.relation(court).exchange)
+  if was is :you_owe(owed) and game.month <= owed.due { return now == was }
+  if now is :you_owe(debt) {
+    earlier.treasure(debt.treasure).holder() == :court(court)
+      and game.is_yours(debt.treasure)
+      and debt.worth == game.treasure(debt.treasure).worth()
+      and debt.due == game.month + months_to_answer - 1
+  }
+}
+
 // Whether a court has kept its treaty, and taken no credit except for a new one or for neglect.
 pub spec fn keeps_its_regard(earlier: Game, game: Game, court: Court) -> Bool {
   (was, now) = (earlier.relation(court), game.relation(court))
@@ -87,13 +101,14 @@ fn settle_all(edit game: Game) {
   claim all_is_told(old game, game) and only_brings_presents(old game, game)
   claim every court: Court { keeps_its_word(old game, game, court) }
   claim every court: Court { keeps_its_regard(old game, game, court) }
+  claim every court: Court { waits_until_due(old game, game, court) }
 
   for at, court in Court.all {
     invariant every other: Court { keeps_its_regard(old game, game, other) }
     invariant all_is_told(old game, game) and only_brings_presents(old game, game)
     invariant every other: Court {
       if Int(other) < at {
-        keeps_its_word(old game, game, other)
+        keeps_its_word(old game, game, other) and waits_until_due(old game, game, other)
       } else {
         is_untouched(old game, game, other)
       }
@@ -101,6 +116,11 @@ fn settle_all(edit game: Game) {
 
     settle(edit game, court)
   }
+}
+
+spec fn waits_until_due(earlier: Game, game: Game, court: Court) -> Bool {
+  (was, now) = (earlier.relation(court).exchange, game.relation(court).exchange)
+  if was is :you_owe(debt) and game.month <= debt.due { now == was } else { now is not :you_owe(_) }
 }
 
 spec fn is_untouched(earlier: Game, game: Game, court: Court) -> Bool {
@@ -122,6 +142,7 @@ fn settle(edit game: Game, court: Court) {
 
   claim all_is_told(old game, game) and only_brings_presents(old game, game)
   claim keeps_its_word(old game, game, court) and keeps_its_regard(old game, game, court)
+  claim waits_until_due(old game, game, court)
   claim every other: Court { other == court or is_untouched(old game, game, other) }
 
   match game.relation(court).exchange {
@@ -170,7 +191,7 @@ fn send_overture(edit game: Game, edit rng: Rng) {
   claim all_is_told(old game, game) and only_brings_presents(old game, game)
   claim every each: Court {
     (was, now) = ((old game).relation(each).exchange, game.relation(each).exchange)
-    now == was or (was == :settled and now is :you_owe(_))
+    now == was or (was == :settled and now is :you_owe(_) and asks_fairly(old game, game, each))
   }
 
   due = game.month + months_to_answer - 1

@@ -126,7 +126,8 @@ spec fn keeps_fair_accounts(earlier: Game, game: Game, move: Move, court: Court)
   match move {
     :give(id, receiver) if receiver == court and not is_regift(earlier, move) =>
       gifts.opens_or_answers(earlier, game, id, court)
-    :end_month => months.keeps_its_word(earlier, game, court)
+    :end_month =>
+      months.keeps_its_word(earlier, game, court) and months.asks_fairly(earlier, game, court)
     else => game.relation(court).exchange == earlier.relation(court).exchange
   }
 }
