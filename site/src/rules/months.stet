@@ -17,6 +17,7 @@ pub fn neglect_cost(court: Court, debt: Debt) -> Int { court.pride.slight + debt
 pub fn advance(edit game: Game) {
   claim succeeds
   claim game.month == old game.month + 1 and game.offenses == old game.offenses
+  claim game.purse >= old game.purse
   claim gossip.matches_histories(old game, game)
   claim if (old game).debts_are_true() { game.debts_are_true() }
   claim every id: TreasureId { is_left_fairly(old game, game, id) }
@@ -77,11 +78,16 @@ pub spec fn asks_fairly(earlier: Game, game: Game, court: Court) -> Bool {
 }
 
 // Whether a court has kept its treaty, and taken no credit except for a new one or for neglect.
+// A new one comes only as you sail, and is paid for in full.
 pub spec fn keeps_its_regard(earlier: Game, game: Game, court: Court) -> Bool {
   (was, now) = (earlier.relation(court), game.relation(court))
   is_neglected = was.exchange is :you_owe(debt) and game.month > debt.due
   spent = if now.has_treaty and not was.has_treaty { court.pride.treaty_price } else { 0 }
-  (now.has_treaty or not was.has_treaty) and (is_neglected or now.credit >= was.credit - spent)
+  if_outdone = if was.exchange is :they_owe(debt) { gifts.credit_for(debt.esteem) } else { 0 }
+  (now.has_treaty or not was.has_treaty)
+    and (is_neglected or now.credit >= was.credit - spent)
+    and now.credit <= was.credit + if_outdone - spent
+    and (spent == 0 or (game.month > last_month and now.credit >= 0))
 }
 
 // Whether all that has changed among the treasures is that courts have sent you some.

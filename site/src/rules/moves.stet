@@ -73,8 +73,15 @@ pub fn play(edit game: Game, move: Move) {
       or (tells_all and subject(move) == id and now.traced == was.history.stays.size)
   }
 
-  // Only a sale or the month's income brings money.
-  claim move is :sell(_) | :end_month or game.purse <= old game.purse
+  // You can do nothing with anyone else's treasure, except buy it.
+  claim if succeeds and subject(move) is some(id) { move is :buy(_) or (old game).is_yours(id) }
+
+  // Only a sale or the month's income brings money, and neither takes any.
+  claim if move is :sell(_) | :end_month {
+    game.purse >= old game.purse
+  } else {
+    game.purse <= old game.purse
+  }
 
   if game.is_over() { fail Refusal.posting_is_over }
   match move {

@@ -42,6 +42,7 @@ pub spec fn spends_only_on_treaty(earlier: Game, game: Game, court: Court) -> Bo
   now == was
     or (not was.has_treaty
       and now.has_treaty
+      and was.credit >= court.pride.treaty_price
       and now.credit == was.credit - court.pride.treaty_price)
 }
 
