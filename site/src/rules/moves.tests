@@ -38,6 +38,15 @@ test "a diary reads back, and nothing can be done once its game is over" {
   expect play(edit game, :end_month) fails Refusal.posting_is_over
 }
 
+// A save is replayed by today's rules. If a change to them moves these figures, it also rewrites
+// people's games in progress.
+test "games come out as they always have" {
+  expect List.filled_by(12, seed => whole_game(u32(seed), :lavish).replay().fortune())
+    == [692, 100, 796, 533, 322, 810, 108, 662, 523, 2000, 553, 401]
+  expect List.filled_by(12, seed => players.erratic_game(u32(seed)).replay().fortune())
+    == [47, 3, 295, 105, 29, 15, 102, 6, 87, 268, 6, 36]
+}
+
 test "a refused move changes nothing" (seed: u32, moves: List<Move>) {
   var game = Game(seed)
   for move in moves {
