@@ -24,8 +24,8 @@ pub view Help() {
       </Topic>
       <Topic title="Their presents">
         "Courts also send presents unasked. You have {months_to_answer} months, counting the first, "
-        "to answer with something that they value more. That earns double credit, but nothing comes "
-        "back. Silence costs credit."
+        "to answer one with something that they value above its worth. That earns double credit, but "
+        "nothing comes back. Silence costs credit."
       </Topic>
       <Topic title="Money">
         "You have none. Sell a treasure to raise some, until your treaties begin to pay. "
