@@ -1,5 +1,6 @@
 import test_tabs { css, open_tab, role, wait }
-import ./visits { open_game, opening }
+import ./rules/deal { copper_vase }
+import ./visits { open_game, opening, rules_changed, unreadable }
 
 with test_tabs
 
@@ -68,10 +69,36 @@ test "you're told when your save can't be read" {
   tab = open_tab("/")
   tab.store(:local, "diary", `{"seed":5,"moves":["end_month","end_mo`)
   tab.reload()
-  expect tab.texts(role(:alert)) == ["Your saved game couldn’t be read, so this is a new one."]
+  expect tab.texts(role(:alert)) == [unreadable]
 
   tab.click("Next month")
   expect tab.count(role(:alert)) == 0
+}
+
+test "a save from before there were editions gives way to a new game, and you're told why" {
+  set_time_limit(120s)
+  tab = open_tab("/")
+  tab.store(:local, "diary", `{"seed":1,"moves":[{"give":[1,"tulpen"]},"end_month"]}`)
+  tab.reload()
+  expect tab.texts(role(:alert)) == [rules_changed]
+  expect tab.texts(css("#date")) == ["March 1784"] and tab.count(css("#cupboard .piece")) == 3
+
+  for control in ["Porcelain Vase", "Hochstolz", "Present it"] { tab.click(control) }
+  tab.click("Take your leave")
+  expect tab.count(role(:alert)) == 0
+  tab.reload()
+  expect tab.texts(css("#at-hochstolz small")) == ["Answers in June"]
+  expect tab.count(css("#cupboard .piece")) == 2 and tab.count(role(:alert)) == 0
+}
+
+test "a save that sells the same vase twice can't be read" {
+  tab = open_game(moves: [:sell(copper_vase), :sell(copper_vase)])
+  expect tab.texts(role(:alert)) == [unreadable]
+  expect tab.count(css("#cupboard .piece")) == 3 and tab.texts(css("#purse")) == ["0"]
+
+  tab.click("Next month")
+  tab.reload()
+  expect tab.texts(css("#date")) == ["April 1784"] and tab.count(role(:alert)) == 0
 }
 
 test "the game goes on when it can't be saved" {

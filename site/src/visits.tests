@@ -9,6 +9,9 @@ import ./rules/treasure { id_of }
 pub const jade_goblet = id_of(:jade, :goblet)
 pub const amethyst_songbird = id_of(:amethyst, :songbird)
 
+pub const unreadable = "Your saved game couldn’t be read, so this is a new one."
+pub const rules_changed = "The rules have changed since your game was saved, so this is a new one."
+
 // Opens the page on a saved game.
 pub fn open_game(moves: List<Move> = [], seed: u32 = 1) -> BrowserTab {
   tab = open_tab("/")
