@@ -1,5 +1,5 @@
 import json
-import test_tabs { css, open_tab }
+import test_tabs { css, open_tab, role }
 import ./visits { open_game, opening }
 
 with test_tabs
@@ -56,6 +56,22 @@ test "no control changes a game that its tab hasn't shown, and the tab catches u
   expect tab.stored(:local, "diary") == other
   expect tab.count(css("dialog")) == 0
   expect tab.texts(css("main")) == open_tab("/").texts(css("main"))
+}
+
+// Another edition may have moves that this one refuses or has never heard of, or no moves at all.
+test "no other edition's save is replayed, whatever it holds and however it arrives" {
+  set_time_limit(120s)
+  stamp = each("", `"edition":0,`, `"edition":1000,`)
+  rest = each(`"moves":["end_month"]`, `"moves":[{"sell":9}]`, `"moves":["duel"]`, `"log":7`)
+  other = "\{{stamp}\"seed\":1,{rest}}"
+
+  tab = open_game(moves: opening(1))
+  tab.store(:local, "diary", other)
+  for _ in 0..2 {
+    expect tab.texts(role(:alert)) == [visits.rules_changed]
+    expect tab.texts(css("#date")) == ["March 1784"] and tab.stored(:local, "diary") == other
+    tab.reload()
+  }
 }
 
 // It has made a move, or ended the month, or got just as far in a new game.

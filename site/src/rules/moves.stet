@@ -169,6 +169,10 @@ spec fn subject(move: Move) -> TreasureId? {
 pub fn Diary.replay(self) -> Game {
   claim result.debts_are_true() and result.treasures.is_dated_up_to(result.month)
 
+  // If there's a game, every move was made in it, in order, and none was refused.
+  claim before play(_, move) { @moves.get(play.calls.size) == move }
+  claim if succeeds { play.calls.size == @moves.size and play never failed _ }
+
   var game = Game(@seed)
   for move in @moves {
     play(edit game, move) catch Refusal(_) { continue }
