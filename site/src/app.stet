@@ -22,7 +22,11 @@ claim never uses Storage.set except [state.save]
 view Page() {
   <div class="page light">
     <Masthead/>
-    if state.is_save_unreadable {
+    if state.have_rules_changed {
+      <p role="alert" class="note bad">
+        "The rules have changed since your game was saved, so this is a new one."
+      </p>
+    } else if state.is_save_unreadable {
       <p role="alert" class="note bad">"Your saved game couldn’t be read, so this is a new one."</p>
     }
     if state.game.is_over() { <Ending game={state.game}/> } else { <Posting/> }

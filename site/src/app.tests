@@ -1,5 +1,6 @@
 import test_tabs { css, open_tab, role, wait }
 import ./rules/deal { copper_vase }
+import ./rules/moves { edition }
 import ./visits { open_game, opening, rules_changed, unreadable }
 
 with test_tabs
@@ -56,12 +57,16 @@ test "a first game keeps its deal when it's reloaded" {
 
 test "a damaged save gives a new game" {
   tab = open_tab("/")
-  tab.store(
-    :local,
-    "diary",
-    each("nonsense", `{"seed":1,"moves":[{"sell":64}]}`, `{"seed":1,"moves":[{"sell":9}]}`),
+  damaged = each(
+    "nonsense",
+    `{"edition":NOW,"seed":1,"moves":[{"sell":64}]}`,
+    `{"edition":NOW,"seed":1,"moves":[{"sell":9}]}`,
+    `{"edition":NOW,"moves":["end_month"]}`,
+    `{"edition":NOW,"seed":1}`,
   )
+  tab.store(:local, "diary", damaged.replace("NOW", "{edition}"))
   tab.reload()
+  expect tab.texts(role(:alert)) == [unreadable]
   expect tab.count(css("#cupboard .piece")) == 3 and tab.texts(css("#purse")) == ["0"]
 }
 

@@ -4,6 +4,7 @@ import widgets/dialog
 import ./rules/courts { Court }
 import ./rules/gifts { Reception }
 import ./rules/moves { Diary, Move }
+import ./rules/saves { Save }
 import ./rules/treasure { TreasureId }
 
 pub type Place = audience(Court) | dinner | shop | register | help
@@ -13,15 +14,30 @@ var first_diary = new_diary()
 var picked_id: TreasureId? = none
 
 // A move in another tab may overtake whatever this one was in the middle of.
-live saved = storage.slot("diary", @first_diary, on.outside_change: put_everything_down())
+live saved = storage.slot(
+  "diary",
+  Save.playable(@first_diary),
+  from_text: saves.read,
+  to_text: saves.write,
+  on.outside_change: put_everything_down(),
+)
 
-pub live game = @saved.value.replay()
+pub live have_rules_changed = @saved.value is :other_edition(_)
 pub live is_save_unreadable = @saved.is_unreadable
+
+// A slot keeps its last value if its text turns unreadable, but you're told that this is a new
+// game.
+live diary = match @saved.value {
+  :playable(played) if not @is_save_unreadable => played
+  else => @first_diary
+}
+
+pub live game = @diary.replay() catch _ { panic("every move was tried before it was kept") }
 
 // The treasure in your hand. It's put down by itself when it stops being yours.
 pub live picked = @game.cupboard().first_where(item => item.id == @picked_id)
 
-fn new_diary() -> Diary { Diary { seed: u32(Random.below(1_000_000_000)) } }
+fn new_diary() -> Diary { Diary(u32(Random.below(1_000_000_000)), []) }
 
 pub fn toggle_pick(id: TreasureId) {
   @picked_id = if @picked_id == id { none } else { id }
@@ -59,9 +75,9 @@ pub fn confirm(
 // another's saves, and then this only catches it up, and returns false.
 fn save(next: Diary) -> Bool {
   shown = @saved.value
-  @saved.change(diary => {
-    if diary != shown { return false }
-    diary = next
+  @saved.change(kept => {
+    if kept != shown { return false }
+    kept = :playable(next)
     true
   })
 }
@@ -70,7 +86,7 @@ fn save(next: Diary) -> Bool {
 pub fn try_play(move: Move) -> Bool {
   var trial = copy @game
   moves.play(edit trial, move) catch _ { return false }
-  save(Diary { ..@saved.value, moves: @saved.value.moves + [move] })
+  save(Diary { ..@diary, moves: @diary.moves + [move] })
 }
 
 pub fn play(move: Move) { _ = try_play(move) }

@@ -28,7 +28,7 @@ test "every question goes when another tab changes the game" {
 // A tab that's frozen, or kept for the Back button, doesn't hear what other tabs save.
 test "an old ending doesn't erase a game that it never heard of" {
   tab = open_game(moves: opening(24))
-  tab.store(:local, "diary", json.encode(Diary { seed: 5, moves: opening(2) }), is_heard: false)
+  tab.store(:local, "diary", json.encode(Diary(5, opening(2))), is_heard: false)
   tab.click("Accept another posting")
   expect tab.texts(css("#date")) == ["May 1784"]
 }
@@ -61,9 +61,9 @@ test "no control changes a game that its tab hasn't shown, and the tab catches u
 // Another edition may have moves that this one refuses or has never heard of, or no moves at all.
 test "no other edition's save is replayed, whatever it holds and however it arrives" {
   set_time_limit(120s)
-  stamp = each("", `"edition":0,`, `"edition":1000,`)
+  label = each("", `"edition":0,`, `"edition":1000,`)
   rest = each(`"moves":["end_month"]`, `"moves":[{"sell":9}]`, `"moves":["duel"]`, `"log":7`)
-  other = "\{{stamp}\"seed\":1,{rest}}"
+  other = "\{{label}\"seed\":1,{rest}}"
 
   tab = open_game(moves: opening(1))
   tab.store(:local, "diary", other)
@@ -74,12 +74,37 @@ test "no other edition's save is replayed, whatever it holds and however it arri
   }
 }
 
-// It has made a move, or ended the month, or got just as far in a new game.
+test "a tab that missed another edition's save tells of it before saving over it" {
+  tab = open_tab("/")
+  if each(false, true) {
+    tab.store(:local, "diary", json.encode(Diary(1, opening(1))))
+  }
+
+  other = `{"edition":1000,"seed":1,"moves":["duel"]}`
+  tab.store(:local, "diary", other, is_heard: false)
+
+  tab.click("Next month")
+  expect tab.stored(:local, "diary") == other
+  expect tab.texts(role(:alert)) == [visits.rules_changed]
+}
+
+test "a save that turns unreadable under an open tab gives a new game there too" {
+  tab = open_game(moves: opening(2))
+  tab.store(:local, "diary", json.encode(Diary(1, opening(25))))
+  expect tab.texts(role(:alert)) == [visits.unreadable]
+  expect tab.texts(css("#date")) == ["March 1784"]
+
+  tab.click("Next month")
+  tab.reload()
+  expect tab.texts(css("#date")) == ["April 1784"] and tab.count(role(:alert)) == 0
+}
+
+// It has made a move, or ended the month, or made the same moves in a deal that allows them too.
 fn saves_from_another_tab(played: List<Move>) -> List<Text> {
   diaries = [
-    Diary { seed: 1, moves: played + [:inquire(visits.jade_goblet)] },
-    Diary { seed: 1, moves: played + [:end_month] },
-    Diary { seed: 2, moves: played },
+    Diary(1, played + [:inquire(visits.jade_goblet)]),
+    Diary(1, played + [:end_month]),
+    Diary(15, played),
   ]
   diaries.map(diary => json.encode(diary))
 }

@@ -15,7 +15,7 @@ pub const rules_changed = "The rules have changed since your game was saved, so 
 // Opens the page on a saved game.
 pub fn open_game(moves: List<Move> = [], seed: u32 = 1) -> BrowserTab {
   tab = open_tab("/")
-  tab.store(:local, "diary", json.encode(Diary { seed, moves }))
+  tab.store(:local, "diary", json.encode(Diary(seed, moves)))
   tab.reload()
   tab
 }

@@ -1,4 +1,4 @@
-// Everything that you can do. A saved game is just its seed and its moves.
+// Everything that you can do. A saved game is just its edition, its seed and its moves.
 import json { Json }
 import ./courts { Court }
 import ./dinners
@@ -22,10 +22,16 @@ pub type Move =
   | sign(Court)
   | end_month
 
-pub data Diary { seed: u32 = 0, moves: List<Move> = [] }
+// Add one whenever the same seed and moves could give a different game. README.md says more.
+pub const edition = 1
+
+// No field has a default, since a save that had lost one would open as some other game.
+pub data Diary { edition: Int, seed: u32, moves: List<Move> }
 
 pub Move is Json
 pub Diary is Json
+
+pub fn Diary.new(seed: u32, take moves: List<Move>) -> Diary { Diary { edition, seed, moves } }
 
 // The page changes the game in no other way, so these claims cover a move that's added later too.
 pub fn play(edit game: Game, move: Move) {
@@ -165,19 +171,18 @@ spec fn subject(move: Move) -> TreasureId? {
   }
 }
 
-// A diary that was edited by hand may have moves that the rules refuse, and those are passed over.
+// A diary that was edited by hand may have moves that the rules refuse, and then this fails.
 pub fn Diary.replay(self) -> Game {
-  claim result.debts_are_true() and result.treasures.is_dated_up_to(result.month)
+  claim if succeeds {
+    result.debts_are_true() and result.treasures.is_dated_up_to(result.month)
+  }
 
   // If there's a game, every move was made in it, in order, and none was refused.
   claim before play(_, move) { @moves.get(play.calls.size) == move }
   claim if succeeds { play.calls.size == @moves.size and play never failed _ }
 
   var game = Game(@seed)
-  for move in @moves {
-    play(edit game, move) catch Refusal(_) { continue }
-  }
-
+  for move in @moves { play(edit game, move) }
   game
 }
 

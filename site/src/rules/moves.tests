@@ -38,9 +38,10 @@ test "a diary reads back, and nothing can be done once its game is over" {
   expect play(edit game, :end_month) fails Refusal.posting_is_over
 }
 
-// A save is replayed by today's rules. If a change to them moves these figures, it also rewrites
-// people's games in progress.
-test "games come out as they always have" {
+// If a change moves these figures, it would rewrite people's games in progress. So change them only
+// along with the edition.
+test "games come out as they always have in this edition" {
+  expect edition == 1
   expect List.filled_by(12, seed => whole_game(u32(seed), :lavish).replay().fortune())
     == [692, 100, 796, 533, 322, 810, 108, 662, 523, 2000, 553, 401]
   expect List.filled_by(12, seed => players.erratic_game(u32(seed)).replay().fortune())

@@ -17,7 +17,7 @@ fn Run.attempt(edit self, move: Move) {
 }
 
 pub fn whole_game(seed: u32, style: Style) -> Diary {
-  var run = Run { game: Game(seed), diary: Diary { seed } }
+  var run = Run { game: Game(seed), diary: Diary(seed, []) }
   while not run.game.is_over() {
     if style == :lavish { run.shop_and_dine() }
     run.give_presents(style)
@@ -69,7 +69,7 @@ fn Run.shop_and_dine(edit self) {
 
 // A whole game of moves made at random, including those that no sensible player would make.
 pub fn erratic_game(seed: u32) -> Diary {
-  var run = Run { game: Game(seed), diary: Diary { seed } }, rng = random.new(seed)
+  var run = Run { game: Game(seed), diary: Diary(seed, []) }, rng = random.new(seed)
   while not run.game.is_over() {
     for _ in 0..rng.below(10) {
       if whim(run.game, edit rng) is some(move) { run.attempt(move) }

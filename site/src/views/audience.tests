@@ -88,10 +88,11 @@ test "every screen names an answer's month if it will reach you, and otherwise s
   court = each(Court.tulpen, Court.serenza, Court.aurelle, Court.kinsai)  // One for each delay.
   waiting = List.filled(each(20..last_month), Move.end_month)
   var seed: u32 = 0
-  while Diary { seed, moves: waiting }.replay().relation(court).exchange != :settled { seed += 1 }
+  while Diary(seed, waiting).replay().relation(court).exchange != :settled { seed += 1 }
 
-  to_the_end = waiting + [:give(porcelain_vase, court)] + List.filled(last_month, Move.end_month)
-  reports = Diary { seed, moves: to_the_end }.replay().reports
+  months_left = List.filled(last_month - waiting.size, Move.end_month)
+  to_the_end = waiting + [:give(porcelain_vase, court)] + months_left
+  reports = Diary(seed, to_the_end).replay().reports
   answer = reports.first_where(report => report.news is :answered(_, _, _))
   truth = answer.map(report => words.month_name(report.month)) else "sail"
 

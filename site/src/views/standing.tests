@@ -9,7 +9,7 @@ test "the deepest bow offers a treaty, which costs credit and then pays each mon
   before = moves_until(move => move is :sign(_))
   :sign(court) = players.whole_game(1, :lavish).moves[before.size] else panic("it signs next")
   price = court.pride.treaty_price
-  credit = Diary { seed: 1, moves: before }.replay().relation(court).credit
+  credit = Diary(1, before).replay().relation(court).credit
 
   tab = open_game(moves: before)
   expect tab.texts(css("#at-{court.name} small")) == ["Ready to sign!"]
