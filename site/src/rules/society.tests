@@ -1,0 +1,37 @@
+import ./months
+import ./moves { Diary, Move }
+import ./news { News }
+import ./scenes { scene }
+import ./shop
+import ./treasure { id_of }
+
+fn sales(game: Game) -> List<News> {
+  game.latest_news().filter(it => it is :parcel(:dealer, _, _))
+}
+
+test "the dealer passes over a saber that every court knows, and keeps it on sale to you" {
+  saber = id_of(:porcelain, :saber)
+  var game = Diary(1, List.filled(15, Move.end_month)).replay()
+  in_june = game.treasures.held_by(:dealer)
+  expect in_june.map(item => item.worth()).sorted() == [15, 15, 15, 15, 63]
+  expect Court.all.all(court => game.treasure(saber).history.is_remembered_by(court))
+
+  months.advance(edit game)
+  expect sales(game).size == 1
+  sold = in_june.filter(item => game.treasure(item.id) != item)
+  expect sold.map(item => item.worth()) == [15]
+
+  game.purse = 63
+  shop.buy(edit game, saber)
+  expect game.purse == 0
+}
+
+test "the dealer sells nothing if every court knows all that she has" {
+  var game = scene([])
+  for id in 0..treasure.treasure_count {
+    for court in Court.all { game.treasures.show(id, court) }
+  }
+
+  months.advance(edit game)
+  expect game.treasures.held_by(:dealer).size == 64 and sales(game) == []
+}
