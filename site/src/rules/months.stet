@@ -24,6 +24,7 @@ pub fn advance(edit game: Game) {
   claim every court: Court { keeps_its_word(old game, game, court) }
   claim every court: Court { keeps_its_regard(old game, game, court) }
   claim every court: Court { asks_fairly(old game, game, court) }
+  claim if game.month <= last_month { society.dealer_has_traded(old game, game) }
 
   game.fortunes.push(game.fortune())
   game.month += 1

@@ -42,6 +42,41 @@ proof fn leaving_alone_adds_up(first: Game, second: Game, third: Game) {
   }
 }
 
+// Whether the dealer has sold the dearest of her treasures that's new to some court, to such a
+// court, and kept the rest as they were. She keeps them all only if every court knows them all.
+pub spec fn dealer_has_traded(earlier: Game, game: Game) -> Bool {
+  opaque
+  if any id: TreasureId { has_a_buyer(earlier.treasure(id)) } {
+    any id: TreasureId { is_the_one_sale(earlier, game, id) }
+  } else {
+    keeps_the_window(earlier, game)
+  }
+}
+
+spec fn has_a_buyer(item: Treasure) -> Bool {
+  item.holder() == :dealer and any court: Court { not item.history.is_remembered_by(court) }
+}
+
+spec fn is_the_one_sale(earlier: Game, game: Game, id: TreasureId) -> Bool {
+  sold = earlier.treasure(id)
+  next_stay = game.treasure(id).history.stays.get(sold.history.stays.size) else return false
+  sold.holder() == :dealer
+    and next_stay.holder is :court(buyer)
+    and not sold.history.is_remembered_by(buyer)
+    and every other: TreasureId {
+      kept = earlier.treasure(other)
+      if other != id and kept.holder() == :dealer {
+        game.treasure(other) == kept and (kept.worth() <= sold.worth() or not has_a_buyer(kept))
+      }
+    }
+}
+
+spec fn keeps_the_window(earlier: Game, game: Game) -> Bool {
+  every id: TreasureId {
+    earlier.treasure(id).holder() != :dealer or game.treasure(id) == earlier.treasure(id)
+  }
+}
+
 pub fn stir(edit game: Game, edit rng: Rng) {
   claim game.relations == old game.relations and game.purse == old game.purse
   claim all_is_told(old game, game) and leaves_you_alone(old game, game)

@@ -1,6 +1,7 @@
 import ./months
 import ./moves { Diary, Move }
 import ./news { News }
+import ./players
 import ./scenes { scene }
 import ./shop
 import ./treasure { id_of }
@@ -34,4 +35,17 @@ test "the dealer sells nothing if every court knows all that she has" {
 
   months.advance(edit game)
   expect game.treasures.held_by(:dealer).size == 64 and sales(game) == []
+}
+
+test "the gossip has one sale a month, unless every court knows all that she has" (seed: u32) {
+  set_time_limit(120s)
+  var game = Game(seed)
+  for move in players.erratic_game(seed).moves {
+    window = game.treasures.held_by(:dealer)
+    can_sell = window.any(item => Court.all.any(court => not item.history.is_remembered_by(court)))
+    moves.play(edit game, move)
+    if move == :end_month {
+      expect sales(game).size == if can_sell and not game.is_over() { 1 } else { 0 }
+    }
+  }
 }
