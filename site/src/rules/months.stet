@@ -37,7 +37,9 @@ pub fn advance(edit game: Game) {
   // Each month has its own stream, so that a saved game replays exactly.
   var rng = random.stream(game.seed, game.month)
   send_overture(edit game, edit rng)
+  spec before_trade = game
   society.stir(edit game, edit rng)
+  proof society.trade_after_others(old game, before_trade, game)
 }
 
 // Whether the turn of a month has kept its hands off what's yours, and off a present that awaits

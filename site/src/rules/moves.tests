@@ -41,11 +41,11 @@ test "a diary reads back, and nothing can be done once its game is over" {
 // If a change moves these figures, it would rewrite people's games in progress. So change them only
 // along with the edition.
 test "games come out as they always have in this edition" {
-  expect edition == 1
+  expect edition == 2
   expect List.filled_by(12, seed => whole_game(u32(seed), :lavish).replay().fortune())
-    == [692, 100, 796, 533, 322, 810, 108, 662, 523, 2000, 553, 401]
+    == [692, 100, 796, 533, 322, 810, 108, 662, 523, 2000, 331, 401]
   expect List.filled_by(12, seed => players.erratic_game(u32(seed)).replay().fortune())
-    == [47, 3, 295, 105, 29, 15, 102, 6, 87, 268, 6, 36]
+    == [47, 3, 295, 89, 56, 15, 102, 6, 87, 268, 6, 36]
 }
 
 test "a refused move changes nothing" (seed: u32, moves: List<Move>) {

@@ -77,14 +77,54 @@ spec fn keeps_the_window(earlier: Game, game: Game) -> Bool {
   }
 }
 
+pub spec fn has_same_window(earlier: Game, game: Game) -> Bool {
+  opaque
+  keeps_the_window(earlier, game) and keeps_the_window(game, earlier)
+}
+
+// What others do before her sale or after it makes no difference, if it leaves her window alone.
+pub proof fn trade_after_others(first: Game, second: Game, third: Game) {
+  require has_same_window(first, second)
+  require dealer_has_traded(second, third)
+  claim dealer_has_traded(first, third)
+
+  prove every id: TreasureId {
+    has_a_buyer(first.treasure(id)) == has_a_buyer(second.treasure(id))
+  }
+
+  prove every id: TreasureId {
+    if is_the_one_sale(second, third, id) { is_the_one_sale(first, third, id) }
+  }
+}
+
+proof fn trade_before_others(first: Game, second: Game, third: Game) {
+  require dealer_has_traded(first, second)
+  require keeps_the_window(second, third) and third.treasures.continues(second.treasures)
+  claim dealer_has_traded(first, third)
+
+  prove every id: TreasureId {
+    if is_the_one_sale(first, second, id) { is_the_one_sale(first, third, id) }
+  }
+}
+
 pub fn stir(edit game: Game, edit rng: Rng) {
   claim game.relations == old game.relations and game.purse == old game.purse
   claim all_is_told(old game, game) and leaves_you_alone(old game, game)
+  claim dealer_has_traded(old game, game)
 
-  for _ in 0..presents_a_month { pass_a_present(edit game, edit rng) }
+  for _ in 0..presents_a_month {
+    invariant has_same_window(old game, game)
+
+    pass_a_present(edit game, edit rng)
+  }
+
   hold_a_dinner(edit game, edit rng)
+  spec before_sale = game
   sell_from_the_window(edit game, edit rng)
+  proof trade_after_others(old game, before_sale, game)
+  spec after_sale = game
   restock_the_window(edit game, edit rng)
+  proof trade_before_others(old game, after_sale, game)
 }
 
 // A court that owes you an answer parts with nothing until it has chosen one. None parts with its
@@ -94,6 +134,8 @@ fn spare_treasures(game: Game) -> List<Treasure> {
     item == game.treasure(item.id) and is_free_to_give(game, item.holder())
   }
 
+  claim every item in result { item.holder() != :dealer }
+
   Court.all.flat_map(court => {
     held = game.treasures.held_by(:court(court))
     if game.relation(court).exchange is :they_owe(_) or held.size <= 4 { [] } else { held }
@@ -102,6 +144,7 @@ fn spare_treasures(game: Game) -> List<Treasure> {
 
 fn pass_a_present(edit game: Game, edit rng: Rng) {
   claim all_is_told(old game, game) and leaves_you_alone(old game, game)
+  claim has_same_window(old game, game)
 
   spare = spare_treasures(game)
 
@@ -114,6 +157,7 @@ fn pass_a_present(edit game: Game, edit rng: Rng) {
 
 fn hold_a_dinner(edit game: Game, edit rng: Rng) {
   claim all_is_told(old game, game) and leaves_you_alone(old game, game)
+  claim has_same_window(old game, game)
 
   [host, first, second] = rng.sample(Court.all, 3) else return
   centerpiece = rng.choice(game.treasures.held_by(:court(host))) else return
@@ -125,13 +169,21 @@ fn hold_a_dinner(edit game: Game, edit rng: Rng) {
 
 fn sell_from_the_window(edit game: Game, edit rng: Rng) {
   claim all_is_told(old game, game) and leaves_you_alone(old game, game)
+  claim dealer_has_traded(old game, game)
 
-  dearest = game.treasures.held_by(:dealer).max_by(item => item.worth()) else return
+  wanted = game.treasures.held_by(:dealer).filter(item => not strangers_to(item).is_empty())
+  prove every id: TreasureId {
+    if has_a_buyer(game.treasure(id)) { wanted.has(game.treasure(id)) }
+  }
+
+  dearest = wanted.max_by(item => item.worth()) else return
   send_to_a_stranger(edit game, dearest.id, :dealer, edit rng)
+  prove is_the_one_sale(old game, game, dearest.id)
 }
 
 fn restock_the_window(edit game: Game, edit rng: Rng) {
   claim all_is_told(old game, game) and leaves_you_alone(old game, game)
+  claim keeps_the_window(old game, game)
 
   if game.treasures.held_by(:dealer).size >= dealer_stock { return }
   castoff = rng.sample(spare_treasures(game), 3).min_by(item => item.worth()) else return
@@ -139,13 +191,27 @@ fn restock_the_window(edit game: Game, edit rng: Rng) {
   game.treasures.set_condition(castoff.id, :cracked)
 }
 
+fn strangers_to(item: Treasure) -> List<Court> {
+  claim every court in result { not item.history.is_remembered_by(court) }
+  claim result.is_empty() == every court: Court { item.history.is_remembered_by(court) }
+
+  Court.all.filter(court => not item.history.is_remembered_by(court))
+}
+
 // The courts know their own business, and never make the mistake that you might.
 fn send_to_a_stranger(edit game: Game, id: TreasureId, from: Holder, edit rng: Rng) {
   proved require game.treasure(id).holder() == from and is_free_to_give(game, from)
   claim all_is_told(old game, game) and leaves_you_alone(old game, game)
+  claim game.treasures.differs_only_in(old game.treasures, id)
 
-  strangers = Court.all.filter(court => not game.treasure(id).history.is_remembered_by(court))
-  receiver = rng.choice(strangers) else return
+  spec past = (old game).treasure(id).history
+  claim if any court: Court { not past.is_remembered_by(court) } {
+    game.treasure(id).holder() is :court(stranger)
+      and not past.is_remembered_by(stranger)
+      and game.treasure(id).history.adds_stay(past, :court(stranger), game.month)
+  }
+
+  receiver = rng.choice(strangers_to(game.treasure(id))) else return
   send(edit game, id, from, :court(receiver))
   if game.treasure(id).condition == :perfect and rng.chance(0.3) {
     game.treasures.set_condition(id, :chipped)
