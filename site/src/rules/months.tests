@@ -1,6 +1,8 @@
+import ./courts { Holder }
 import ./deal { copper_vase, your_vases }
 import ./scenes { scene }
 import ./shop
+import ./treasure { treasure_count }
 
 test "an answer comes when the court's delay is up, and is finer" (seed: u32, court: Court) {
   var game = Game(seed)
@@ -50,6 +52,50 @@ test "an empty cupboard brings a present in any month but the last three" (seed:
     advance(edit later)
     expect later.cupboard().size == if month <= 21 { 1 } else { 0 }
   }
+}
+
+test "selling the three vases brings no present, since that pays for a treasure" {
+  var game = Game(1)
+  for vase in your_vases { shop.sell(edit game, vase) }
+  expect game.purse == 38
+  advance(edit game)
+  expect game.cupboard().map(item => item.name()) == []
+}
+
+// It's month 5. The dealer has one treasure at this price, or none, and the courts have the rest.
+fn empty_handed(purse: Int, price: Size?) -> Game {
+  placed: List<(TreasureId, Holder, Size)> = List.filled_by(treasure_count, id => {
+    if id == 0 and price is some(worth) { return (id, :dealer, worth) }
+    (id, :court(Court.all[id % 8]), 50)
+  })
+
+  Game { ..scene(placed), month: 5, purse }
+}
+
+fn presents_on_100_seeds(game: Game) -> Int {
+  var presents = 0
+  for seed in 0..100 {
+    var later = Game { ..game, seed }
+    advance(edit later)
+    presents += later.latest_news().count(news => news is :overture(_, _, _))
+  }
+
+  presents
+}
+
+test "a present is certain only if your purse, with the month's income, can buy nothing" {
+  var with_a_treasure = empty_handed(16, 16)
+  shop.buy(edit with_a_treasure, 0)
+  ordinary = presents_on_100_seeds(with_a_treasure)
+  expect 20 < ordinary < 50
+
+  expect presents_on_100_seeds(empty_handed(15, 16)) == 100
+  expect presents_on_100_seeds(empty_handed(500, none)) == 100
+  expect presents_on_100_seeds(empty_handed(16, 16)) == ordinary
+
+  var with_a_treaty = empty_handed(6, 16)
+  with_a_treaty.relation(:tulpen).has_treaty = true
+  expect presents_on_100_seeds(with_a_treaty) == ordinary
 }
 
 test "credit that comes with the last post still buys its treaty" {
