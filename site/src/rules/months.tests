@@ -98,6 +98,28 @@ test "a present is certain only if your purse, with the month's income, can buy 
   expect presents_on_100_seeds(with_a_treaty) == ordinary
 }
 
+type SmallSum = Int where 1 <= it <= 40
+type Month = Int where 1 <= it <= last_month
+
+test "an empty cupboard gains you nothing unless you're stuck" (
+  seed: u32,
+  month: Month,
+  purse: SmallSum,
+  price: SmallSum,
+  has_treaty: Bool,
+) {
+  var without = Game { ..empty_handed(purse, price), seed, month }
+  without.relation(:tulpen).has_treaty = has_treaty
+  var with_one = copy without
+  with_one.treasures.hand_over(1, with_one.treasure(1).holder(), :you, month)
+  advance(edit without)
+  advance(edit with_one)
+
+  is_too_poor = purse + (if has_treaty { 10 } else { 0 }) < price
+  by_chance = with_one.cupboard().size - 1
+  expect without.cupboard().size == if is_too_poor and without.month <= 21 { 1 } else { by_chance }
+}
+
 test "credit that comes with the last post still buys its treaty" {
   var game = scene([])
   game.month = last_month
