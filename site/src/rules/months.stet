@@ -6,6 +6,7 @@ import ./game { Debt, Game, last_month }
 import ./gifts
 import ./gossip { all_is_told }
 import ./news { News }
+import ./shop
 import ./society
 import ./treasure { Treasure, TreasureId }
 import ./treaties
@@ -194,8 +195,14 @@ fn collect_income(edit game: Game) {
   game.report(:income(income))
 }
 
-// Now and then a court sends a present unasked. One always does if you've no treasure left and
-// none on its way, so that no mistake ends the game.
+// You've no treasure left, none on its way, and too little money for any in the dealer's window.
+fn is_stuck(game: Game) -> Bool {
+  game.fortune() == game.purse
+    and game.treasures.held_by(:dealer).all(item => shop.purchase_price(item) > game.purse)
+}
+
+// Now and then a court sends a present unasked. One always does if you're stuck, so that no mistake
+// ends the game.
 fn send_overture(edit game: Game, edit rng: Rng) {
   claim all_is_told(old game, game) and only_brings_presents(old game, game)
   claim every each: Court {
@@ -204,8 +211,7 @@ fn send_overture(edit game: Game, edit rng: Rng) {
   }
 
   due = game.month + months_to_answer - 1
-  is_destitute = game.fortune() == game.purse
-  if due > last_month or not (is_destitute or rng.chance(0.35)) { return }
+  if due > last_month or not (is_stuck(game) or rng.chance(0.35)) { return }
 
   // It's about as fine as one of your own, so that there's a hope of answering it.
   wanted_worth = game.fortune() / 5

@@ -36,17 +36,19 @@ test "treaties pay each month" {
   expect game.purse == 80
 }
 
-test "an empty cupboard brings a present" (seed: u32) {
+test "an empty cupboard and purse bring a present" (seed: u32) {
   var game = Game(seed)
   for vase in your_vases { shop.sell(edit game, vase) }
+  game.purse = 0
   advance(edit game)
   expect game.cupboard().size == 1
   expect game.relations.count(it => it.exchange is :you_owe(debt) and debt.due == 5) == 1
 }
 
-test "an empty cupboard brings a present in any month but the last three" (seed: u32) {
+test "being stuck brings a present in any month but the last three" (seed: u32) {
   var game = Game(seed)
   for vase in your_vases { shop.sell(edit game, vase) }
+  game.purse = 0
   for month in 20..=24 {
     var later = Game { ..game, month: month - 1 }
     advance(edit later)

@@ -41,11 +41,11 @@ test "a diary reads back, and nothing can be done once its game is over" {
 // If a change moves these figures, it would rewrite people's games in progress. So change them only
 // along with the edition.
 test "games come out as they always have in this edition" {
-  expect edition == 2
+  expect edition == 3
   expect List.filled_by(12, seed => whole_game(u32(seed), :lavish).replay().fortune())
-    == [692, 100, 796, 533, 322, 810, 108, 662, 523, 2000, 331, 401]
+    == [692, 100, 796, 533, 322, 810, 108, 728, 523, 2000, 331, 401]
   expect List.filled_by(12, seed => players.erratic_game(u32(seed)).replay().fortune())
-    == [47, 3, 295, 89, 56, 15, 102, 6, 87, 268, 6, 36]
+    == [47, 3, 295, 89, 92, 15, 102, 41, 87, 268, 6, 36]
 }
 
 test "a refused move changes nothing" (seed: u32, moves: List<Move>) {
@@ -82,14 +82,23 @@ test "a court that has something finer when you give always sends something fine
 }
 
 test "heeding history is what wins" {
+  set_time_limit(120s)
   wins = Style.all.map(style => {
     List
-      .filled_by(10, seed => whole_game(u32(seed), style).replay().treaty_count())
+      .filled_by(100, seed => whole_game(u32(seed), style).replay().treaty_count())
       .count(signed => signed >= 5)
   })
 
   [reckless, careful, lavish] = wins else panic("there are three styles")
-  expect reckless == 0 and 0 < careful <= lavish < 10
+  expect reckless == 0 and 10 <= careful <= lavish <= 90
+}
+
+test "giving ends far richer than selling everything" {
+  set_time_limit(120s)
+  seeds = List.filled_by(100, at => u32(100 + at))
+  by_selling = seeds.sum(seed => players.selling_game(seed).replay().fortune())
+  by_giving = seeds.sum(seed => whole_game(seed, :lavish).replay().fortune())
+  expect by_giving > 2 * by_selling
 }
 
 test "a cracked treasure can be bought, mended, engraved and sold back, at a loss" {

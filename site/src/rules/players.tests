@@ -67,6 +67,17 @@ fn Run.shop_and_dine(edit self) {
   }
 }
 
+// A whole game in which everything is sold as soon as it comes.
+pub fn selling_game(seed: u32) -> Diary {
+  var run = Run { game: Game(seed), diary: Diary(seed, []) }
+  while not run.game.is_over() {
+    for item in run.game.cupboard() { run.attempt(:sell(item.id)) }
+    run.attempt(:end_month)
+  }
+
+  run.diary
+}
+
 // A whole game of moves made at random, including those that no sensible player would make.
 pub fn erratic_game(seed: u32) -> Diary {
   var run = Run { game: Game(seed), diary: Diary(seed, []) }, rng = random.new(seed)
