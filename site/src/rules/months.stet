@@ -27,6 +27,11 @@ pub fn advance(edit game: Game) {
   claim every court: Court { asks_fairly(old game, game, court) }
   claim if game.month <= last_month { society.dealer_has_traded(old game, game) }
 
+  // Until the last three months, you're never left with nothing to give and no way to get anything.
+  claim if game.month <= last_month - 3 and needs_rescue(old game, game.purse) {
+    any id: TreasureId { game.is_yours(id) }
+  }
+
   game.fortunes.push(game.fortune())
   game.month += 1
   game.has_dined = false
@@ -92,6 +97,24 @@ pub spec fn keeps_its_regard(earlier: Game, game: Game, court: Court) -> Bool {
     and (is_neglected or now.credit >= was.credit - spent)
     and now.credit <= was.credit + if_outdone - spent
     and (spent == 0 or (game.month > last_month and now.credit >= 0))
+}
+
+// Whether you have no treasure, await no answer and can buy nothing with this purse, and some court
+// that you're even with has something that it may send you.
+spec fn needs_rescue(game: Game, purse: Int) -> Bool {
+  opaque
+  has_nothing = every id: TreasureId {
+    item = game.treasure(id)
+    item.holder() != :you and (item.holder() != :dealer or item.worth() > purse)
+  }
+
+  awaits_nothing = every court: Court { game.relation(court).exchange is not :they_owe(_) }
+  has_nothing and awaits_nothing and any court: Court { can_send(game, court) }
+}
+
+spec fn can_send(game: Game, court: Court) -> Bool {
+  game.relation(court).exchange == :settled
+    and any id: TreasureId { may_send_you(court, game.treasure(id)) }
 }
 
 // Whether all that has changed among the treasures is that courts have sent you some.
@@ -197,6 +220,8 @@ fn collect_income(edit game: Game) {
 
 // You've no treasure left, none on its way, and too little money for any in the dealer's window.
 fn is_stuck(game: Game) -> Bool {
+  claim if needs_rescue(game, game.purse) { result }
+
   game.fortune() == game.purse
     and game.treasures.held_by(:dealer).all(item => shop.purchase_price(item) > game.purse)
 }
@@ -208,6 +233,10 @@ fn send_overture(edit game: Game, edit rng: Rng) {
   claim every each: Court {
     (was, now) = ((old game).relation(each).exchange, game.relation(each).exchange)
     now == was or (was == :settled and now is :you_owe(_) and asks_fairly(old game, game, each))
+  }
+
+  claim if game.month <= last_month - 3 and needs_rescue(old game, game.purse) {
+    any id: TreasureId { game.is_yours(id) }
   }
 
   due = game.month + months_to_answer - 1
