@@ -54,3 +54,32 @@ test "the verdict counts the times that you were caught" {
   )
   expect tab.texts(css(".stats dd"))[2] == "1"
 }
+
+test "the last post says where the fortune went, and names the one treaty that it brought" {
+  played = players.whole_game(1, :lavish).moves
+  tab = open_game(moves: played[..played.size - 1])
+  expect tab.texts(css("#fortune, #treaties")) == ["764", "5 of 5"]
+  tab.click("Sail home")
+  expect tab.texts(css("#fortune, #treaties")) == ["100", "6 of 8"]
+  expect tab.texts(css(".letters p")) == [
+    "Tulpen can’t outdo your Silver Elephant, and admits it. +71 credit.",
+    "Zaffara can’t outdo your Gold Teapot, and admits it. +44 credit.",
+    "Your treaties pay 100 crowns.",
+    "Tulpen’s treaty is signed on the quay, for 60 credit.",
+  ]
+  expect tab.is_visible("The last post") and not tab.is_visible("Nothing came for you.")
+  expect tab.count(css(".awaited")) == 0
+}
+
+test "an empty last post says so" {
+  tab = open_game(moves: opening(24))
+  expect tab.is_visible("Nothing came for you.") and tab.count(css(".letters li")) == 0
+}
+
+test "an early eighth treaty has no last post, and says how much of the fortune is still awaited" {
+  tab = open_game(moves: players.whole_game(22, :lavish).moves, seed: 22)
+  expect tab.texts(css("#purse")) == ["200"] and tab.texts(css(".stats dd"))[1] == "1,384"
+  expect tab.texts(css(".awaited"))
+    == ["Of your final fortune, 1,077 is in presents still to be answered."]
+  expect not tab.is_visible("The last post") and tab.count(css(".letters")) == 0
+}
