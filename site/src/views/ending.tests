@@ -1,5 +1,5 @@
 import test_tabs { css }
-import ../rules/moves { Move }
+import ../rules/moves { Diary, Move }
 import ../rules/players
 import ../visits { moves_until, open_game, opening }
 
@@ -82,4 +82,41 @@ test "an early eighth treaty has no last post, and says how much of the fortune 
   expect tab.texts(css(".awaited"))
     == ["Of your final fortune, 1,077 is in presents still to be answered."]
   expect not tab.is_visible("The last post") and tab.count(css(".letters")) == 0
+}
+
+// Between them these have every kind of letter, and the last gets its eighth treaty on the quay.
+test "the ending tells of all that sailing changed, and of nothing else" {
+  set_time_limit(120s)
+  diary = players.whole_game(each(9, 11, 20, 328), :lavish)
+  before = Diary(diary.seed, diary.moves[..diary.moves.size - 1]).replay()
+  after = diary.replay()
+  letters = open_game(moves: diary.moves, seed: diary.seed).texts(css(".letters p"))
+
+  expect letters.has("Your treaties pay {after.purse - before.purse} crowns.")
+  for item in after.cupboard() {
+    expect letters.any(it => it.contains("with the {item.name()}")) != before.is_yours(item.id)
+  }
+
+  for court in Court.all {
+    (was, now) = (before.relation(court), after.relation(court))
+    about_it = letters.filter(it => it.contains(words.country(court)))
+    expect about_it.is_empty() == (now == was)
+    expect about_it.any(it => it.contains("on the quay")) == (now.has_treaty and not was.has_treaty)
+  }
+}
+
+// These end early with answers due before and after sailing, early with none, and on the quay.
+test "the ending accounts for whatever of the fortune you don't hold" {
+  set_time_limit(120s)
+  diary = players.whole_game(each(147, 329, 49, 328), :lavish)
+  game = diary.replay()
+  tab = open_game(moves: diary.moves, seed: diary.seed)
+
+  missing = game.fortune() - game.purse - game.cupboard().sum(item => item.worth())
+  expect tab.count(css(".awaited")) == if missing > 0 { 1 } else { 0 }
+  if missing > 0 {
+    expect tab.has_text(css(".awaited"), " {missing.with_commas()} ")
+  }
+
+  expect tab.is_visible("The last post") == (diary.moves.last() == Move.end_month)
 }
