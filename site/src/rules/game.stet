@@ -60,16 +60,18 @@ pub fn Game.is_yours(self, id: TreasureId) -> Bool { @treasure(id).holder() == :
 
 pub fn Game.treaty_count(self) -> Int { @relations.count(relation => relation.has_treaty) }
 
-pub fn Game.is_over(self) -> Bool { @month > last_month or @treaty_count() == Court.all.size }
+pub fn Game.has_sailed(self) -> Bool { @month > last_month }
 
-// Your purse, your cupboard, and the presents that courts will answer by the time you sail.
-pub fn Game.fortune(self) -> Int {
-  awaited = @relations.sum(it => {
+pub fn Game.is_over(self) -> Bool { @has_sailed() or @treaty_count() == Court.all.size }
+
+// The worth of the presents that courts will answer by the time you sail.
+pub fn Game.awaited(self) -> Int {
+  @relations.sum(it => {
     if it.exchange is :they_owe(debt) and comes_in_time(debt.due) { debt.worth } else { 0 }
   })
-
-  @purse + @cupboard().sum(item => item.worth()) + awaited
 }
+
+pub fn Game.fortune(self) -> Int { @purse + @cupboard().sum(item => item.worth()) + @awaited() }
 
 pub fn Game.report(edit self, take news: News) { @reports.push(Report { month: @month, news }) }
 

@@ -5,7 +5,7 @@ import ./courts { Court }
 import ./game { Debt, Game, last_month }
 import ./gifts
 import ./gossip { all_is_told }
-import ./news { News }
+import ./news { News, Report }
 import ./shop
 import ./society
 import ./treasure { Treasure, TreasureId }
@@ -25,6 +25,7 @@ pub fn advance(edit game: Game) {
   claim every court: Court { keeps_its_word(old game, game, court) }
   claim every court: Court { keeps_its_regard(old game, game, court) }
   claim every court: Court { asks_fairly(old game, game, court) }
+  claim every court: Court { announces_its_treaty(old game, game, court) }
   claim if game.month <= last_month { society.dealer_has_traded(old game, game) }
 
   // Until the last three months, you're never left with nothing to give and no way to get anything.
@@ -38,7 +39,7 @@ pub fn advance(edit game: Game) {
   game.has_inquired = false
   settle_all(edit game)
   collect_income(edit game)
-  if game.month > last_month { return sign_on_the_quay(edit game) }
+  if game.has_sailed() { return sign_on_the_quay(edit game) }
 
   // Each month has its own stream, so that a saved game replays exactly.
   var rng = random.stream(game.seed, game.month)
@@ -97,6 +98,13 @@ pub spec fn keeps_its_regard(earlier: Game, game: Game, court: Court) -> Bool {
     and (is_neglected or now.credit >= was.credit - spent)
     and now.credit <= was.credit + if_outdone - spent
     and (spent == 0 or (game.month > last_month and now.credit >= 0))
+}
+
+// Whether a treaty that's new is named in this month's post.
+spec fn announces_its_treaty(earlier: Game, game: Game, court: Court) -> Bool {
+  if game.relation(court).has_treaty and not earlier.relation(court).has_treaty {
+    game.reports.has(Report { month: game.month, news: :signed_on_the_quay(court) })
+  }
 }
 
 // Whether you have no treasure, await no answer and can buy nothing with this purse, and some court
@@ -198,14 +206,19 @@ fn settle(edit game: Game, court: Court) {
 
 // Credit can arrive with the very last post, when you've no move left to spend it.
 fn sign_on_the_quay(edit game: Game) {
-  claim succeeds and identical(game, Game { ..old game, relations: game.relations })
+  claim succeeds and all_is_told(old game, game)
+  claim identical(game, Game { ..old game, relations: game.relations, reports: game.reports })
+  claim every court: Court { announces_its_treaty(old game, game, court) }
   claim every court: Court { treaties.spends_only_on_treaty(old game, game, court) }
   claim every court: Court {
     game.relation(court).exchange == (old game).relation(court).exchange
   }
 
   for court in Court.all {
-    if treaties.can_sign(game, court) { treaties.sign(edit game, court) }
+    if treaties.can_sign(game, court) {
+      treaties.sign(edit game, court)
+      game.report(:signed_on_the_quay(court))
+    }
   }
 }
 

@@ -1,5 +1,6 @@
 import ./courts { Holder }
 import ./deal { copper_vase, your_vases }
+import ./game { Relation }
 import ./scenes { scene }
 import ./shop
 import ./treasure { treasure_count }
@@ -131,4 +132,13 @@ test "credit that comes with the last post still buys its treaty" {
   expect game.fortune() == 600
   advance(edit game)
   expect game.is_over() and game.relation(:tulpen).has_treaty and game.fortune() == 0
+}
+
+test "the last post names a treaty that's signed on the quay, and not an earlier one" {
+  var game = Game { ..scene([]), month: last_month }
+  game.relation(:kinsai) = Relation { credit: 500, has_treaty: true }
+  debt = Debt { treasure: 0, worth: 100, esteem: 100, due: 25 }
+  game.relation(:tulpen) = Relation { credit: 50, exchange: :they_owe(debt) }
+  advance(edit game)
+  expect game.latest_news() == [:outdone(:tulpen, 0, 14), :income(30), :signed_on_the_quay(:tulpen)]
 }

@@ -9,6 +9,7 @@ pub type News =
   | overture(court: Court, theirs: TreasureId, due: Int)
   | neglected(court: Court, theirs: TreasureId, credit: Int)
   | income(crowns: Int)
+  | signed_on_the_quay(court: Court)
   // Rumors give only a hint of which treasure they're about.
   | parcel(from: Holder, to: Holder, form: Form)
   | dinner(host: Court, guests: List<Court>, material: Material)

@@ -7,6 +7,8 @@ q { font-style: italic }
 .farewell li { display: grid; margin: 0; text-align: center }
 .farewell svg { width: 100%; border-bottom: 8px solid var(--primary) }
 
+.last-post h3 { margin-bottom: 6px }
+
 .accounts, .vases { display: grid; grid-template-columns: repeat(auto-fit, minmax(min(290px, 100%), 1fr)); gap: 20px 36px }
 .accounts { align-items: center }
 .stats { grid-template-columns: repeat(3, auto) }

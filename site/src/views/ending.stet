@@ -10,6 +10,7 @@ import ../words
 import ./dossier { Portrait }
 import ./fortune_chart { FortuneChart }
 import ./history { History }
+import ./post { Letters }
 
 table verdict(treaty_count: Int) -> (Str, Str) {
   0     => ("Recalled in disgrace", "Not one treaty. Come home, and bring the vases.")
@@ -32,6 +33,12 @@ pub view Ending(game: Game) {
     <h2>{title}</h2>
     <p class="letter"><q>{letter}</q>" — The Minister"</p>
     <Farewell game={game}/>
+    if game.has_sailed() {
+      <section class="last-post">
+        <h3>"The last post"</h3>
+        <Letters if_none="Nothing came for you."/>
+      </section>
+    }
     <div class="accounts">
       <div class="stack">
         <dl class="stats">
@@ -39,6 +46,12 @@ pub view Ending(game: Game) {
           <div><dt>"Final fortune"</dt><dd>{game.fortune().with_commas()}</dd></div>
           <div><dt>"Caught regifting"</dt><dd>"{game.offenses}"</dd></div>
         </dl>
+        if game.awaited() > 0 {
+          <p class="note awaited">
+            "Of your final fortune, " <b>{game.awaited().with_commas()}</b>
+            " is in presents still to be answered."
+          </p>
+        }
         <button type="button" class="primary" on.click={state.start_over()}>
           "Accept another posting"
         </button>

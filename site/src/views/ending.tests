@@ -72,7 +72,7 @@ test "the last post says where the fortune went, and names the one treaty that i
 }
 
 test "an empty last post says so" {
-  tab = open_game(moves: opening(24))
+  tab = open_game(moves: opening(24), seed: 3)
   expect tab.is_visible("Nothing came for you.") and tab.count(css(".letters li")) == 0
 }
 

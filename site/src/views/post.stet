@@ -15,13 +15,8 @@ pub view Post() {
     return
   }
 
-  letters = state.game.latest_news().filter(news => not news.is_rumor())
-
   <h2>"The {words.month_name(state.game.month)} post"</h2>
-  if letters.is_empty() { <p class="muted">"Nothing for you this month."</p> }
-  <ul class="letters">
-    for i, news in letters key i { <li><Item news={news}/></li> }
-  </ul>
+  <Letters if_none="Nothing for you this month."/>
   <h3>"Heard in the square"</h3>
   <Rumors month={state.game.month}/>
   if state.game.month > 2 {
@@ -33,6 +28,15 @@ pub view Post() {
       }
     </details>
   }
+}
+
+pub view Letters(if_none: Str) {
+  letters = state.game.latest_news().filter(news => not news.is_rumor())
+
+  if letters.is_empty() { <p class="muted">{if_none}</p> }
+  <ul class="letters">
+    for i, news in letters key i { <li><Item news={news}/></li> }
+  </ul>
 }
 
 view Instructions() {
@@ -107,6 +111,13 @@ view Item(news: News) {
       <span class="mark"><Crest holder={:you}/></span>
       <p>"Your treaties pay " <b>{words.crowns(crowns)}</b> "."</p>
     }
+    :signed_on_the_quay(court) => {
+      <span class="mark"><Crest holder={:court(court)}/></span>
+      <p>
+        <b>"{country(court)}’s treaty"</b>
+        " is signed on the quay, for {court.pride.treaty_price} credit."
+      </p>
+    }
     :parcel(
       from, to, form,
     ) => "{parcel_hint(form)} left {words.holder_name(from)} for {words.holder_name(to)}."
@@ -119,15 +130,20 @@ view Item(news: News) {
 view Arrival(id: TreasureId, children: view()) {
   item = state.game.treasure(id)
 
-  <button
-    type="button"
-    class="plain mark"
-    aria-label="Examine the {item.name()}"
-    disabled={not state.game.is_yours(id)}
-    on.click={state.toggle_pick(id)}
-  >
-    <TreasureArt item={item}/>
-  </button>
+  // The ending has no desk to examine it on.
+  if state.game.is_over() {
+    <span class="mark"><TreasureArt item={item}/></span>
+  } else {
+    <button
+      type="button"
+      class="plain mark"
+      aria-label="Examine the {item.name()}"
+      disabled={not state.game.is_yours(id)}
+      on.click={state.toggle_pick(id)}
+    >
+      <TreasureArt item={item}/>
+    </button>
+  }
   <p>
     children()
     if item.history.stays.any(stay => stay.holder == :you and stay.since < state.game.month) {
