@@ -36,7 +36,7 @@ pub fn opening(months: Size) -> List<Move> {
 }
 
 // The moves of a well played game, up to the first one that matches.
-pub fn moves_until(is_next: fn(Move) -> Bool) -> List<Move> {
-  played = players.whole_game(1, :lavish).moves
+pub fn moves_until(is_next: fn(Move) -> Bool, seed: u32 = 1) -> List<Move> {
+  played = players.whole_game(seed, :lavish).moves
   played[..played.find_where(is_next) else panic("the player never made such a move")]
 }

@@ -1,9 +1,30 @@
 import test_tabs { css }
-import ../visits { open_game, opening }
+import ../rules/moves { Diary, Move }
+import ../visits { moves_until, open_game, opening }
 
 with test_tabs
 
 test "a plate shows a court's tastes beside what you have to beat" {
   tab = open_game(moves: opening(2))
   expect tab.texts(css("#at-dunmarrow small")) == ["Beat 32 by August", "♥ copper, teapots"]
+}
+
+// The player earns Tulpen's treaty and leaves it unsigned. Three months later it sends a present.
+test "every court that you owe shows the debt and its tastes, whatever else is on its plate" {
+  set_time_limit(120s)
+  var played = moves_until(move => move is :sign(_), seed: 13), plates = List<List<Text>>()
+  for _ in 0..4 {
+    played.push(Move.end_month)
+    game = Diary(13, played).replay()
+    tab = open_game(moves: played, seed: 13)
+    for court in Court.all {
+      :you_owe(debt) = game.relation(court).exchange else continue
+      plate = tab.texts(css("#at-{court.name} small"))
+      expect plate.has("Beat {debt.worth} by {words.month_name(debt.due)}")
+      expect plate.has("♥ {court.material.name}, {court.form.plural}")
+      plates.push(plate)
+    }
+  }
+
+  expect plates.any(plate => plate.has("Ready to sign!"))
 }
