@@ -24,7 +24,7 @@ test "the month turns once for a double click, and brings an answer and gossip" 
 
 test "you're warned before an unanswered present costs you credit" {
   tab = open_game(moves: opening(5))
-  expect tab.texts(css("#at-dunmarrow small")) == ["Beat 32 by August"]
+  expect tab.texts(css("#at-dunmarrow small")) == ["Beat 32 by August", "♥ copper, teapots"]
   tab.click("Next month")
   expect tab.is_visible("You haven’t answered Dunmarrow, which will cost 14 credit.")
   tab.click("Not yet")

@@ -92,19 +92,24 @@ view Embassy(court: Court) {
   </button>
 }
 
-// The most pressing thing between you and a court.
+// The most pressing thing between you and a court. A debt of yours always shows, along with the
+// tastes that your answer has to suit.
 view Business(court: Court) {
+  exchange = state.game.relation(court).exchange
+  tastes = "♥ {court.material.name}, {court.form.plural}"
+
   if treaties.can_sign(state.game, court) {
     <small class="ready">"Ready to sign!"</small>
-    return
+    if exchange is not :you_owe(_) { return }
   }
 
-  match state.game.relation(court).exchange {
-    :settled => <small>"♥ {court.material.name}, {court.form.plural}"</small>
+  match exchange {
+    :settled => <small>{tastes}</small>
     :they_owe(debt) => <small class="awaited">"Answers {words.when_answered(debt.due)}"</small>
-    :you_owe(debt) => <small class="owed">
-      "Beat {debt.worth} by {words.month_name(debt.due)}"
-    </small>
+    :you_owe(debt) => {
+      <small class="owed">"Beat {debt.worth} by {words.month_name(debt.due)}"</small>
+      <small>{tastes}</small>
+    }
   }
 }
 
