@@ -28,3 +28,11 @@ test "every court that you owe shows the debt and its tastes, whatever else is o
 
   expect plates.any(plate => plate.has("Ready to sign!"))
 }
+
+test "a tag gives the treasure's value apart from the warning" {
+  tab = open_game(moves: opening(2))
+  tab.click("Jade Goblet")
+  expect tab.texts(css("#verdict-aurelle > *")) == ["may know it", "values it at 41"]
+  expect tab.texts(css("#verdict-borovia > *")) == ["may know it", "♥ values it at 61"]
+  expect tab.texts(css("#verdict-tulpen > *")) == ["owned it"]
+}
