@@ -1,5 +1,5 @@
 /* The pictures grow with the width, so a short window gets a narrower page. */
-.page { max-width: clamp(1120px, 178vh, 1640px); margin: auto; padding: 0 16px 12px; color: var(--ink); background: none }
+.page { max-width: clamp(1120px, 178vh - 120px, 1640px); margin: auto; padding: 0 16px 12px; color: var(--ink); background: none }
 
 /* Stet's own parts are printed on the same paper. */
 .page { --background: var(--paper); --card: var(--paper); --popover: var(--paper); --border: var(--rule) }

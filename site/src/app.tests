@@ -16,7 +16,8 @@ test "you arrive with three vases, one of them cracked" {
 test "picking a treasure shows what each court would make of it" {
   tab = open_tab("/")
   tab.click("Copper Vase")
-  expect tab.texts(css(".verdict b")) == ["12", "20", "♥ 30", "20", "20", "20", "♥ 30", "20"]
+  expect tab.texts(css(".verdict .value")).map(tag => tag.replace("values it at ", ""))
+    == ["12", "20", "♥ 30", "20", "20", "20", "♥ 30", "20"]
   expect tab.count(css(".verdict.is-safe")) == 8
   tab.click("Copper Vase")
   expect tab.count(css(".verdict")) == 0

@@ -1,6 +1,6 @@
 // Helpers for the page tests.
 import json
-import test_tabs { BrowserTab, open_tab }
+import test_tabs { BoundingBox, BrowserTab, open_tab }
 import ./rules/deal { copper_vase, lacquer_vase, porcelain_vase }
 import ./rules/players
 import ./rules/moves { Diary, Move }
@@ -39,4 +39,11 @@ pub fn opening(months: Size) -> List<Move> {
 pub fn moves_until(is_next: fn(Move) -> Bool, seed: u32 = 1) -> List<Move> {
   played = players.whole_game(seed, :lavish).moves
   played[..played.find_where(is_next) else panic("the player never made such a move")]
+}
+
+pub fn lies_within(inner: BoundingBox, outer: BoundingBox) -> Bool {
+  inner.x >= outer.x
+    and inner.y >= outer.y
+    and inner.x + inner.width <= outer.x + outer.width
+    and inner.y + inner.height <= outer.y + outer.height
 }

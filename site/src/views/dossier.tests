@@ -18,8 +18,9 @@ test "tracing fills in a history, and the square then shows who remembers" {
     == ["Hochstolz", "Tulpen", "Shown to Borovia", "Your embassy"]
   expect tab.texts(css(".history small")) == ["before you came", "before you came", "April 1784"]
   expect tab.texts(css(".verdict")) == [
-    "41 new to them", "has seen it", "41 new to them", "♥ 61 new to them",
-    "24 new to them", "owned it", "41 new to them",
+    "new to them values it at 41", "has seen it", "new to them values it at 41",
+    "new to them ♥ values it at 61", "new to them values it at 24", "owned it",
+    "new to them values it at 41",
   ]
 
   tab.click("Porcelain Fan")

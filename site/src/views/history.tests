@@ -27,7 +27,7 @@ test "a gap's date matches the gossip, and a purchase is dated too" {
 test "no screen lets on that Kinsai is the unknown guest who saw the fan" {
   tab = open_game(moves: opening(3))
   tab.click("Porcelain Fan")
-  expect tab.texts(css("#verdict-kinsai.is-unsure")) == ["47 may know it"]
+  expect tab.texts(css("#verdict-kinsai.is-unsure > *")) == ["may know it", "values it at 47"]
 
   tab.click("Your embassy")
   expect tab.texts(css("#prospect-kinsai > *")) == ["Kinsai, +3 credit", "20 crowns · may know it"]

@@ -22,7 +22,7 @@
   flex-direction: column;
   align-items: stretch;
   gap: 0;
-  padding: 18px 0 0;
+  padding: calc(2.1rem + 3px) 0 0;  /* Room for a tag, above the roof. */
   border-radius: 0;
   background: linear-gradient(transparent, #fff8e6cc 70%);
 }
@@ -56,19 +56,23 @@
 
 .verdict {
   position: absolute;
-  inset: 5px 5px auto auto;
-  padding: 1px 9px;
-  border-radius: 1rem;
+  top: 3px;
+  align-self: center;
+  display: grid;
+  overflow: hidden;
+  border-radius: 7px;
   color: white;
   background: var(--bad);
   font-size: 0.85rem;
+  line-height: 1.05rem;
   box-shadow: 0 1px 3px #0005;
 }
 
+.verdict span { padding: 0 8px }
+.verdict .value { color: var(--ink); background: var(--paper) }
 .verdict.is-safe { background: var(--good) }
 .verdict.is-unsure { color: var(--ink); background: #f2c661 }
 
 @media (width < 640px) {
   #square { grid-template-columns: repeat(2, minmax(0, 1fr)) }
-  .plot { padding-top: 8px }
 }

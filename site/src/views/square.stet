@@ -118,11 +118,11 @@ view Verdict(item: Treasure, court: Court) {
   advice = secretary.advice(item, court)
 
   <span id="verdict-{court.name}" class="verdict is-{advice.name}">
+    <span>{words.acquaintance(advice)}</span>
     if advice is :safe | :unsure {
-      <b>
-        if item.esteem(court) > item.worth() { "♥ " } "{item.esteem(court)} "
-      </b>
+      <span class="value">
+        if item.esteem(court) > item.worth() { "♥ " } "values it at " <b>"{item.esteem(court)}"</b>
+      </span>
     }
-    {words.acquaintance(advice)}
   </span>
 }

@@ -36,3 +36,18 @@ test "a tag gives the treasure's value apart from the warning" {
   expect tab.texts(css("#verdict-borovia > *")) == ["may know it", "♥ values it at 61"]
   expect tab.texts(css("#verdict-tulpen > *")) == ["owned it"]
 }
+
+test "nothing on a plot overlaps or is cut off, on a phone or a desktop" {
+  set_time_limit(180s)
+  tab = open_game(moves: opening(2))
+  tab.click("Jade Goblet")
+  for width in [390, 660, 1366] {
+    tab.resize(width, 800)
+    for court in Court.all {
+      plot = tab.bounding_box(css("#at-{court.name}"))
+      parts = tab.bounding_boxes(css("#at-{court.name} :is(.plot > svg, .verdict > *, .plate > *)"))
+      expect parts.size >= 4 and parts.all(part => visits.lies_within(part, plot))
+      for i, part in parts { expect not parts[..i].any(other => other.overlaps(part)) }
+    }
+  }
+}
