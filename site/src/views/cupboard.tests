@@ -1,0 +1,25 @@
+import test_tabs { css, wait }
+import ../visits { lies_within, open_game, opening }
+
+with test_tabs
+
+test "a question mark is on its treasure's own label, on every shelf and at any width" {
+  set_time_limit(180s)
+  tab = open_game(moves: opening(3))
+  tab.resize(each(390, 1366), 800)
+  for door in ["", "Aurelle", "Your embassy", "Magpie’s shop"] {
+    if door != "" { tab.click(door) }
+    wait(1s)
+    piece = "{if door == "" { "#cupboard" } else { "dialog" }} .piece:has(.doubt)"
+    (pieces, tickets) = (tab.bounding_boxes(css(piece)), tab.bounding_boxes(css("{piece} .ticket")))
+    expect pieces.size >= 2
+
+    for i, mark in tab.bounding_boxes(css("{piece} .doubt")) {
+      expect (mark.y, mark.height) == (tickets[i].y, tickets[i].height)
+      expect (tickets[i].x + tickets[i].width - mark.x).abs() < 0.5
+      expect lies_within(mark, pieces[i]) and lies_within(tickets[i], pieces[i])
+    }
+
+    if door != "" { tab.click("Close") }
+  }
+}
