@@ -38,9 +38,9 @@ h2 {
   align-items: center;
   justify-content: start;
   gap: 0;
-  width: calc(var(--figure) + 26px);
+  width: min(var(--figure) + 42px, 33.3%);
   height: var(--row);
-  padding: 8px 2px 0;
+  padding: 8px 5px 0;
 }
 
 .piece:hover { background: radial-gradient(closest-side, #ffe2a033, transparent) }
@@ -49,31 +49,27 @@ h2 {
 .figure { width: var(--figure); transition: translate 0.2s; animation: arrive 0.6s }
 .piece[aria-pressed="true"] .figure { translate: 0 -6px }
 
-.ticket {
+.label {
+  display: flex;
   margin-block: auto;
-  padding: 2px 5px;
   border-radius: 2px;
   color: var(--ink);
   background: var(--old-paper);
   font-size: 0.78rem;
   line-height: 1.05;
-  text-align: center;
-  white-space: normal;
 }
 
-.piece[aria-pressed="true"] .ticket { background: #ffd873 }
+.ticket { padding: 2px 4px; text-align: center; white-space: normal }
+.piece[aria-pressed="true"] .label { background: #ffd873 }
 
 .doubt {
-  position: absolute;
-  inset: 8px 8px auto auto;
-  width: 20px;
-  border-radius: 50%;
-  color: var(--ink);
-  background: #f2c661;
-  font-size: 0.85rem;
+  display: grid;
+  align-items: center;
+  padding: 0 4px;
+  border-radius: 2px 0 0 2px;
+  background: #e9a92f;
+  font-size: 0.9rem;
   font-weight: bold;
-  line-height: 20px;
-  text-align: center;
 }
 
 @keyframes arrive { from { opacity: 0; scale: 0.6 } }

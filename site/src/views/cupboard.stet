@@ -32,10 +32,12 @@ pub view Shelf(items: [Treasure], picked: TreasureId?, on.pick: TreasureId) {
         on.click={on.pick(item.id)}
       >
         <span class="figure"><TreasureArt item={item}/></span>
-        <span class="ticket">"{item.name()} " <b>"{item.worth()}"</b></span>
-        if secretary.has_gaps(item) {
-          <span class="doubt" data-tip="Its history has gaps">"?"</span>
-        }
+        <span class="label">
+          if secretary.has_gaps(item) {
+            <span class="doubt" data-tip="Its history has gaps">"?"</span>
+          }
+          <span class="ticket">"{item.name()} " <b>"{item.worth()}"</b></span>
+        </span>
       </button>
     }
   </div>

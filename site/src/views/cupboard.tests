@@ -6,7 +6,7 @@ with test_tabs
 test "a question mark is on its treasure's own label, on every shelf and at any width" {
   set_time_limit(180s)
   tab = open_game(moves: opening(3))
-  tab.resize(each(390, 1366), 800)
+  tab.resize(each(360, 390, 1366), 800)
   for door in ["", "Aurelle", "Your embassy", "Magpie’s shop"] {
     if door != "" { tab.click(door) }
     wait(1s)
@@ -16,7 +16,7 @@ test "a question mark is on its treasure's own label, on every shelf and at any 
 
     for i, mark in tab.bounding_boxes(css("{piece} .doubt")) {
       expect (mark.y, mark.height) == (tickets[i].y, tickets[i].height)
-      expect (tickets[i].x + tickets[i].width - mark.x).abs() < 0.5
+      expect (mark.x + mark.width - tickets[i].x).abs() < 0.5
       expect lies_within(mark, pieces[i]) and lies_within(tickets[i], pieces[i])
     }
 
