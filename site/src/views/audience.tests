@@ -107,3 +107,13 @@ test "every screen names an answer's month if it will reach you, and otherwise s
   tab.click(words.country(court))
   expect tab.has_text(css("dialog .note"), truth)
 }
+
+test "an envoy is of just one place" {
+  tab = open_game()
+  for court in Court.all {
+    tab.click(words.country(court))
+    title = tab.texts(css("dialog h2"))[0]
+    expect title.cut_text(" of ").1 == words.country(court)
+    tab.click("Close")
+  }
+}
