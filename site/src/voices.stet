@@ -38,7 +38,7 @@ pub fn voice(court: Court) -> Voice {
       treaty: "Brothers! Somebody break a glass.",
     }
     :dunmarrow => Voice {
-      envoy: "The Laird of Muckle",
+      envoy: "The Muckle Laird",
       greeting: "You’ll have had your tea.",
       thanks: "That’s kind. I’ll see what’s in the attic.",
       delight: "Now that is a sensible object.",
