@@ -87,24 +87,12 @@ pub proof fn trade_after_others(first: Game, second: Game, third: Game) {
   require has_same_window(first, second)
   require dealer_has_traded(second, third)
   claim dealer_has_traded(first, third)
-
-  prove every id: TreasureId {
-    has_a_buyer(first.treasure(id)) == has_a_buyer(second.treasure(id))
-  }
-
-  prove every id: TreasureId {
-    if is_the_one_sale(second, third, id) { is_the_one_sale(first, third, id) }
-  }
 }
 
 proof fn trade_before_others(first: Game, second: Game, third: Game) {
   require dealer_has_traded(first, second)
   require keeps_the_window(second, third) and third.treasures.continues(second.treasures)
   claim dealer_has_traded(first, third)
-
-  prove every id: TreasureId {
-    if is_the_one_sale(first, second, id) { is_the_one_sale(first, third, id) }
-  }
 }
 
 pub fn stir(edit game: Game, edit rng: Rng) {
