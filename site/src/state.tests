@@ -1,5 +1,5 @@
 import json
-import test_tabs { css, open_tab, role }
+import test_tabs { css, open_tab, role, wait }
 import ./visits { open_game, opening }
 
 with test_tabs
@@ -97,6 +97,30 @@ test "a save that turns unreadable under an open tab gives a new game there too"
   tab.click("Next month")
   tab.reload()
   expect tab.texts(css("#date")) == ["April 1784"] and tab.count(role(:alert)) == 0
+}
+
+test "a question or a room goes when its game can no longer be played" {
+  set_time_limit(120s)
+  tab = open_game(moves: opening(5))
+  tab.click(each("Next month", "Dunmarrow"))
+  expect tab.count(css("dialog")) == 1
+  tab.store(:local, "diary", each("nonsense", `{"edition":1000}`))
+  expect tab.count(css("dialog")) == 0
+}
+
+test "the notice is about the latest save, and the new game goes on even if it can't be saved" {
+  set_time_limit(120s)
+  tab = open_tab("/")
+  tab.store(:local, "diary", `{"edition":1000}`)
+  is_damaged = each(false, true)
+  if is_damaged { tab.store(:local, "diary", "nonsense") }
+  expect tab.is_visible(if is_damaged { visits.unreadable } else { visits.rules_changed })
+
+  tab.set_storage_full(true)
+  tab.click("Next month")
+  wait(1s)
+  tab.click("Next month")
+  expect tab.texts(css("#date")) == ["May 1784"]
 }
 
 // It has made a move, or ended the month, or made the same moves in a deal that allows them too.
