@@ -79,6 +79,7 @@ test "you're told when your save can't be read" {
 
   tab.click("Next month")
   expect tab.count(role(:alert)) == 0
+  expect tab.stored(:local, "diary.unread") == `{"seed":5,"moves":["end_month","end_mo`
 }
 
 test "a save from before there were editions gives way to a new game, and you're told why" {

@@ -23,15 +23,9 @@ live saved = storage.slot(
 )
 
 pub live have_rules_changed = @saved.value is :other_edition(_)
-pub live is_save_unreadable = @saved.is_unreadable
+pub live is_save_unreadable = @saved.value is :unreadable(_)
 
-// A slot keeps its last value if its text turns unreadable, but you're told that this is a new
-// game.
-live diary = match @saved.value {
-  :playable(played) if not @is_save_unreadable => played
-  else => @first_diary
-}
-
+live diary = if @saved.value is :playable(played) { played } else { @first_diary }
 pub live game = @diary.replay() catch _ { panic("every move was tried before it was kept") }
 
 // The treasure in your hand. It's put down by itself when it stops being yours.
@@ -75,6 +69,9 @@ pub fn confirm(
 // another's saves, and then this only catches it up, and returns false.
 fn save(next: Diary) -> Bool {
   shown = @saved.value
+
+  // A damaged save is set aside if there's room, in case someone can mend it.
+  if shown is :unreadable(text) { _ = Storage.set(:local, "diary.unread", text) }
   @saved.change(kept => {
     if kept != shown { return false }
     kept = :playable(next)

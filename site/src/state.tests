@@ -74,18 +74,21 @@ test "no other edition's save is replayed, whatever it holds and however it arri
   }
 }
 
-test "a tab that missed another edition's save tells of it before saving over it" {
+test "a tab that missed a save that it can't play tells of it before saving over it" {
   tab = open_tab("/")
   if each(false, true) {
     tab.store(:local, "diary", json.encode(Diary(1, opening(1))))
   }
 
-  other = `{"edition":1000,"seed":1,"moves":["duel"]}`
+  (other, notice) = each(
+    (`{"edition":1000,"seed":1,"moves":["duel"]}`, visits.rules_changed),
+    ("nonsense", visits.unreadable),
+  )
   tab.store(:local, "diary", other, is_heard: false)
 
   tab.click("Next month")
   expect tab.stored(:local, "diary") == other
-  expect tab.texts(role(:alert)) == [visits.rules_changed]
+  expect tab.texts(role(:alert)) == [notice]
 }
 
 test "a save that turns unreadable under an open tab gives a new game there too" {
