@@ -1,5 +1,6 @@
 // The state of a posting. The rules that change it are in the files beside this one.
 import random
+import ./calendar { Celebration }
 import ./collection { Collection }
 import ./courts { Court }
 import ./deal
@@ -37,6 +38,7 @@ pub type Refusal =
 pub data Game {
   seed: Int,
   treasures: Collection,
+  calendar: List<Celebration> = [],
   month: Int = 1,
   purse: Crowns = 0,
   relations: [Relation; 8] = [Relation {}; 8],
@@ -49,7 +51,8 @@ pub data Game {
 
 pub fn Game.new(seed: Int) -> Game {
   var rng = random.stream(seed, 0)
-  Game { seed, treasures: deal.deal(edit rng) }
+  var calendar_rng = random.stream(seed, 1)  // The turns of the months have streams 2 and up.
+  Game { seed, treasures: deal.deal(edit rng), calendar: calendar.draw(edit calendar_rng) }
 }
 
 pub fn Game.relation(self, court: Court) -> edit Relation { @relations[Int(court)] }
@@ -63,6 +66,11 @@ pub fn Game.treaty_count(self) -> Int { @relations.count(relation => relation.ha
 pub fn Game.has_sailed(self) -> Bool { @month > last_month }
 
 pub fn Game.is_over(self) -> Bool { @has_sailed() or @treaty_count() == Court.all.size }
+
+// The celebration that you've been invited to, until its month is over.
+pub fn Game.invitation(self) -> Celebration? {
+  @calendar.first_where(it => it.invitation_month() <= @month <= it.month)
+}
 
 // The worth of the presents that courts will answer by the time you sail.
 pub fn Game.awaited(self) -> Int {

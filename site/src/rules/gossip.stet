@@ -94,7 +94,8 @@ spec fn is_borne_out(treasures: Collection, news: News, month: Int) -> Bool {
     :dinner(host, guests, material) => any id: TreasureId {
       material_of(id) == material and was_shown(treasures, id, host, guests)
     }
-    :outdone(_, _, _) | :neglected(_, _, _) | :income(_) | :signed_on_the_quay(_) => true
+    :outdone(_, _, _) | :neglected(_, _, _) | :income(_) | :signed_on_the_quay(_) | :invited(_) =>
+      true
   }
 }
 

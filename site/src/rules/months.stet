@@ -44,6 +44,7 @@ pub fn advance(edit game: Game) {
   // Each month has its own stream, so that a saved game replays exactly.
   var rng = random.stream(game.seed, game.month)
   send_overture(edit game, edit rng)
+  deliver_invitation(edit game)
   spec before_trade = game
   society.stir(edit game, edit rng)
   proof society.trade_after_others(old game, before_trade, game)
@@ -229,6 +230,14 @@ fn collect_income(edit game: Game) {
   if income == 0 { return }
   game.purse += income
   game.report(:income(income))
+}
+
+fn deliver_invitation(edit game: Game) {
+  claim all_is_told(old game, game)
+
+  if game.invitation() is some(celebration) and game.month == celebration.invitation_month() {
+    game.report(:invited(celebration))
+  }
 }
 
 // You've no treasure left, none on its way, and too little money for any in the dealer's window.

@@ -41,6 +41,9 @@ pub fn play(edit game: Game, move: Move) {
     game.month == old game.month + (if move == :end_month { 1 } else { 0 })
   }
 
+  // No move changes who is to celebrate, or when.
+  claim game.calendar == old game.calendar
+
   // The histories and the news gain just what happened, and the dates stay in order.
   claim if succeeds { is_recorded(old game, game, move) }
   claim move == :end_month or game.reports == old game.reports

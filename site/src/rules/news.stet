@@ -1,4 +1,5 @@
 // What you hear at the start of a month.
+import ./calendar { Celebration }
 import ./courts { Court, Holder }
 import ./kinds { Form, Material }
 import ./treasure { TreasureId }
@@ -10,6 +11,7 @@ pub type News =
   | neglected(court: Court, theirs: TreasureId, credit: Int)
   | income(crowns: Int)
   | signed_on_the_quay(court: Court)
+  | invited(celebration: Celebration)
   // Rumors give only a hint of which treasure they're about.
   | parcel(from: Holder, to: Holder, form: Form)
   | dinner(host: Court, guests: List<Court>, material: Material)

@@ -118,6 +118,14 @@ view Item(news: News) {
         " is signed on the quay, for {court.pride.treaty_price} credit."
       </p>
     }
+    :invited(celebration) => {
+      <span class="mark"><Crest holder={:court(celebration.host)}/></span>
+      <p>
+        "{country(celebration.host)} invites you to a " <b>{celebration.occasion.name}</b>
+        " in {words.month_name(celebration.month)}, with {words.countries(celebration.guests)}. "
+        "The standard is {celebration.standard}."
+      </p>
+    }
     :parcel(
       from, to, form,
     ) => "{parcel_hint(form)} left {words.holder_name(from)} for {words.holder_name(to)}."

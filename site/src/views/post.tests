@@ -12,7 +12,10 @@ test "the month turns once for a double click, and brings an answer and gossip" 
 
   tab.double_click("Next month")
   expect tab.texts(css("#date")) == ["April 1784"] and tab.texts(css("#fortune")) == ["85"]
-  expect tab.texts(css(".letters p")) == ["Tulpen answers your Copper Vase with the Jade Goblet."]
+  expect tab.texts(css(".letters p")) == [
+    "Tulpen answers your Copper Vase with the Jade Goblet.",
+    "Dunmarrow invites you to a christening in July, with Tulpen and Borovia. The standard is 50.",
+  ]
   expect tab.texts(css("#cupboard .ticket")) == ["Jade Goblet 41"]
   expect tab.is_visible("A crate marked “fragile” left Tulpen for Zaffara.")
   expect tab.is_visible("Hochstolz showed something porcelain to Borovia and Tulpen.")
