@@ -2,7 +2,7 @@
 // treasure, lose one or erase any of its history.
 import ./courts { Court, Holder }
 import ./kinds { Condition }
-import ./provenance { Provenance }
+import ./provenance { Provenance, Stay }
 import ./treasure { Treasure, TreasureId, treasure_count }
 
 pub type Collection { pub readonly items: List<Treasure> }
@@ -32,8 +32,8 @@ pub fn Collection.held_by(self, holder: Holder) -> List<Treasure> {
   @items.filter(item => item.holder() == holder)
 }
 
-// Every gift and every sale goes through here, so every caller has to prove that the giver really
-// has the treasure.
+// Every gift and every sale goes through this or the next, so every caller has to prove that the
+// giver really has the treasure.
 pub fn Collection.hand_over(edit self, id: TreasureId, from: Holder, to: Holder, month: Int) {
   proved require @get(id).holder() == from
   claim @get(id).holder() == to
@@ -43,6 +43,23 @@ pub fn Collection.hand_over(edit self, id: TreasureId, from: Holder, to: Holder,
   claim @differs_only_in(old self, id)
 
   @items[id].history.pass_to(to, month)
+}
+
+pub fn Collection.hand_over_in_public(
+  edit self,
+  id: TreasureId,
+  from: Court,
+  to: Court,
+  onlooker: Court,
+  month: Int,
+) {
+  proved require @get(id).holder() == :court(from)
+  spec next = Stay { holder: :court(to), giver: Holder.court(from), since: month, onlooker }
+  claim @get(id).history.adds_guests_and_stay((old self).get(id).history, [onlooker], next)
+  claim @get(id) == Treasure { ..(old self).get(id), history: @get(id).history }
+  claim @differs_only_in(old self, id)
+
+  @items[id].history.pass_in_public(to, onlooker, month)
 }
 
 pub fn Collection.show(edit self, id: TreasureId, guest: Court) {

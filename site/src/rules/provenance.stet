@@ -2,8 +2,15 @@
 import ./courts { Court, Holder }
 
 // One holder's time with a treasure. `since` is a month of the posting, or 0 for any time before
-// it, and `guests` are the courts that this holder showed it to.
-pub data Stay { holder: Holder, giver: Holder?, since: Int, guests: List<Court> = [] }
+// it, and `guests` are the courts that this holder showed it to. If it came from a guest at a
+// celebration, `onlooker` is the other guest, and the whole city heard of all three.
+pub data Stay {
+  holder: Holder,
+  giver: Holder?,
+  since: Int,
+  guests: List<Court> = [],
+  onlooker: Court? = none,
+}
 
 // The holder is whoever has the last stay, and is written nowhere else. So a treasure can't be in
 // two cupboards, or change hands without a record.
@@ -11,6 +18,10 @@ pub type Provenance { pub readonly stays: List<Stay> }
   claim @stays.size >= 1 and @stays[0].giver is none
   // The chain is unbroken: each holder had it from the one before.
   claim every i in 1..@stays.size { @stays[i].giver == some(@stays[i - 1].holder) }
+  // Whoever watched it being given is one of those that the giver showed it to.
+  claim every i, stay in @stays {
+    if stay.onlooker is some(court) { i > 0 and @stays[i - 1].guests.has(court) }
+  }
 
 pub fn Provenance.new(first: Holder) -> Provenance {
   claim result.stays.size == 1 and result.holder() == first
@@ -38,6 +49,7 @@ pub spec fn Provenance.continues(self, earlier: Provenance) -> Bool {
     @stays[i].holder == stay.holder
       and @stays[i].giver == stay.giver
       and @stays[i].since == stay.since
+      and @stays[i].onlooker == stay.onlooker
       and every guest in stay.guests { @stays[i].guests.has(guest) }
   }
 }
@@ -57,6 +69,25 @@ pub spec fn Provenance.adds_guests(self, earlier: Provenance, guests: [Court]) -
   }
 }
 
+// Whether this is the earlier history, with just these guests added to its last stay, and then the
+// next stay.
+pub spec fn Provenance.adds_guests_and_stay(
+  self,
+  earlier: Provenance,
+  guests: [Court],
+  next: Stay,
+) -> Bool {
+  @stays.size == earlier.stays.size + 1
+    and @latest() == next
+    and @continues(earlier)
+    and every i, stay in earlier.stays {
+      every court: Court {
+        @stays[i].guests.has(court)
+          == (stay.guests.has(court) or (i == earlier.stays.size - 1 and guests.has(court)))
+      }
+    }
+}
+
 pub fn Provenance.pass_to(edit self, receiver: Holder, month: Int) {
   claim @stays == old @stays + [Stay { holder: receiver, giver: old @holder(), since: month }]
   claim @continues(old self)
@@ -72,4 +103,12 @@ pub fn Provenance.show_to(edit self, guest: Court) {
 
   edit stay = @stays[@stays.size - 1]
   if not stay.guests.has(guest) { stay.guests.push(guest) }
+}
+
+pub fn Provenance.pass_in_public(edit self, host: Court, onlooker: Court, month: Int) {
+  spec next = Stay { holder: :court(host), giver: old @holder(), since: month, onlooker }
+  claim @adds_guests_and_stay(old self, [onlooker], next)
+
+  @show_to(onlooker)
+  @stays.push(Stay { holder: :court(host), giver: @holder(), since: month, onlooker })
 }

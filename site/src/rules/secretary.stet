@@ -8,13 +8,23 @@ fn knows_stay(item: Treasure, at: Int) -> Bool {
   at < item.traced or item.history.stays[at].holder == :you
 }
 
-// You also know who handed a treasure to you, and who you handed it to.
+// The court that watched this stay end, if it ended with a guest's present at a celebration.
+fn next_onlooker(item: Treasure, at: Int) -> Court? { item.history.stays.get(at + 1)?.onlooker }
+
+fn knows_guest(item: Treasure, at: Int, guest: Court) -> Bool {
+  knows_stay(item, at) or next_onlooker(item, at) == guest
+}
+
+// You also know who handed a treasure to you, who you handed it to, and who gave and received it at
+// a celebration.
 fn knows_holder(item: Treasure, at: Int) -> Bool {
   stays = item.history.stays
   knows_stay(item, at)
     or stays[at].holder == :dealer
     or stays[at].giver == :you
     or (at + 1 < stays.size and stays[at + 1].holder == :you)
+    or stays[at].onlooker is not none
+    or next_onlooker(item, at) is not none
 }
 
 // A stay as you know it, with none for each name that you don't.
@@ -34,24 +44,37 @@ pub fn known_stays(item: Treasure) -> List<KnownStay> {
       }
   }
 
+  // A guest's present at a celebration always shows its giver, its host and its onlooker.
+  claim every at, stay in item.history.stays {
+    if stay.onlooker is some(onlooker) {
+      result[at - 1].holder == stay.giver
+        and result[at].holder == stay.holder
+        and result[at - 1].guests.has(some(onlooker))
+    }
+  }
+
   List.filled_by(item.history.stays.size, at => {
     stay = item.history.stays[at]
     KnownStay {
       holder: if knows_holder(item, at) { some(stay.holder) } else { none },
       since: stay.since,
-      guests: stay.guests.map(guest => if knows_stay(item, at) { some(guest) } else { none }),
+      guests: stay.guests.map(guest => if knows_guest(item, at, guest) {
+        some(guest)
+      } else {
+        none
+      }),
     }
   })
 }
 
 pub fn has_gaps(item: Treasure) -> Bool {
   claim result or every at, stay in item.history.stays {
-    knows_holder(item, at) and (knows_stay(item, at) or stay.guests.is_empty())
+    knows_holder(item, at) and every guest in stay.guests { knows_guest(item, at, guest) }
   }
 
   for at, stay in item.history.stays {
     if not knows_holder(item, at) { return true }
-    if not knows_stay(item, at) and not stay.guests.is_empty() { return true }
+    if stay.guests.any(guest => not knows_guest(item, at, guest)) { return true }
   }
 
   false
@@ -82,7 +105,7 @@ pub fn advice(item: Treasure, court: Court) -> Advice {
   }
 
   for at, stay in item.history.stays {
-    if knows_stay(item, at) and stay.guests.has(court) { return :saw_it }
+    if knows_guest(item, at, court) and stay.guests.has(court) { return :saw_it }
   }
 
   if has_gaps(item) { return :unsure }

@@ -51,3 +51,33 @@ test "tracing tells nothing of where a treasure goes afterward" {
   expect Court.all.filter(court => advice(clock, court) == :unsure)
     == [:dunmarrow, :hochstolz, :zaffara]
 }
+
+test "a present given at a celebration names its giver, host and onlooker, and keeps other gaps" {
+  var game = scene([(jade_clock, :court(:tulpen), 50)])
+  game.treasures.hand_over(jade_clock, game.treasure(jade_clock).holder(), :court(:dunmarrow), 1)
+  game.treasures.show(jade_clock, :borovia)
+  game.treasures.hand_over_in_public(jade_clock, :dunmarrow, :serenza, :kinsai, 9)
+
+  // The host shows it to the onlooker again, and that dinner is as secret as any other.
+  game.treasures.show(jade_clock, :kinsai)
+  game.treasures.hand_over(jade_clock, :court(:serenza), :court(:aurelle), 10)
+
+  clock = game.treasure(jade_clock)
+  expect known_stays(clock) == [
+    KnownStay { holder: none, since: 0, guests: [] },
+    KnownStay { holder: :court(:dunmarrow), since: 1, guests: [none, :kinsai] },
+    KnownStay { holder: :court(:serenza), since: 9, guests: [none] },
+    KnownStay { holder: none, since: 10, guests: [] },
+  ]
+  expect Court.all.map(court => advice(clock, court))
+    == [:unsure, :unsure, :owned_it, :unsure, :saw_it, :owned_it, :unsure, :unsure]
+}
+
+test "a treasure that has changed hands only in public needs no tracing" {
+  var game = scene([(jade_clock, :court(:dunmarrow), 50)])
+  game.treasures.hand_over_in_public(jade_clock, :dunmarrow, :serenza, :kinsai, 9)
+  game.treasures.hand_over(jade_clock, :court(:serenza), :you, 10)
+  expect inquire(edit game, jade_clock) fails Refusal.already_done
+  expect Court.all.filter(court => advice(game.treasure(jade_clock), court) != :safe)
+    == [:dunmarrow, :kinsai, :serenza]
+}

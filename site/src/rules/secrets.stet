@@ -11,12 +11,18 @@ spec fn has_secret_guests(item: Treasure, at: Int) -> Bool {
   0 <= at < item.history.stays.size and at >= item.traced and item.history.stays[at].holder != :you
 }
 
+spec fn is_secret_guest(item: Treasure, at: Int, guest: Court) -> Bool {
+  stays = item.history.stays
+  has_secret_guests(item, at) and (at == stays.size - 1 or stays[at + 1].onlooker != guest)
+}
+
 spec fn has_secret_holder(item: Treasure, at: Int) -> Bool {
   stays = item.history.stays
   has_secret_guests(item, at)
     and stays[at].holder is :court(_)
     and (at == 0 or stays[at - 1].holder != :you)
-    and (at == stays.size - 1 or stays[at + 1].holder != :you)
+    and stays[at].onlooker is none
+    and (at == stays.size - 1 or (stays[at + 1].holder != :you and stays[at + 1].onlooker is none))
 }
 
 spec fn differ_only_in_secrets(a: Treasure, b: Treasure) -> Bool {
@@ -26,7 +32,11 @@ spec fn differ_only_in_secrets(a: Treasure, b: Treasure) -> Bool {
       other = b.history.stays[at]
       stay.since == other.since
         and stay.guests.size == other.guests.size
-        and (stay.guests == other.guests or has_secret_guests(a, at))
+        and stay.onlooker == other.onlooker
+        and (every seat, guest in stay.guests {
+          guest == other.guests[seat]
+            or (is_secret_guest(a, at, guest) and is_secret_guest(a, at, other.guests[seat]))
+        })
         and (stay.holder == other.holder
           or (has_secret_holder(a, at) and other.holder is :court(_)))
     }

@@ -27,12 +27,12 @@ pub view History(item: Treasure) {
 
 view Guests(stay: KnownStay) {
   named = stay.guests.filter_map(guest => guest)
+  unknown = stay.guests.size - named.size
 
-  if named.size < stay.guests.size {
-    <p class="gap">"Shown to {stay.guests.size.with_noun("unknown guest", "unknown guests")}"</p>
-  } else if not named.is_empty() {
-    <p>"Shown to {words.countries(named)}"</p>
+  if unknown > 0 {
+    <p class="gap">"Shown to {unknown.with_noun("unknown guest", "unknown guests")}"</p>
   }
+  if not named.is_empty() { <p>"Shown to {words.countries(named)}"</p> }
 }
 
 pub view Inquiry(item: Treasure) {
