@@ -39,7 +39,7 @@ fn audit(diary: Diary) {
     (handovers, sightings) = new_entries(before, game)
     expect handovers.all(handover => handover.month == month)
     audit_handovers(handovers, move, heard)
-    audit_sightings(sightings, move, heard, game)
+    audit_sightings(without_onlookers(sightings, heard, game), move, heard, game)
     for news in heard { audit_letter(news, before, game) }
   }
 }
@@ -83,6 +83,9 @@ fn audit_handovers(take unexplained: List<Handover>, move: Move, heard: [News]) 
       :answered(court, _, id) | :overture(court, id, _) => {
         tick_off(edit unexplained, :court(court), :you, it => it == id)
       }
+      :brought(guest, host, _, id, _) => {
+        tick_off(edit unexplained, :court(guest), :court(host), it => it == id)
+      }
       :parcel(from, to, form) => tick_off(edit unexplained, from, to, it => form_of(it) == form)
       else => {}
     }
@@ -99,6 +102,17 @@ fn tick_off(
 ) {
   found = handovers.find_where(it => it.from == from and it.to == to and fits(it.id))
   handovers.remove(found else panic("no history has this handover"))
+}
+
+// A guest's present is the last thing to happen, and its giver shows it to the other guest.
+fn without_onlookers(take sightings: List<Sighting>, heard: [News], game: Game) -> List<Sighting> {
+  for news in heard {
+    :brought(_, _, guest, id, _) = news else continue
+    at = game.treasure(id).history.stays.size - 2
+    sightings.remove(sightings.find(Sighting { id, at, guest }) else panic("nobody saw it"))
+  }
+
+  sightings
 }
 
 // A guest who has seen a centerpiece at that table before isn't entered again.

@@ -72,6 +72,8 @@ pub fn Game.invitation(self) -> Celebration? {
   @calendar.first_where(it => it.invitation_month() <= @month <= it.month)
 }
 
+pub fn Game.celebration(self) -> Celebration? { @calendar.first_where(it => it.month == @month) }
+
 // The worth of the presents that courts will answer by the time you sail.
 pub fn Game.awaited(self) -> Int {
   @relations.sum(it => {

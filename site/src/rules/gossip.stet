@@ -3,18 +3,16 @@ import ./collection { Collection }
 import ./courts { Court, Holder }
 import ./game { Game }
 import ./news { News, Report }
+import ./provenance { Stay }
 import ./treasure { TreasureId, form_of, material_of }
 
-// A letter names what comes to you, and a rumor hints at what goes anywhere else.
-pub spec fn tells_of_handover(
-  reports: [Report],
-  month: Int,
-  id: TreasureId,
-  giver: Holder?,
-  holder: Holder,
-) -> Bool {
+// A letter names what comes to you or is given in public, and a rumor hints at all the rest.
+pub spec fn tells_of_handover(reports: [Report], month: Int, id: TreasureId, stay: Stay) -> Bool {
+  (giver, holder) = (stay.giver, stay.holder)
   any report in reports {
-    report.month == month and match report.news {
+    report.month == month and stay.onlooker == onlooker_in(report.news) and match report.news {
+      :brought(guest, host, _, present, _) =>
+        giver == some(Holder.court(guest)) and holder == :court(host) and present == id
       :answered(court, _, theirs) =>
         giver == some(Holder.court(court)) and holder == :you and theirs == id
       :overture(court, theirs, _) =>
@@ -25,6 +23,10 @@ pub spec fn tells_of_handover(
   }
 }
 
+spec fn onlooker_in(news: News) -> Court? {
+  if news is :brought(_, _, onlooker, _, _) { some(onlooker) } else { none }
+}
+
 pub spec fn tells_of_guest(
   reports: [Report],
   month: Int,
@@ -33,11 +35,13 @@ pub spec fn tells_of_guest(
   guest: Court,
 ) -> Bool {
   any report in reports {
-    report.month == month
-      and report.news is :dinner(host, guests, material)
-      and holder == :court(host)
-      and guests.has(guest)
-      and material == material_of(id)
+    report.month == month and match report.news {
+      :dinner(host, guests, material) =>
+        holder == :court(host) and guests.has(guest) and material == material_of(id)
+      :brought(giver, _, onlooker, present, _) =>
+        holder == :court(giver) and onlooker == guest and present == id
+      else => false
+    }
   }
 }
 
@@ -46,8 +50,7 @@ pub spec fn new_stays_are_told(earlier: Game, game: Game) -> Bool {
   every id: TreasureId {
     every at, stay in game.treasure(id).history.stays {
       at < earlier.treasure(id).history.stays.size
-        or (stay.since == game.month
-          and tells_of_handover(game.reports, game.month, id, stay.giver, stay.holder))
+        or (stay.since == game.month and tells_of_handover(game.reports, game.month, id, stay))
     }
   }
 }
@@ -94,6 +97,13 @@ spec fn is_borne_out(treasures: Collection, news: News, month: Int) -> Bool {
     :dinner(host, guests, material) => any id: TreasureId {
       material_of(id) == material and was_shown(treasures, id, host, guests)
     }
+    :brought(guest, host, onlooker, id, _) => any stay in treasures.get(id).history.stays {
+      stay.giver == some(Holder.court(guest))
+        and stay.holder == :court(host)
+        and stay.since == month
+        and stay.onlooker == onlooker
+    }
+    :empty_handed(_, _) => true
     :outdone(_, _, _) | :neglected(_, _, _) | :income(_) | :signed_on_the_quay(_) | :invited(_) =>
       true
   }

@@ -5,6 +5,7 @@ import ./courts { Court }
 import ./game { Debt, Game, last_month }
 import ./gifts
 import ./gossip { all_is_told }
+import ./guests
 import ./news { News, Report }
 import ./shop
 import ./society
@@ -48,6 +49,9 @@ pub fn advance(edit game: Game) {
   spec before_trade = game
   society.stir(edit game, edit rng)
   proof society.trade_after_others(old game, before_trade, game)
+  spec after_trade = game
+  guests.arrive(edit game)
+  proof society.trade_before_others(old game, after_trade, game)
 }
 
 // Whether the turn of a month has kept its hands off what's yours, and off a present that awaits

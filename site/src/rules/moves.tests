@@ -41,11 +41,11 @@ test "a diary reads back, and nothing can be done once its game is over" {
 // If a change moves these figures, it would rewrite people's games in progress. So change them only
 // along with the edition.
 test "games come out as they always have in this edition" {
-  expect edition == 3
+  expect edition == 4
   expect List.filled_by(12, seed => whole_game(u32(seed), :lavish).replay().fortune())
-    == [692, 100, 796, 533, 322, 810, 108, 728, 523, 2000, 331, 401]
+    == [252, 669, 727, 1182, 843, 305, 675, 886, 683, 1418, 233, 913]
   expect List.filled_by(12, seed => players.erratic_game(u32(seed)).replay().fortune())
-    == [47, 3, 295, 89, 92, 15, 102, 41, 87, 268, 6, 36]
+    == [51, 26, 14, 3, 275, 71, 0, 91, 86, 578, 14, 160]
 }
 
 test "a refused move changes nothing" (seed: u32, moves: List<Move>) {

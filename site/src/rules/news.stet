@@ -12,6 +12,9 @@ pub type News =
   | income(crowns: Int)
   | signed_on_the_quay(court: Court)
   | invited(celebration: Celebration)
+  // `esteem` is the present's value to the host.
+  | brought(guest: Court, host: Court, onlooker: Court, present: TreasureId, esteem: Int)
+  | empty_handed(guest: Court, host: Court)
   // Rumors give only a hint of which treasure they're about.
   | parcel(from: Holder, to: Holder, form: Form)
   | dinner(host: Court, guests: List<Court>, material: Material)

@@ -1,7 +1,8 @@
 // Small games for tests, in which only the treasures that are named matter.
+import ./calendar { Celebration }
 import ./collection { Collection }
-import ./courts { Holder }
-import ./game { Game }
+import ./courts { Court, Holder }
+import ./game { Debt, Game }
 import ./treasure { TreasureId, id_of }
 
 // Kinsai loves jade and clocks, and has no opinion of the other three.
@@ -18,4 +19,30 @@ pub fn scene(placed: [(TreasureId, Holder, Size)]) -> Game {
   })
 
   Game { seed: 1, treasures }
+}
+
+pub const silver_fan = id_of(:silver, :fan)
+pub const lacquer_clock = id_of(:lacquer, :clock)
+
+// November 1784, just before Dunmarrow and Kinsai arrive at Serenza's wedding. Kinsai owes you an
+// answer, and has seen Dunmarrow's fan. You have 20 credit with each of the three.
+pub fn wedding_scene(placed: List<(TreasureId, Holder, Size)>) -> Game {
+  dunmarrows: List<(TreasureId, Holder, Size)> = [
+    (silver_fan, :court(:dunmarrow), 80),
+    (gold_saber, :court(:dunmarrow), 76),
+    (lacquer_clock, :court(:dunmarrow), 56),
+  ]
+  wedding = Celebration {
+    month: 9,
+    occasion: :wedding,
+    standard: 80,
+    host: :serenza,
+    guests: [:dunmarrow, :kinsai],
+  }
+
+  var game = Game { ..scene(placed + dunmarrows), month: 9, calendar: [wedding] }
+  game.treasures.show(silver_fan, :kinsai)
+  game.relation(:kinsai).exchange = :they_owe(Debt { treasure: 0, worth: 30, esteem: 30, due: 12 })
+  for court in [Court.serenza, :dunmarrow, :kinsai] { game.relation(court).credit = 20 }
+  game
 }

@@ -10,20 +10,20 @@ fn sales(game: Game) -> List<News> {
   game.latest_news().filter(it => it is :parcel(:dealer, _, _))
 }
 
-test "the dealer passes over a saber that every court knows, and keeps it on sale to you" {
-  saber = id_of(:porcelain, :saber)
-  var game = Diary(1, List.filled(15, Move.end_month)).replay()
-  in_june = game.treasures.held_by(:dealer)
-  expect in_june.map(item => item.worth()).sorted() == [15, 15, 15, 15, 63]
-  expect Court.all.all(court => game.treasure(saber).history.is_remembered_by(court))
+test "the dealer passes over a clock that every court knows, and keeps it on sale to you" {
+  clock = id_of(:silver, :clock)
+  var game = Diary(4, List.filled(16, Move.end_month)).replay()
+  in_july = game.treasures.held_by(:dealer)
+  expect in_july.map(item => item.worth()).sorted() == [12, 15, 16, 17, 63]
+  expect Court.all.all(court => game.treasure(clock).history.is_remembered_by(court))
 
   months.advance(edit game)
   expect sales(game).size == 1
-  sold = in_june.filter(item => game.treasure(item.id) != item)
-  expect sold.map(item => item.worth()) == [15]
+  sold = in_july.filter(item => game.treasure(item.id) != item)
+  expect sold.map(item => item.worth()) == [17]
 
   game.purse = 63
-  shop.buy(edit game, saber)
+  shop.buy(edit game, clock)
   expect game.purse == 0
 }
 

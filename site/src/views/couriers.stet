@@ -8,6 +8,7 @@ import ./square { plots }
 fn route(news: News) -> (Holder, Holder)? {
   match news {
     :answered(court, _, _) | :overture(court, _, _) => (Holder.court(court), Holder.you)
+    :brought(guest, host, _, _, _) => (Holder.court(guest), Holder.court(host))
     :parcel(from, to, _) => (from, to)
     else => none
   }

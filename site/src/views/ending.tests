@@ -28,7 +28,7 @@ test "an idle ambassador is recalled after 24 months, and can start again" {
 }
 
 test "the eighth treaty ends the posting at once" {
-  diary = players.whole_game(22, :lavish)
+  diary = players.whole_game(30, :lavish)
   :sign(court) = diary.moves[diary.moves.size - 1] else panic("this game ends with a treaty")
   tab = open_game(moves: diary.moves[..diary.moves.size - 1], seed: diary.seed)
   expect tab.texts(css("#treaties")) == ["7 of 8"]
@@ -56,16 +56,16 @@ test "the verdict counts the times that you were caught" {
 }
 
 test "the last post says where the fortune went, and names the one treaty that it brought" {
-  played = players.whole_game(1, :lavish).moves
-  tab = open_game(moves: played[..played.size - 1])
-  expect tab.texts(css("#fortune, #treaties")) == ["764", "5 of 5"]
+  played = players.whole_game(517, :lavish).moves
+  tab = open_game(moves: played[..played.size - 1], seed: 517)
+  expect tab.texts(css("#fortune, #treaties")) == ["848", "5 of 5"]
   tab.click("Sail home")
-  expect tab.texts(css("#fortune, #treaties")) == ["100", "6 of 8"]
+  expect tab.texts(css("#fortune, #treaties")) == ["120", "6 of 8"]
   expect tab.texts(css(".letters p")) == [
-    "Tulpen can’t outdo your Silver Elephant, and admits it. +71 credit.",
-    "Zaffara can’t outdo your Gold Teapot, and admits it. +44 credit.",
+    "Dunmarrow can’t outdo your Gold Saber, and admits it. +31 credit.",
+    "Hochstolz can’t outdo your Copper Saber, and admits it. +58 credit.",
     "Your treaties pay 100 crowns.",
-    "Tulpen’s treaty is signed on the quay, for 60 credit.",
+    "Dunmarrow’s treaty is signed on the quay, for 60 credit.",
   ]
   expect tab.is_visible("The last post") and not tab.is_visible("Nothing came for you.")
   expect tab.count(css(".awaited")) == 0
@@ -77,17 +77,17 @@ test "an empty last post says so" {
 }
 
 test "an early eighth treaty has no last post, and says how much of the fortune is still awaited" {
-  tab = open_game(moves: players.whole_game(22, :lavish).moves, seed: 22)
-  expect tab.texts(css("#purse")) == ["200"] and tab.texts(css(".stats dd"))[1] == "1,384"
+  tab = open_game(moves: players.whole_game(30, :lavish).moves, seed: 30)
+  expect tab.texts(css("#purse")) == ["137"] and tab.texts(css(".stats dd"))[1] == "1,144"
   expect tab.texts(css(".awaited"))
-    == ["Of your final fortune, 1,077 is in presents still to be answered."]
+    == ["Of your final fortune, 1,007 is in presents still to be answered."]
   expect not tab.is_visible("The last post") and tab.count(css(".letters")) == 0
 }
 
 // Between them these have every kind of letter, and the last gets its eighth treaty on the quay.
 test "the ending tells of all that sailing changed, and of nothing else" {
   set_time_limit(120s)
-  diary = players.whole_game(each(9, 11, 20, 328), :lavish)
+  diary = players.whole_game(each(3, 38, 88, 211), :lavish)
   before = Diary(diary.seed, diary.moves[..diary.moves.size - 1]).replay()
   after = diary.replay()
   letters = open_game(moves: diary.moves, seed: diary.seed).texts(css(".letters p"))
@@ -108,7 +108,7 @@ test "the ending tells of all that sailing changed, and of nothing else" {
 // These end early with answers due before and after sailing, early with none, and on the quay.
 test "the ending accounts for whatever of the fortune you don't hold" {
   set_time_limit(120s)
-  diary = players.whole_game(each(147, 329, 49, 328), :lavish)
+  diary = players.whole_game(each(30, 37, 59, 211), :lavish)
   game = diary.replay()
   tab = open_game(moves: diary.moves, seed: diary.seed)
 

@@ -13,14 +13,14 @@ fn forecast(id: TreasureId, court: Court) -> Text {
 }
 
 test "you're told when a court has nothing finer, even if its answer would meet you on the quay" {
-  expect forecast(id_of(:gold, :teapot), :zaffara).starts_with(
-    "+44 credit. They have nothing finer to send. Unless they find something by March,"
+  expect forecast(id_of(:porcelain, :clock), :aurelle).starts_with(
+    "+56 credit. They have nothing finer to send. Unless they find something by March,"
   )
 }
 
 test "you're told when an answer would come too late" {
-  expect forecast(id_of(:amethyst, :vase), :dunmarrow)
-    == "+42 credit. You will have sailed home before they answer."
+  expect forecast(id_of(:copper, :goblet), :dunmarrow)
+    == "+83 credit. You will have sailed home before they answer."
 }
 
 test "the keyboard can find out what engraving would do, before you can afford it" {

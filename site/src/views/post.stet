@@ -126,6 +126,17 @@ view Item(news: News) {
         "The standard is {celebration.standard}."
       </p>
     }
+    :brought(guest, host, onlooker, present, esteem) => {
+      <span class="mark"><TreasureArt item={state.game.treasure(present)}/></span>
+      <p>
+        "{country(guest)} brings the " <b>{name_of(present)}</b>
+        " to {country(host)}, who values it at {esteem}. {country(onlooker)} looks on."
+      </p>
+    }
+    :empty_handed(guest, host) => {
+      <span class="mark"><Crest holder={:court(guest)}/></span>
+      <p>"{country(guest)} comes to {country(host)} empty-handed."</p>
+    }
     :parcel(
       from, to, form,
     ) => "{parcel_hint(form)} left {words.holder_name(from)} for {words.holder_name(to)}."

@@ -59,6 +59,19 @@ test "the post gives an unasked present's deadline, and keeps last month's gossi
 }
 
 test "a court that's outdone says so" {
-  tab = open_game(moves: moves_until(move => move == :give(id_of(:silver, :elephant), :tulpen)))
+  tab = open_game(moves: moves_until(move => move == :give(id_of(:silver, :songbird), :kinsai)))
   expect tab.is_visible("Serenza can’t outdo your Copper Elephant, and admits it. +71 credit.")
+}
+
+test "the post names each guest's present, and its value to the host" {
+  tab = open_game(moves: opening(4))
+  expect tab.texts(css(".letters p")) == [
+    "Tulpen brings the Lacquer Songbird to Dunmarrow, who values it at 77. Borovia looks on.",
+    "Borovia brings the Lapis Saber to Dunmarrow, who values it at 60. Tulpen looks on.",
+  ]
+}
+
+test "the post says that a guest who owes you an answer has brought nothing" {
+  tab = open_game(moves: opening(3) + [:give(id_of(:porcelain, :fan), :borovia), :end_month])
+  expect tab.texts(css(".letters p")).last() == "Borovia comes to Dunmarrow empty-handed."
 }

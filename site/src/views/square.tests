@@ -9,14 +9,14 @@ test "a plate shows a court's tastes beside what you have to beat" {
   expect tab.texts(css("#at-dunmarrow small")) == ["Beat 32 by August", "♥ copper, teapots"]
 }
 
-// The player earns Tulpen's treaty and leaves it unsigned. Three months later it sends a present.
+// The player earns a treaty and leaves it unsigned. Then that court sends a present.
 test "every court that you owe shows the debt and its tastes, whatever else is on its plate" {
   set_time_limit(120s)
-  var played = moves_until(move => move is :sign(_), seed: 13), plates = List<List<Text>>()
+  var played = moves_until(move => move is :sign(_), seed: 30), plates = List<List<Text>>()
   for _ in 0..4 {
     played.push(Move.end_month)
-    game = Diary(13, played).replay()
-    tab = open_game(moves: played, seed: 13)
+    game = Diary(30, played).replay()
+    tab = open_game(moves: played, seed: 30)
     for court in Court.all {
       :you_owe(debt) = game.relation(court).exchange else continue
       plate = tab.texts(css("#at-{court.name} small"))
