@@ -36,3 +36,5 @@ pub fn draw(edit rng: Rng) -> List<Celebration> {
 }
 
 pub fn Celebration.invitation_month(self) -> Int { @month - months_of_notice }
+
+pub fn Celebration.courts(self) -> [Court; 3] { [@host, @guests[0], @guests[1]] }

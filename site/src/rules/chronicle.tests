@@ -1,5 +1,6 @@
 // Whole games, in which what the histories gain at each move is set beside what the player did and
 // heard. Neither may have anything that the other lacks.
+import ./calendar { Celebration }
 import ./courts { Court, Holder }
 import ./game { Game }
 import ./moves { Diary, Move, play }
@@ -15,6 +16,10 @@ test "histories record just what happened, and when, in erratic games" (seed: u3
   audit(erratic_game(seed))
 }
 
+test "a parcel and a guest's present of the same form, between the same courts, are both recorded" {
+  audit(erratic_game(255))
+}
+
 test "histories record just what happened, and when, in well played games" {
   audit(whole_game(u32(each(1..5)), :lavish))
 }
@@ -24,7 +29,7 @@ test "the erratic player tries the other moves, and sells engraved treasures" {
   moves = List.filled_by(10, seed => erratic_game(u32(seed))).flat_map(diary => diary.moves)
   expect moves.any(it => it is :give(_, _)) and moves.any(it => it is :dine(_, _))
   expect moves.any(it => it is :buy(_)) and moves.any(it => it is :repair(_))
-  expect moves.any(it => it is :inquire(_))
+  expect moves.any(it => it is :inquire(_)) and moves.any(it => it is :attend(_))
   expect any i in 1..moves.size { moves[i - 1] is :engrave(id, _) and moves[i] == :sell(id) }
 }
 
@@ -38,7 +43,7 @@ fn audit(diary: Diary) {
 
     (handovers, sightings) = new_entries(before, game)
     expect handovers.all(handover => handover.month == month)
-    audit_handovers(handovers, move, heard)
+    audit_handovers(handovers, move, heard, game)
     audit_sightings(without_onlookers(sightings, heard, game), move, heard, game)
     for news in heard { audit_letter(news, before, game) }
   }
@@ -70,15 +75,18 @@ fn new_entries(before: Game, after: Game) -> (List<Handover>, List<Sighting>) {
   (handovers, sightings)
 }
 
-fn audit_handovers(take unexplained: List<Handover>, move: Move, heard: [News]) {
+fn audit_handovers(take unexplained: List<Handover>, move: Move, heard: [News], game: Game) {
   match move {
     :give(id, court) => tick_off(edit unexplained, :you, :court(court), it => it == id)
+    :attend(id) =>
+      tick_off(edit unexplained, :you, :court(celebration_in(game).host), it => it == id)
     :sell(id) => tick_off(edit unexplained, :you, :dealer, it => it == id)
     :buy(id) => tick_off(edit unexplained, :dealer, :you, it => it == id)
     else => {}
   }
 
-  for news in heard {
+  // The letters go first, since a rumor's hint may also fit a treasure that a letter names.
+  for news in heard.sorted_by(news => news.is_rumor()) {
     match news {
       :answered(court, _, id) | :overture(court, id, _) => {
         tick_off(edit unexplained, :court(court), :you, it => it == id)
@@ -92,6 +100,10 @@ fn audit_handovers(take unexplained: List<Handover>, move: Move, heard: [News]) 
   }
 
   expect unexplained == []
+}
+
+fn celebration_in(game: Game) -> Celebration {
+  game.calendar.first_where(it => it.month == game.month) else panic("there's none this month")
 }
 
 fn tick_off(
@@ -126,6 +138,10 @@ fn audit_sightings(sightings: [Sighting], move: Move, heard: [News], game: Game)
     expect sightings.all(
       it => it.id == id and it.at == history.stays.size - 1 and guests.has(it.guest)
     )
+  } else if move is :attend(id) {
+    (stays, guests) = (game.treasure(id).history.stays, celebration_in(game).guests)
+    expect guests.all(guest => stays[stays.size - 2].guests.has(guest))
+    expect sightings.all(it => it.id == id and it.at == stays.size - 2 and guests.has(it.guest))
   } else if heard.first_where(it => it is :dinner(_, _, _))
       is some(:dinner(host, guests, material)) {
     expect sightings.all(it => guests.has(it.guest) and material_of(it.id) == material)

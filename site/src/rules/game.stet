@@ -1,6 +1,7 @@
 // The state of a posting. The rules that change it are in the files beside this one.
 import random
 import ./calendar { Celebration }
+import ./celebrations { Attendance }
 import ./collection { Collection }
 import ./courts { Court }
 import ./deal
@@ -33,6 +34,7 @@ pub type Refusal =
   | once_a_month
   | wrong_guest_count
   | no_treaty_on_offer
+  | no_celebration
   | posting_is_over
 
 pub data Game {
@@ -45,6 +47,7 @@ pub data Game {
   offenses: Int = 0,
   has_dined: Bool = false,
   has_inquired: Bool = false,
+  attendances: List<Attendance> = [],
   reports: List<Report> = [],
   fortunes: List<Int> = [],  // Your fortune at the end of each month so far.
 }
@@ -73,6 +76,10 @@ pub fn Game.invitation(self) -> Celebration? {
 }
 
 pub fn Game.celebration(self) -> Celebration? { @calendar.first_where(it => it.month == @month) }
+
+pub fn Game.attendance(self, month: Int) -> Attendance? {
+  @attendances.first_where(it => it.month == month)
+}
 
 // The worth of the presents that courts will answer by the time you sail.
 pub fn Game.awaited(self) -> Int {

@@ -52,10 +52,8 @@ fn choose(game: Game, celebration: Celebration, guest: Court, onlooker: Court) -
       and not item.history.is_remembered_by(onlooker)
   })
 
-  nearest = suitable.min_by(item => {
+  suitable.min_by(item => {
     esteem = item.esteem(celebration.host)
     ((esteem - celebration.standard).abs(), -esteem)
-  })
-
-  nearest?.id
+  })?.id
 }

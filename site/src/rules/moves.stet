@@ -1,5 +1,6 @@
 // Everything that you can do. A saved game is just its edition, its seed and its moves.
 import json { Json }
+import ./celebrations
 import ./courts { Court }
 import ./dinners
 import ./game { Game, Refusal }
@@ -19,6 +20,7 @@ pub type Move =
   | engrave(TreasureId, Court)
   | inquire(TreasureId)
   | dine(TreasureId, List<Court>)
+  | attend(TreasureId)
   | sign(Court)
   | end_month
 
@@ -63,8 +65,18 @@ pub fn play(edit game: Game, move: Move) {
   claim every court: Court { takes_no_other_offense(old game, game, move, court) }
 
   // A regift always costs credit.
-  claim if succeeds and move is :give(_, court) and is_regift(old game, move) {
-    game.relation(court).credit < (old game).relation(court).credit
+  claim every court: Court {
+    if succeeds and offends(old game, move, court) {
+      game.relation(court).credit < (old game).relation(court).credit
+    }
+  }
+
+  // A public present pleases each other court that's there, and changes nothing with the rest.
+  claim every court: Court {
+    if succeeds and move is :attend(_) and not offends(old game, move, court) {
+      (was, now) = ((old game).relation(court), game.relation(court))
+      if is_present(old game, move, court) { now.credit > was.credit } else { now == was }
+    }
   }
 
   // A treasure of yours stays just as it is until you do something with it.
@@ -85,8 +97,8 @@ pub fn play(edit game: Game, move: Move) {
   // You can do nothing with anyone else's treasure, except buy it.
   claim if succeeds and subject(move) is some(id) { move is :buy(_) or (old game).is_yours(id) }
 
-  // Only a sale or the month's income brings money, and neither takes any.
-  claim if move is :sell(_) | :end_month {
+  // Only a sale, a toast or the month's income brings money, and none of them takes any.
+  claim if move is :sell(_) | :attend(_) | :end_month {
     game.purse >= old game.purse
   } else {
     game.purse <= old game.purse
@@ -101,6 +113,7 @@ pub fn play(edit game: Game, move: Move) {
     :engrave(id, court) => shop.engrave(edit game, id, court)
     :inquire(id) => secretary.inquire(edit game, id)
     :dine(id, guests) => dinners.host(edit game, id, guests)
+    :attend(id) => celebrations.attend(edit game, id)
     :sign(court) => treaties.sign(edit game, court)
     :end_month => months.advance(edit game)
   }
@@ -132,6 +145,10 @@ spec fn is_recorded(earlier: Game, game: Game, move: Move) -> Bool {
         and now.get(id).history.adds_guests(was.get(id).history, guests)
         and now.differs_only_in(was, id)
     }
+    :attend(id) => {
+      earlier.celebration() is some(celebration)
+        and celebrations.is_recorded(earlier, game, celebration, id)
+    }
     :end_month => gossip.matches_histories(earlier, game)
     else => every id: TreasureId { now.get(id).history == was.get(id).history }
   }
@@ -140,26 +157,46 @@ spec fn is_recorded(earlier: Game, game: Game, move: Move) -> Bool {
 // Whether a debt, yours or the court's, has begun or ended only by a present or by falling due.
 spec fn keeps_fair_accounts(earlier: Game, game: Game, move: Move, court: Court) -> Bool {
   match move {
-    :give(id, receiver) if receiver == court and not is_regift(earlier, move) =>
-      gifts.opens_or_answers(earlier, game, id, court)
+    :give(id, _) | :attend(id)
+      if receiver(earlier, move) == court and not offends(earlier, move, court) =>
+        gifts.opens_or_answers(earlier, game, id, court)
     :end_month =>
       months.keeps_its_word(earlier, game, court) and months.asks_fairly(earlier, game, court)
     else => game.relation(court).exchange == earlier.relation(court).exchange
   }
 }
 
-spec fn is_regift(game: Game, move: Move) -> Bool {
-  move is :give(id, court) and any stay in game.treasure(id).history.stays {
-    stay.holder == :court(court) or stay.guests.has(court)
+spec fn receiver(game: Game, move: Move) -> Court? {
+  match move {
+    :give(_, court) => some(court)
+    :attend(_) => game.celebration()?.host
+    else => none
   }
+}
+
+// Whether the move gives a present, and this court is there to see it.
+spec fn is_present(game: Game, move: Move, court: Court) -> Bool {
+  receiver(game, move) == court
+    or (move is :attend(_) and game.celebration() is some(it) and it.guests.has(court))
+}
+
+spec fn offends(game: Game, move: Move, court: Court) -> Bool {
+  is_present(game, move, court)
+    and subject(move) is some(id)
+    and any stay in game.treasure(id).history.stays {
+      stay.holder == :court(court) or stay.guests.has(court)
+    }
+}
+
+spec fn is_regift(game: Game, move: Move) -> Bool {
+  any court: Court { offends(game, move, court) }
 }
 
 // Whether a court has kept its treaty, and taken credit only for a regift, a treaty or neglect.
 spec fn takes_no_other_offense(earlier: Game, game: Game, move: Move, court: Court) -> Bool {
   (was, now) = (earlier.relation(court), game.relation(court))
   match move {
-    :give(_, receiver) if receiver == court and is_regift(earlier, move) =>
-      now.has_treaty == was.has_treaty
+    :give(_, _) | :attend(_) if offends(earlier, move, court) => now.has_treaty == was.has_treaty
     :sign(signer) if signer == court => treaties.spends_only_on_treaty(earlier, game, court)
     :end_month => months.keeps_its_regard(earlier, game, court)
     else => now.has_treaty == was.has_treaty and now.credit >= was.credit
@@ -169,7 +206,7 @@ spec fn takes_no_other_offense(earlier: Game, game: Game, move: Move, court: Cou
 spec fn subject(move: Move) -> TreasureId? {
   match move {
     :give(id, _) | :engrave(id, _) | :dine(id, _) => some(id)
-    :sell(id) | :buy(id) | :repair(id) | :inquire(id) => some(id)
+    :sell(id) | :buy(id) | :repair(id) | :inquire(id) | :attend(id) => some(id)
     :sign(_) | :end_month => none
   }
 }

@@ -45,7 +45,7 @@ test "games come out as they always have in this edition" {
   expect List.filled_by(12, seed => whole_game(u32(seed), :lavish).replay().fortune())
     == [252, 669, 727, 1182, 843, 305, 675, 886, 683, 1418, 233, 913]
   expect List.filled_by(12, seed => players.erratic_game(u32(seed)).replay().fortune())
-    == [51, 26, 14, 3, 275, 71, 0, 91, 86, 578, 14, 160]
+    == [0, 3, 1, 235, 146, 19, 1, 8, 23, 69, 25, 24]
 }
 
 test "a refused move changes nothing" (seed: u32, moves: List<Move>) {

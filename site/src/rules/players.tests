@@ -98,6 +98,7 @@ fn whim(game: Game, edit rng: Rng) -> Move? {
   }
 
   id = (try rng.choice(game.cupboard())).id
+  if game.celebration() is not none and rng.chance(0.4) { return Move.attend(id) }
   courts = rng.sample(Court.all, rng.between(1, 3))
   match rng.below(7) {
     0 => Move.sell(id)

@@ -3,6 +3,7 @@ import ./calendar { Celebration }
 import ./collection { Collection }
 import ./courts { Court, Holder }
 import ./game { Debt, Game }
+import ./guests
 import ./treasure { TreasureId, id_of }
 
 // Kinsai loves jade and clocks, and has no opinion of the other three.
@@ -44,5 +45,18 @@ pub fn wedding_scene(placed: List<(TreasureId, Holder, Size)>) -> Game {
   game.treasures.show(silver_fan, :kinsai)
   game.relation(:kinsai).exchange = :they_owe(Debt { treasure: 0, worth: 30, esteem: 30, due: 12 })
   for court in [Court.serenza, :dunmarrow, :kinsai] { game.relation(court).credit = 20 }
+  game
+}
+
+pub const copper_elephant = id_of(:copper, :elephant)
+
+// The guests have come to the wedding. You have a goblet worth 200, and an elephant from the dealer
+// whose history has one unknown court and one unknown guest.
+pub fn with_elephant(worth: Size, seen_by: Court = :aurelle, owned_by: Court = :tulpen) -> Game {
+  var game = wedding_scene([(copper_elephant, :court(owned_by), worth), (gold_goblet, :you, 200)])
+  game.treasures.show(copper_elephant, seen_by)
+  game.treasures.hand_over(copper_elephant, game.treasure(copper_elephant).holder(), :dealer, 7)
+  game.treasures.hand_over(copper_elephant, :dealer, :you, 8)
+  guests.arrive(edit game)
   game
 }
