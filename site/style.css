@@ -64,6 +64,11 @@ button:where(:not(.plain, .primary, .danger, .ghost, table *)) {
 .note.doubtful { border-color: var(--doubt); background: #f9e5b0 }
 .note.bad { border-color: var(--bad); background: #f6d9cd }
 
+/* Whatever has the focus is kept clear of the invitation and the calendar, which don't scroll. */
+@media (width < 1040px) {
+  html { scroll-padding-block: 90px 70px }
+}
+
 @media (width < 760px) {
   .two-sides { grid-template-columns: minmax(0, 1fr) }
 }

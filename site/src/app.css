@@ -13,9 +13,11 @@ main {
   gap: 12px 14px;
 }
 
+.desk { grid-area: desk; display: flex; flex-direction: column; gap: 8px }
+
 /* The desk takes its height from the square and the cupboard, and scrolls if it needs more. */
 aside {
-  grid-area: desk;
+  flex: 1;
   display: flex;
   flex-direction: column;
   gap: 8px;
@@ -35,6 +37,7 @@ footer button:hover { background: #fff2 }
 
 @media (width < 1040px) {
   .page { padding: 0 8px 76px }
-  main { grid-template-columns: minmax(0, 1fr); grid-template-areas: "cupboard" "desk" "square" }
+  main { display: flex; flex-direction: column }
+  .desk { display: contents }
   aside { contain: none }
 }

@@ -7,6 +7,7 @@ import ./views/dinner { Dinner }
 import ./views/dossier { Dossier }
 import ./views/ending { Ending }
 import ./views/help { Help }
+import ./views/invitation { Invitation }
 import ./views/magpie { Magpie }
 import ./views/masthead { Masthead }
 import ./views/post { Post }
@@ -48,9 +49,12 @@ view Page() {
 view Posting() {
   <main>
     <Cupboard/>
-    <aside aria-label="Your desk">
-      if state.picked is some(item) { <Dossier item={item}/> } else { <Post/> }
-    </aside>
+    <div class="desk">
+      <Invitation/>
+      <aside aria-label="Your desk">
+        if state.picked is some(item) { <Dossier item={item}/> } else { <Post/> }
+      </aside>
+    </div>
     <Square/>
   </main>
 }

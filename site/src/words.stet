@@ -1,4 +1,5 @@
 // What the page calls people, dates and sums.
+import ./rules/calendar { Celebration }
 import ./rules/courts { Court, Holder }
 import ./rules/game { comes_in_time }
 import ./rules/secretary { Advice }
@@ -21,6 +22,10 @@ pub fn holder_name(holder: Holder) -> Str {
     :dealer => "Magpie’s shop"
     :court(court) => country(court)
   }
+}
+
+pub fn title(celebration: Celebration) -> Text {
+  "{country(celebration.host)}’s {celebration.occasion.name}"
 }
 
 pub table acquaintance(advice: Advice) -> Str {

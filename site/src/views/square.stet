@@ -1,6 +1,6 @@
 // Embassy Square: the nine embassies and the dealer's shop.
 import ../art/envoy { Envoy }
-import ../art/honors { Bunting, Flagpole }
+import ../art/honors { Bunting, Fireworks, Flagpole, Garlands }
 import ../art/house { House }
 import ../art/treasure_art { TreasureArt }
 import ../rules/courts { Court, Holder }
@@ -61,6 +61,8 @@ view Embassy(court: Court) {
     <svg viewBox="0 0 180 140" aria-hidden="true">
       <House holder={:court(court)}/>
       if relation.has_treaty { <Bunting/> }
+      if state.game.invitation()?.host == court { <Garlands/> }
+      if state.game.celebration()?.host == court { <Fireworks/> }
       if relation.exchange is :they_owe(debt) {
         <svg class="on-step" x="42" y="93" width="44" height="44">
           <TreasureArt item={state.game.treasure(debt.treasure)}/>
