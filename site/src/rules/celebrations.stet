@@ -42,6 +42,13 @@ pub fn toast_mark(game: Game, celebration: Celebration) -> Int {
 // What a guest gives if it doesn't remember your present, whatever either of you owes.
 pub fn guest_credit(item: Treasure, guest: Court) -> Int { gifts.credit_for(item.esteem(guest)) }
 
+// The celebration that you couldn't attend if you put this court in your debt now.
+pub fn at_stake(game: Game, court: Court) -> Celebration? {
+  invitation = try game.invitation()
+  if invitation.host != court or game.attendance(invitation.month) is not none { return none }
+  if game.month + court.delay > invitation.month { invitation } else { none }
+}
+
 // Whether you've shown the treasure to just the two guests and given it to the host, and no other
 // treasure has changed.
 pub spec fn is_recorded(

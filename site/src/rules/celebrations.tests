@@ -1,3 +1,4 @@
+import ./deal
 import ./game { Debt }
 import ./guests
 import ./months
@@ -129,4 +130,34 @@ test "staying away costs nothing" {
   var game = with_elephant(60)
   months.advance(edit game)
   expect credits(game) == [20, 20, 20] and game.offenses == 0
+}
+
+// Each present is really given, and the months turned, to see whether it shuts the door.
+test "a celebration is said to be at stake just when a present would keep you from it" {
+  set_time_limit(120s)
+  var game = Game(each(0..8))
+  while not game.is_over() {
+    for court in Court.all {
+      var trial = copy game
+      trial.relation(court).exchange = :settled
+      play(edit trial, :give(deal.copper_vase, court))
+      invitation = game.invitation() else {
+        expect at_stake(game, court) is none
+        continue
+      }
+
+      while trial.month < invitation.month { play(edit trial, :end_month) }
+      is_shut = trial.relation(invitation.host).exchange is :they_owe(_)
+      expect at_stake(game, court) == if is_shut { some(invitation) } else { none }
+    }
+
+    play(edit game, :end_month)
+  }
+}
+
+test "nothing is at stake once you've attended" {
+  var game = owing(with_elephant(60), 89)
+  expect at_stake(game, :serenza) is not none
+  attend(edit game, copper_elephant)
+  expect at_stake(game, :serenza) is none
 }

@@ -1,5 +1,6 @@
 // What would come of giving a treasure to a court, as far as you can know.
 import ../rules/answers
+import ../rules/celebrations
 import ../rules/courts { Court }
 import ../rules/game { comes_in_time }
 import ../rules/gifts { Reception }
@@ -21,6 +22,13 @@ pub view Offer(court: Court, item: Treasure, on.present) {
   if hoped is some(reception) {
     if not will_offend {
       <Forecast court={court} item={item} reception={reception}/>
+      if reception.mood == :pleased
+          and celebrations.at_stake(state.game, court) is some(celebration) {
+        <p class="clash note doubtful">
+          "If you give it now, you can’t attend their {celebration.occasion.name} in "
+          "{words.month_name(celebration.month)}, since they will still owe you an answer."
+        </p>
+      }
     }
   } else {
     <p class="forecast">"It isn’t fine enough to answer their present."</p>

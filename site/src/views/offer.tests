@@ -1,6 +1,7 @@
 import test_tabs { css, role, wait }
+import ../rules/moves { Move }
 import ../rules/treasure { TreasureId, id_of, name_of }
-import ../visits { moves_until, open_game }
+import ../visits { moves_until, open_game, opening }
 
 with test_tabs
 
@@ -32,4 +33,25 @@ test "the keyboard can find out what engraving would do, before you can afford i
   for _ in 0..2 { tab.press("tab") }
   wait(1s)
   expect tab.texts(role(:tooltip)) == ["They would value it at 38"]
+}
+
+// On this seed Serenza, which answers in two months, has a wedding in November 1784.
+test "an offer to the host warns you if its answer would come after the celebration" {
+  warning = "If you give it now, you can’t attend their wedding in November, since they will still owe you an answer."
+  (month, is_too_late) = each((7, false), (8, true), (9, true), (10, false))
+  tab = open_game(moves: List.filled(month - 1, Move.end_month), seed: 1134)
+  for control in ["Copper Vase", "Serenza"] { tab.click(control) }
+  expect tab.is_enabled("Present it") and tab.is_visible(warning) == is_too_late
+}
+
+test "there's no such warning for an answer or a sure offense, which put the host in no debt" {
+  var tab = open_game(moves: opening(3))
+  for control in ["Porcelain Fan", "Dunmarrow"] { tab.click(control) }
+  expect tab.has_text(css(".forecast"), "It settles what you owe") and tab.count(css(".clash")) == 0
+
+  tab = open_game(moves: opening(11) + [:inquire(id_of(:gold, :saber))])
+  for control in ["Gold Saber", "Zaffara"] { tab.click(control) }
+  expect tab.is_enabled("Give offense") and tab.count(css(".clash")) == 0
+  tab.click(css("dialog [aria-label='Porcelain Fan']"))
+  expect tab.count(css(".clash")) == 1
 }
