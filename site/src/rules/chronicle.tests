@@ -5,7 +5,7 @@ import ./courts { Court, Holder }
 import ./game { Game }
 import ./moves { Diary, Move, play }
 import ./news { News }
-import ./players { erratic_game, whole_game }
+import ./players { Style, erratic_game, whole_game }
 import ./treasure { TreasureId, form_of, material_of }
 
 data Handover { id: TreasureId, from: Holder?, to: Holder, month: Int }
@@ -21,7 +21,7 @@ test "a parcel and a guest's present of the same form, between the same courts, 
 }
 
 test "histories record just what happened, and when, in well played games" {
-  audit(whole_game(u32(each(1..5)), :lavish))
+  audit(whole_game(u32(each(1..5)), each(Style.lavish, Style.festive)))
 }
 
 // It never earns a treaty, so signing is left to the well played games.

@@ -44,6 +44,8 @@ test "games come out as they always have in this edition" {
   expect edition == 4
   expect List.filled_by(12, seed => whole_game(u32(seed), :lavish).replay().fortune())
     == [252, 669, 727, 1182, 843, 305, 675, 886, 683, 1418, 233, 913]
+  expect List.filled_by(12, seed => whole_game(u32(seed), :festive).replay().fortune())
+    == [670, 715, 626, 1152, 783, 366, 1089, 703, 627, 741, 121, 646]
   expect List.filled_by(12, seed => players.erratic_game(u32(seed)).replay().fortune())
     == [0, 3, 1, 235, 146, 19, 1, 8, 23, 69, 25, 24]
 }
@@ -83,14 +85,25 @@ test "a court that has something finer when you give always sends something fine
 
 test "heeding history is what wins" {
   set_time_limit(120s)
-  wins = Style.all.map(style => {
+  wins = [Style.reckless, :careful, :lavish].map(style => {
     List
       .filled_by(100, seed => whole_game(u32(seed), style).replay().treaty_count())
       .count(signed => signed >= 5)
   })
 
-  [reckless, careful, lavish] = wins else panic("there are three styles")
+  [reckless, careful, lavish] = wins else panic("three styles were played")
   expect reckless == 0 and 10 <= careful <= lavish <= 90
+}
+
+test "planning for celebrations wins more often than staying away" {
+  set_time_limit(120s)
+  wins = [Style.lavish, :festive].map(style => {
+    List
+      .filled_by(200, seed => whole_game(u32(seed), style).replay().treaty_count())
+      .count(signed => signed >= 5)
+  })
+
+  expect wins[0] < wins[1]
 }
 
 test "giving ends far richer than selling everything" {

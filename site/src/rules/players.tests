@@ -1,13 +1,17 @@
 // Automatic players, which take the tests through whole games.
 import random { Rng }
+import ./calendar { Celebration }
+import ./celebrations
 import ./courts { Court }
 import ./game { Game }
 import ./gifts
 import ./moves { Diary, Move, play }
 import ./secretary
+import ./treasure { Treasure }
 
-// A reckless player ignores history, a careful one heeds it, and a lavish one also spends.
-pub type Style = reckless | careful | lavish
+// A reckless player ignores history, a careful one heeds it, and a lavish one also spends. All
+// three stay away from celebrations. A festive player is a lavish one who plans for them.
+pub type Style = reckless | careful | lavish | festive
 
 data Run { game: Game, diary: Diary }
 
@@ -19,7 +23,8 @@ fn Run.attempt(edit self, move: Move) {
 pub fn whole_game(seed: u32, style: Style) -> Diary {
   var run = Run { game: Game(seed), diary: Diary(seed, []) }
   while not run.game.is_over() {
-    if style == :lavish { run.shop_and_dine() }
+    if style == :festive { run.celebrate() }
+    if style is :lavish | :festive { run.shop_and_dine() }
     run.give_presents(style)
     for court in Court.all { run.attempt(:sign(court)) }
     run.attempt(:end_month)
@@ -31,7 +36,9 @@ pub fn whole_game(seed: u32, style: Style) -> Diary {
 fn Run.give_presents(edit self, style: Style) {
   for item in @game.cupboard().sorted_by(item => item.worth()) {
     @attempt(:inquire(item.id))
+    if style == :festive and is_being_saved(@game, item) { continue }
     willing = Court.all.filter(court => {
+      if style == :festive and would_shut_the_door(@game, court) { return false }
       is_safe = secretary.advice(@game.treasure(item.id), court) == :safe
       credit = gifts.hoped_reception(@game, item.id, court).credit catch _ { 0 }
       credit > 0 and (is_safe or style == :reckless)
@@ -43,13 +50,42 @@ fn Run.give_presents(edit self, style: Style) {
     })
 
     court = best else continue
-    if style == :lavish {
+    if style is :lavish | :festive {
       @attempt(:repair(item.id))
       @attempt(:engrave(item.id, court))
     }
 
     @attempt(:give(item.id, court))
   }
+}
+
+fn would_shut_the_door(game: Game, court: Court) -> Bool {
+  game.relation(court).exchange == :settled and celebrations.at_stake(game, court) is not none
+}
+
+// Of your treasures that are surely new to all three courts, the one that the host likes best.
+fn best_for(game: Game, celebration: Celebration) -> Treasure? {
+  game.cupboard()
+    .filter(item => celebration.courts().all(court => secretary.advice(item, court) == :safe))
+    .max_by(item => item.esteem(celebration.host))
+}
+
+fn is_being_saved(game: Game, item: Treasure) -> Bool {
+  celebration = game.invitation() else return false
+  celebration.month > game.month and best_for(game, celebration)?.id == item.id
+}
+
+fn Run.celebrate(edit self) {
+  celebration = @game.celebration() else return
+  for item in @game.cupboard().sorted_by(item => -item.esteem(celebration.host)) {
+    may_offend = celebration.courts().any(court => secretary.advice(item, court) is :owned_it | :saw_it)
+    if not may_offend { @attempt(:inquire(item.id)) }
+  }
+
+  present = best_for(@game, celebration) else return
+  @attempt(:repair(present.id))
+  @attempt(:engrave(present.id, celebration.host))
+  @attempt(:attend(present.id))
 }
 
 fn Run.shop_and_dine(edit self) {
