@@ -4,6 +4,7 @@ import ./courts { Court, Holder }
 import ./game { Game, Refusal }
 import ./gifts { Reception }
 import ./provenance { Stay }
+import ./secretary { Advice }
 import ./treasure { Treasure, TreasureId }
 
 // How a celebration went for you. The receptions are in the order of its `courts()`, and leave out
@@ -40,7 +41,37 @@ pub fn toast_mark(game: Game, celebration: Celebration) -> Int {
 }
 
 // What a guest gives if it doesn't remember your present, whatever either of you owes.
-pub fn guest_credit(item: Treasure, guest: Court) -> Int { gifts.credit_for(item.esteem(guest)) }
+fn guest_credit(item: Treasure, guest: Court) -> Int { gifts.credit_for(item.esteem(guest)) }
+
+// What you can hope for from one court, and what it costs if that court is offended. There's no
+// credit from a host that would refuse the present.
+pub data Prospect { court: Court, advice: Advice, credit: Int?, cost: Int }
+
+// The prospects are in the order of the celebration's `courts()`.
+pub data Forecast { prospects: [Prospect; 3], is_fine_enough: Bool }
+
+pub fn forecast(game: Game, celebration: Celebration, id: TreasureId) -> Forecast {
+  (item, host) = (game.treasure(id), celebration.host)
+  [first, second] = celebration.guests
+  from_host = some(gifts.hoped_reception(game, id, host).credit) catch _ { none }
+  Forecast {
+    prospects: [
+      prospect(game, item, host, from_host),
+      prospect(game, item, first, guest_credit(item, first)),
+      prospect(game, item, second, guest_credit(item, second)),
+    ],
+    is_fine_enough: item.esteem(host) >= toast_mark(game, celebration),
+  }
+}
+
+fn prospect(game: Game, item: Treasure, court: Court, credit: Int?) -> Prospect {
+  Prospect {
+    court,
+    advice: secretary.advice(item, court),
+    credit,
+    cost: gifts.offense_cost(game, court),
+  }
+}
 
 // The celebration that you couldn't attend if you put this court in your debt now.
 pub fn at_stake(game: Game, court: Court) -> Celebration? {

@@ -3,6 +3,7 @@ import ./game { Debt }
 import ./guests
 import ./months
 import ./moves { play }
+import ./players
 import ./scenes { copper_elephant, gold_goblet, wedding_scene, with_elephant }
 import ./secretary { KnownStay }
 import ./treasure { id_of }
@@ -160,4 +161,53 @@ test "nothing is at stake once you've attended" {
   expect at_stake(game, :serenza) is not none
   attend(edit game, copper_elephant)
   expect at_stake(game, :serenza) is none
+}
+
+test "the forecast is the same whoever is in the gaps" {
+  game = with_elephant(
+    60,
+    seen_by: each(Court.aurelle, Court.kinsai),
+    owned_by: each(Court.tulpen, Court.serenza),
+  )
+  expect forecast(game, game.calendar[0], copper_elephant) == Forecast {
+    prospects: [
+      Prospect { court: :serenza, advice: :unsure, credit: 13, cost: 30 },
+      Prospect { court: :dunmarrow, advice: :unsure, credit: 13, cost: 20 },
+      Prospect { court: :kinsai, advice: :unsure, credit: 10, cost: 40 },
+    ],
+    is_fine_enough: true,
+  }
+}
+
+test "a public present turns out as forecast, unless a court remembers it" (seed: u32) {
+  set_time_limit(120s)
+  var game = Game(seed)
+  for move in players.whole_game(seed, :festive).moves {
+    play(edit game, move)
+    celebration = game.celebration() else continue
+    if move != :end_month { continue }
+
+    for item in game.cupboard() {
+      hoped = forecast(game, celebration, item.id)
+      var later = copy game
+      attend(edit later, item.id) catch _ {
+        expect hoped.prospects[0].credit is none and later == game
+        continue
+      }
+
+      offended = celebration.courts().filter(court => item.history.is_remembered_by(court))
+      is_toast = hoped.is_fine_enough and offended.is_empty()
+      expect later.purse - game.purse == if is_toast { celebration.standard / 2 } else { 0 }
+      for Prospect { court, credit, cost, .. } in hoped.prospects {
+        prize = if is_toast and court == celebration.host {
+          court.pride.treaty_price / 3
+        } else {
+          0
+        }
+
+        gain = later.relation(court).credit - game.relation(court).credit - prize
+        expect if offended.has(court) { gain == -cost } else { credit == gain }
+      }
+    }
+  }
 }

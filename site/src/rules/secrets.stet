@@ -1,4 +1,6 @@
 // Proofs that nothing you're told about a treasure depends on the names in its history's gaps.
+import ./calendar { Celebration }
+import ./celebrations
 import ./courts { Court }
 import ./dinners
 import ./game { Game, Refusal }
@@ -69,4 +71,15 @@ pub proof fn forecasts_keep_secrets(a: Game, b: Game, id: TreasureId, court: Cou
 
   claim forecast(a, id, court) == forecast(b, id, court)
   claim gifts.offense_cost(a, court) == gifts.offense_cost(b, court)
+}
+
+pub proof fn public_forecasts_keep_secrets(a: Game, b: Game, celebration: Celebration, id: TreasureId) {
+  require a.relations == b.relations and a.month == b.month and a.reports == b.reports
+  require differ_only_in_secrets(a.treasure(id), b.treasure(id))
+
+  claim celebrations.forecast(a, celebration, id) == celebrations.forecast(b, celebration, id)
+
+  the_secretary_keeps_secrets(a.treasure(id), b.treasure(id), celebration.host)
+  the_secretary_keeps_secrets(a.treasure(id), b.treasure(id), celebration.guests[0])
+  the_secretary_keeps_secrets(a.treasure(id), b.treasure(id), celebration.guests[1])
 }
