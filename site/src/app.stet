@@ -10,6 +10,7 @@ import ./views/help { Help }
 import ./views/invitation { Invitation }
 import ./views/magpie { Magpie }
 import ./views/masthead { Masthead }
+import ./views/party { Party }
 import ./views/post { Post }
 import ./views/register { Register }
 import ./views/square { Square }
@@ -35,6 +36,9 @@ view Page() {
     if state.room is some(place) {
       match place {
         :audience(court) => <Audience court={court}/>
+        :party => if state.game.celebration() is some(celebration) {
+          <Party celebration={celebration}/>
+        }
         :dinner => <Dinner/>
         :shop => <Magpie/>
         :register => <Register/>

@@ -131,6 +131,9 @@ test "on every screen, whatever has a tooltip can take the keyboard's focus" {
     tab.click("Close")
   }
 
+  at_a_party = open_game(moves: opening(4))
+  for control in ["Jade Goblet", "Attend"] { at_a_party.click(control) }
+  expect at_a_party.count(mouse_only) == 0
   expect open_game(moves: opening(24)).count(mouse_only) == 0
 }
 

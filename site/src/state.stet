@@ -7,7 +7,7 @@ import ./rules/moves { Diary, Move }
 import ./rules/saves { Save }
 import ./rules/treasure { TreasureId }
 
-pub type Place = audience(Court) | dinner | shop | register | help
+pub type Place = audience(Court) | party | dinner | shop | register | help
 
 pub var room: Place? = none
 var first_diary = new_diary()

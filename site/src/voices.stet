@@ -11,6 +11,8 @@ pub data Voice {
   owned_it: Text,
   saw_it: Text,
   treaty: Text,
+  admiration: Text,  // As a guest, of your present to someone else.
+  toast: Text,
 }
 
 pub fn voice(court: Court) -> Voice {
@@ -25,6 +27,8 @@ pub fn voice(court: Court) -> Voice {
       owned_it: "I grew tired of this once already. Must I do it twice?",
       saw_it: "I sat opposite this for eleven courses. Good day.",
       treaty: "Very well. Pomfret is in fashion.",
+      admiration: "I should have brought that myself, had it been larger.",
+      toast: "To Pomfret, which I have always adored since this evening.",
     }
     :borovia => Voice {
       envoy: "Prince Grumov",
@@ -36,6 +40,8 @@ pub fn voice(court: Court) -> Voice {
       owned_it: "Here is the mark of my own teeth. You wound me!",
       saw_it: "I have drunk to this thing’s health before. I forget nothing!",
       treaty: "Brothers! Somebody break a glass.",
+      admiration: "So small an ambassador, and so big a present!",
+      toast: "To Pomfret! Drink, all of you, and then eat the glass.",
     }
     :dunmarrow => Voice {
       envoy: "The Muckle Laird",
@@ -47,6 +53,8 @@ pub fn voice(court: Court) -> Voice {
       owned_it: "That held our scullery door open. I’d know it anywhere.",
       saw_it: "I don’t dine out often, so I mind what’s on the table.",
       treaty: "Aye, go on. Use your own ink.",
+      admiration: "That’ll have cost somebody a bit.",
+      toast: "To Pomfret. Open the second bottle, and mark the level.",
     }
     :hochstolz => Voice {
       envoy: "Marshal von Prunk",
@@ -58,6 +66,8 @@ pub fn voice(court: Court) -> Voice {
       owned_it: "Inventory number 4,417. It is OURS, Ambassador.",
       saw_it: "I have inspected this object before. This is an ambush!",
       treaty: "Peace! How disappointing. Where do I sign?",
+      admiration: "A bold maneuver. We have been outflanked.",
+      toast: "Glasses, PRESENT! To Pomfret! Glasses, DOWN!",
     }
     :kinsai => Voice {
       envoy: "Grand Secretary Lan",
@@ -69,6 +79,8 @@ pub fn voice(court: Court) -> Voice {
       owned_it: "Our archive has a scroll on this object. Shall I read it aloud?",
       saw_it: "I wrote a poem about this once, at dinner. It was not kind.",
       treaty: "Let it stand for a thousand years, on a trial basis.",
+      admiration: "I shall mention it favorably in a footnote.",
+      toast: "The Ministry of Toasts has approved the word Pomfret.",
     }
     :serenza => Voice {
       envoy: "Contessa Sottovoce",
@@ -80,6 +92,8 @@ pub fn voice(court: Court) -> Voice {
       owned_it: "My letter is still in the secret compartment. Really, darling.",
       saw_it: "We have met before, this trinket and I. Everyone shall hear of it.",
       treaty: "Signed, and with my real name.",
+      admiration: "Charming. I shall find out what you paid.",
+      toast: "To Pomfret! Do drink, darlings. This one is only wine.",
     }
     :tulpen => Voice {
       envoy: "Burgomaster Florijn",
@@ -91,6 +105,8 @@ pub fn voice(court: Court) -> Voice {
       owned_it: "That is our price, on the bottom, in my handwriting.",
       saw_it: "I valued this once over the soup. It was not new then.",
       treaty: "In triplicate, please.",
+      admiration: "I have priced it from here, and I congratulate you.",
+      toast: "To Pomfret, whose stock is rising.",
     }
     :zaffara => Voice {
       envoy: "The Vizier Bulbul",
@@ -102,6 +118,8 @@ pub fn voice(court: Court) -> Voice {
       owned_it: "Swallows come home, and are welcome. This is not a swallow.",
       saw_it: "A tale told twice is a poor tale, and I have heard this one.",
       treaty: "It was written in the stars. Now let us have it on paper.",
+      admiration: "The lamps grow dim beside it.",
+      toast: "To Pomfret! I shall have a star named after it. A small one.",
     }
   }
 }

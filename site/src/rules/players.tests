@@ -78,7 +78,8 @@ fn is_being_saved(game: Game, item: Treasure) -> Bool {
 fn Run.celebrate(edit self) {
   celebration = @game.celebration() else return
   for item in @game.cupboard().sorted_by(item => -item.esteem(celebration.host)) {
-    may_offend = celebration.courts().any(court => secretary.advice(item, court) is :owned_it | :saw_it)
+    may_offend =
+      celebration.courts().any(court => secretary.advice(item, court) is :owned_it | :saw_it)
     if not may_offend { @attempt(:inquire(item.id)) }
   }
 

@@ -73,7 +73,12 @@ pub proof fn forecasts_keep_secrets(a: Game, b: Game, id: TreasureId, court: Cou
   claim gifts.offense_cost(a, court) == gifts.offense_cost(b, court)
 }
 
-pub proof fn public_forecasts_keep_secrets(a: Game, b: Game, celebration: Celebration, id: TreasureId) {
+pub proof fn public_forecasts_keep_secrets(
+  a: Game,
+  b: Game,
+  celebration: Celebration,
+  id: TreasureId,
+) {
   require a.relations == b.relations and a.month == b.month and a.reports == b.reports
   require differ_only_in_secrets(a.treasure(id), b.treasure(id))
 

@@ -48,6 +48,7 @@ pub view Audience(court: Court) {
             "Write to the Minister"
           </button>
         } else {
+          <Festivities court={court}/>
           <Business court={court} on.present={present(value)}/>
         }
       </div>
@@ -96,6 +97,19 @@ view Tastes(court: Court) {
     <dd>"{court.pride.name}: aims {court.pride.outdo_percent - 100}% above a present"</dd>
     <dt>"Answers"</dt><dd>"in {court.delay.with_noun("month", "months")}"</dd>
   </dl>
+}
+
+view Festivities(court: Court) {
+  celebration = state.game.celebration() else return
+
+  if celebration.host != court or state.game.attendance(celebration.month) is not none { return }
+
+  <p class="note row">
+    "This is a private call."
+    <button type="button" class="end" on.click={state.enter(:party)}>
+      "Go in to the {celebration.occasion.name}"
+    </button>
+  </p>
 }
 
 view Business(court: Court, on.present: Treasure) {

@@ -1,4 +1,5 @@
 import test_tabs { css }
+import ../rules/players
 import ../visits { jade_goblet, open_game, opening }
 
 with test_tabs
@@ -47,4 +48,22 @@ test "a gamble that comes off fills no gaps" {
   tab.click("Risk it")
   expect tab.count(css(".outcome.good")) == 1
   expect tab.texts(css(".history p")) == ["Shown to 1 unknown guest"]
+}
+
+// Aurelle gave the goblet to Kinsai in July, with Serenza looking on, and you weren't there.
+test "a guest's present comes to you with its three courts named, and its other gaps left" {
+  tab = open_game(moves: players.whole_game(2, :careful).moves[..28], seed: 2)
+  tab.click("Porcelain Goblet")
+  expect tab.texts(css(".history b, .history p")) == [
+    "An unknown court",
+    "Aurelle",
+    "Shown to 1 unknown guest",
+    "Shown to Serenza",
+    "Kinsai",
+    "Your embassy",
+  ]
+  expect tab.texts(css("#verdict-aurelle, #verdict-kinsai, #verdict-serenza"))
+    == ["owned it", "owned it", "has seen it"]
+  expect tab.count(css(".verdict:not(.is-unsure)")) == 3
+    and tab.count(css(".verdict.is-unsure")) > 0
 }

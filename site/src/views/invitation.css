@@ -1,7 +1,8 @@
 #invitation {
-  display: flex;
+  display: grid;
+  grid-template-columns: 1fr auto;
   align-items: center;
-  gap: 10px;
+  gap: 0 6px;
   padding: 6px 12px;
   border: 3px double #b79a5f;
   border-radius: 4px;
@@ -9,8 +10,9 @@
   box-shadow: 0 4px 14px #0007;
 }
 
-p { display: flex; flex: 1; flex-wrap: wrap; gap: 0 12px; margin: 0; font-size: 0.9rem; line-height: 1.25 }
-b { width: 100%; color: var(--primary); font-size: 0.95rem }
+p { grid-column: 1; margin: 0; font-size: 0.9rem; line-height: 1.25 }
+.title { grid-column: 1 / -1; color: var(--primary); font-size: 0.95rem; font-weight: bold }
+button { grid-area: 2 / 2 / span 2 }
 
 /* The square is a long way down, and you choose an embassy there. */
 @media (width < 1040px) {

@@ -1,5 +1,4 @@
 // The card that stays in sight from a celebration's invitation until it's over.
-import ../art/crest { Crest }
 import ../state
 import ../words
 
@@ -7,11 +6,13 @@ pub view Invitation() {
   celebration = state.game.invitation() else return
 
   <section id="invitation" aria-label="Your invitation">
-    <Crest holder={:court(celebration.host)}/>
-    <p>
-      <b>"{words.title(celebration)}, {words.date(celebration.month)}"</b>
-      <span>"Guests: {words.countries(celebration.guests)}"</span>
-      <span>"Standard: {celebration.standard}"</span>
-    </p>
+    <p class="title">"{words.title(celebration)}, {words.date(celebration.month)}"</p>
+    <p>"Guests: {words.countries(celebration.guests)}"</p>
+    <p>"Standard: {celebration.standard}"</p>
+    if celebration.month == state.game.month {
+      <button type="button" class="small" on.click={state.enter(:party)}>
+        if state.game.attendance(celebration.month) is none { "Attend" } else { "Look back" }
+      </button>
+    }
   </section>
 }

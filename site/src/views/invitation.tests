@@ -20,9 +20,9 @@ test "an invitation stays until its month is over, even with a treasure picked" 
     each((1, List<Text>()), (2, christening), (5, christening), (6, wedding), (22, List<Text>()))
 
   tab = open_game(moves: List.filled(month - 1, Move.end_month))
-  expect tab.texts(css("#invitation p > *")) == card
+  expect tab.texts(css("#invitation p")) == card
   tab.click("Copper Vase")
-  expect tab.texts(css("#invitation p > *")) == card
+  expect tab.texts(css("#invitation p")) == card
 }
 
 test "only the host's embassy is decorated, and it has fireworks in the month itself" {

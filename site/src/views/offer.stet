@@ -54,7 +54,7 @@ pub view Offer(court: Court, item: Treasure, on.present) {
 }
 
 // These keep their places once they're done, so that a double click never lands on another button.
-view Improvements(court: Court, item: Treasure) {
+pub view Improvements(court: Court, item: Treasure) {
   engraved = Treasure { ..item, engraved_for: court }
 
   <span class="end row">
@@ -82,7 +82,7 @@ fn reason(opinion: Opinion, court: Court) -> Text {
   }
 }
 
-view Appraisal(court: Court, item: Treasure) {
+pub view Appraisal(court: Court, item: Treasure) {
   reasons = item.opinions(court).map(it => "{reason(it, court)} ({words.signed(it.percent)}%)")
 
   <p class="appraisal">
@@ -104,7 +104,7 @@ view Warning(court: Court, item: Treasure) {
   }
 }
 
-view Forecast(court: Court, item: Treasure, reception: Reception) {
+pub view Forecast(court: Court, item: Treasure, reception: Reception) {
   due = state.game.month + court.delay
   aim = answers.aim(court, item.esteem(court))
   finer = answers.presents_for_you(state.game, court).filter(other => other.worth() > item.worth())

@@ -1,0 +1,246 @@
+// A celebration, where a present is given in public.
+import fields
+import extra/data_table { column }
+import ../art/ballroom { Ballroom }
+import ../art/crest { Crest }
+import ../rules/calendar { Celebration }
+import ../rules/celebrations { Attendance, Prospect }
+import ../rules/courts { Court }
+import ../rules/gifts { Reception }
+import ../rules/secretary { Advice }
+import ../rules/treasure { Treasure }
+import ../state
+import ../voices { voice }
+import ../words { country }
+import ./cupboard { OwnShelf }
+import ./history { History, Inquiry }
+import ./offer { Appraisal, Forecast, Improvements }
+import ./room { Room }
+
+pub view Party(celebration: Celebration) {
+  attendance = state.game.attendance(celebration.month)
+
+  <Room title={words.title(celebration)}>
+    <div class="two-sides">
+      <Scene celebration={celebration} attendance={attendance}/>
+      <div class="stack">
+        if attendance is some(evening) {
+          <Aftermath celebration={celebration} attendance={evening}/>
+        } else if state.game.relation(celebration.host).exchange is :they_owe(debt) {
+          <p class="note barred">
+            "You can’t attend while {country(celebration.host)} owes you an answer. It comes "
+            "{words.when_answered(debt.due)}."
+          </p>
+        } else {
+          <OwnShelf/>
+          if state.picked is some(item) {
+            <PublicOffer celebration={celebration} item={item}/>
+          } else {
+            <p class="muted">
+              "You need a present from your cupboard. Staying away costs nothing."
+            </p>
+          }
+        }
+      </div>
+    </div>
+  </Room>
+}
+
+view Scene(celebration: Celebration, attendance: Attendance?) {
+  theirs = celebration.guests.map(guest => brought_by(guest))
+  yours = if attendance is some(it) {
+    some(state.game.treasure(it.present))
+  } else if state.game.relation(celebration.host).exchange is :they_owe(_) {
+    none
+  } else {
+    state.picked
+  }
+
+  <div class="stack">
+    <Ballroom
+      celebration={celebration}
+      bows={if attendance is some(it) { it.receptions.map(bow) } else { [0, 0, 0] }}
+      presents={theirs + [yours]}
+      is_toast={attendance?.is_toast else false}
+    />
+    <ul class="presents">
+      for at, guest in celebration.guests key guest {
+        <li>
+          if theirs[at] is some(item) {
+            "{country(guest)}’s {item.name()} is valued at "
+            <b>"{item.esteem(celebration.host)}"</b> "."
+          } else {
+            "{country(guest)} has come empty-handed."
+          }
+        </li>
+      }
+      <li>"The standard is " <b>"{celebration.standard}"</b> "."</li>
+    </ul>
+  </div>
+}
+
+fn brought_by(guest: Court) -> Treasure? {
+  for news in state.game.latest_news() {
+    if news is :brought(giver, _, _, id, _) and giver == guest { return state.game.treasure(id) }
+  }
+
+  none
+}
+
+fn bow(reception: Reception) -> Int {
+  if reception.mood == :offended { -12 } else { 20 }
+}
+
+view PublicOffer(celebration: Celebration, item: Treasure) {
+  host = celebration.host
+  hoped = some(gifts.hoped_reception(state.game, item.id, host)) catch _ { none }
+  forecast = celebrations.forecast(state.game, celebration, item.id)
+  offended = forecast.prospects.filter(it => it.advice is :owned_it | :saw_it).map(it => it.court)
+  is_safe = forecast.prospects.all(it => it.advice == :safe)
+
+  <h3>"Your present to {country(host)}"</h3>
+  <Appraisal court={host} item={item}/>
+  if hoped is some(reception) {
+    if not offended.has(host) {
+      <Forecast court={host} item={item} reception={reception}/>
+    }
+  } else if state.game.relation(host).exchange is :you_owe(debt) {
+    <p class="forecast">
+      "It isn’t fine enough to answer their present. You have to beat {debt.worth}."
+    </p>
+  }
+  <Prospects prospects={forecast.prospects}/>
+  <p class="toast-hopes note" class.good={forecast.is_fine_enough and offended.is_empty()}>
+    if not forecast.is_fine_enough {
+      "It isn’t fine enough for the toast. {country(host)} would have to value it at "
+      "{celebrations.toast_mark(state.game, celebration)}."
+    } else if not offended.is_empty() {
+      "It’s fine enough for the toast, but there will be none, since it will offend "
+      "{words.countries(offended)}."
+    } else {
+      "It’s fine enough for the toast. If nobody is offended, you also get {prize(celebration)}."
+    }
+  </p>
+  <div class="row">
+    <button
+      type="button"
+      class={if offended.is_empty() { "primary" } else { "danger" }}
+      disabled={hoped is none}
+      on.click={state.play(:attend(item.id))}
+    >
+      if is_safe { "Present it" } else if offended.is_empty() { "Risk it" } else { "Give offense" }
+    </button>
+    if not offended.has(host) { <Improvements court={host} item={item}/> }
+  </div>
+  <h3>"Its history"</h3>
+  <Inquiry item={item}/>
+  <History item={item}/>
+}
+
+fn prize(celebration: Celebration) -> Text {
+  credit = celebrations.toast_credit(celebration)
+  "{credit} credit with {country(celebration.host)}, and {words.crowns(celebrations.toast_crowns(celebration))}"
+}
+
+data Line { court: Text, advice: Advice, credit: Text, cost: Text }
+
+pub Line is fields.Fields
+
+fn line(prospect: Prospect) -> Line {
+  credit = match prospect.credit {
+    none => "refused"
+    some(_) if prospect.advice is :owned_it | :saw_it => "none"
+    some(hoped) => words.signed(hoped)
+  }
+
+  Line {
+    court: country(prospect.court),
+    advice: prospect.advice,
+    credit,
+    cost: words.signed(-prospect.cost),
+  }
+}
+
+view Prospects(prospects: [Prospect]) {
+  live columns = [
+    column("court", "Court", sortable: false),
+    column("advice", "Secretary", sortable: false),
+    column("credit", "Credit hoped for", sortable: false, numeric: true),
+    column("cost", "If offended", sortable: false, numeric: true),
+  ]
+  live table = data_table.table(prospects.map(line), it => it.court, @columns)
+
+  <div class="prospects">
+    <data_table.Table table={@table} label="How each court may take it" cards={false}>
+      view cell(entry, field) {
+        if field == "advice" {
+          <span class="tag is-{entry.advice.name}">{words.acquaintance(entry.advice)}</span>
+        } else {
+          "{@table.cell_text(entry, field)}"
+        }
+      }
+    </data_table.Table>
+  </div>
+}
+
+view Aftermath(celebration: Celebration, attendance: Attendance) {
+  item = state.game.treasure(attendance.present)
+  is_caught = attendance.receptions.any(it => it.mood == :offended)
+  host = celebration.host
+
+  <p role="status" class="note outcome" class.bad={is_caught} class.good={not is_caught}>
+    if attendance.is_toast {
+      <b>"You’re the toast of the evening! "</b> "That adds {prize(celebration)}. "
+    } else if is_caught {
+      <b>"You’re caught regifting. "</b>
+    } else {
+      <b>"All three are pleased, but there’s no toast. "</b>
+    }
+    match attendance.receptions[0].mood {
+      :pleased => "{country(host)} will answer the {item.name()} {words.when_answered(celebration.month + host.delay)}."
+      :satisfied => "The {item.name()} answers {country(host)}’s present, and you are even."
+      :offended => "{country(host)} keeps the {item.name()}, and sends nothing back."
+    }
+  </p>
+  <ul class="reactions">
+    for at, court in celebration.courts() key court {
+      reception = attendance.receptions[at]
+      <li class.offended={reception.mood == :offended}>
+        <Crest holder={:court(court)}/>
+        <p>
+          <b>
+            "{country(court)} is {reception.mood.name}: {words.signed(reception.credit)} credit."
+          </b>
+          <q>{speech(celebration, attendance, court, reception)}</q>
+        </p>
+      </li>
+    }
+  </ul>
+  <button type="button" class="primary" autofocus on.click={state.leave()}>
+    "Take your leave"
+  </button>
+  <h3>"Its history"</h3>
+  <History item={item}/>
+}
+
+fn speech(
+  celebration: Celebration,
+  attendance: Attendance,
+  court: Court,
+  reception: Reception,
+) -> Text {
+  (lines, item) = (voice(court), state.game.treasure(attendance.present))
+  if reception.mood == :offended {
+    // The last stay is the host's, and has only just begun.
+    past = item.history.stays[..item.history.stays.size - 1]
+    return if past.any(stay => stay.holder == :court(court)) {
+      lines.owned_it
+    } else {
+      lines.saw_it
+    }
+  }
+
+  if court != celebration.host { return lines.admiration }
+  if attendance.is_toast { return lines.toast }
+  if item.esteem(court) > item.worth() { lines.delight } else { lines.thanks }
+}
