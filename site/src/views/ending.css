@@ -9,6 +9,10 @@ q { font-style: italic }
 
 .last-post h3 { margin-bottom: 6px }
 
+.celebrations { margin: 0; padding: 0; list-style: none }
+.celebrations li { display: flex; align-items: center; gap: 10px; margin: 0; padding: 3px 0; line-height: 1.25 }
+.celebrations p { margin: 0 }
+
 .accounts, .vases { display: grid; grid-template-columns: repeat(auto-fit, minmax(min(290px, 100%), 1fr)); gap: 20px 36px }
 .accounts { align-items: center }
 .stats { grid-template-columns: repeat(3, auto) }

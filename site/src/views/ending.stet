@@ -1,9 +1,12 @@
 // The end of the posting: the Minister's verdict, the envoys' farewell, and where the vases went.
+import ../art/crest { Crest }
 import ../art/envoy { Envoy }
+import ../rules/calendar { Celebration }
 import ../rules/courts { Court }
 import ../rules/deal { your_vases }
 import ../rules/game { Game, last_month }
 import ../rules/secretary
+import ../rules/treasure { name_of }
 import ../rules/treaties
 import ../state
 import ../words
@@ -58,6 +61,7 @@ pub view Ending(game: Game) {
       </div>
       <FortuneChart fortunes={monthly_fortunes(game)}/>
     </div>
+    <Celebrations game={game}/>
     <h3>"What became of the three vases"</h3>
     <div class="vases">
       for id in your_vases {
@@ -68,6 +72,38 @@ pub view Ending(game: Game) {
       }
     </div>
   </main>
+}
+
+view Celebrations(game: Game) {
+  <h3>"The celebrations"</h3>
+  <ul class="celebrations">
+    for celebration in game.calendar.filter(it => it.month <= game.month) {
+      <li>
+        <Crest holder={:court(celebration.host)}/>
+        <p>
+          <b>"{words.title(celebration)}, {words.date(celebration.month)}. "</b>
+          {how_it_went(game, celebration)}
+        </p>
+      </li>
+    }
+  </ul>
+}
+
+fn how_it_went(game: Game, celebration: Celebration) -> Text {
+  attendance = game.attendance(celebration.month) else return "You stayed away."
+  present = name_of(attendance.present)
+  if attendance.is_toast { return "Your {present} made you the toast of the evening." }
+
+  var offended = List<Court>()
+  for at, court in celebration.courts() {
+    if attendance.receptions[at].mood == :offended { offended.push(court) }
+  }
+
+  if offended.is_empty() {
+    return "Your {present} pleased all three, but wasn’t the toast."
+  }
+
+  "Your {present} offended {words.countries(offended)}."
 }
 
 view Farewell(game: Game) {

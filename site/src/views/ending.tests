@@ -120,3 +120,27 @@ test "the ending accounts for whatever of the fortune you don't hold" {
 
   expect tab.is_visible("The last post") == (diary.moves.last() == Move.end_month)
 }
+
+test "the ending says how each celebration went" {
+  tab = open_game(moves: players.whole_game(3, :festive).moves, seed: 3)
+  expect tab.texts(css(".celebrations p"))[1..3] == [
+    "Aurelle’s wedding, November 1784. Your Jade Teapot pleased all three, but wasn’t the toast.",
+    "Tulpen’s jubilee, March 1785. Your Porcelain Saber made you the toast of the evening.",
+  ]
+
+  caught = opening(4) + [:attend(visits.jade_goblet)] + List.filled(20, Move.end_month)
+  expect open_game(moves: caught).texts(css(".celebrations p")) == [
+    "Dunmarrow’s christening, July 1784. Your Jade Goblet offended Tulpen and Borovia.",
+    "Tulpen’s wedding, November 1784. You stayed away.",
+    "Zaffara’s jubilee, March 1785. You stayed away.",
+    "Hochstolz’s christening, July 1785. You stayed away.",
+    "Borovia’s wedding, November 1785. You stayed away.",
+  ]
+}
+
+// These end with an eighth treaty in month 20, and in month 21.
+test "an early ending lists only the celebrations that were held" {
+  (seed, held) = each((u32(184), 4), (u32(102), 5))
+  tab = open_game(moves: players.whole_game(seed, :lavish).moves, seed: seed)
+  expect tab.count(css(".celebrations li")) == held
+}

@@ -1,4 +1,5 @@
 // The rules, in the secretary's words.
+import ../rules/calendar { months_of_notice }
 import ../rules/game { last_month, treaties_wanted }
 import ../rules/months { months_to_answer }
 import ../rules/treasure { Opinion }
@@ -28,13 +29,24 @@ pub view Help() {
         "nothing comes back. Silence costs credit."
       </Topic>
       <Topic title="Money">
-        "You have none. Sell a treasure to raise some, until your treaties begin to pay. "
+        "You have none. Sell a treasure or earn a toast to raise some, until your treaties begin to pay. "
         "Repairs restore a treasure’s worth, and engraving a court’s arms adds "
         "{Opinion.own_arms.percent}% in its eyes. A bargain from Magpie’s shop starts another chain of gifts."
       </Topic>
       <Topic title="Dinners">
         "A dinner earns credit without parting with anything, but each guest will remember the "
         "centerpiece. So invite those who know it already, and above all the court that gave it to you."
+      </Topic>
+      <Topic title="Celebrations">
+        "Five courts will celebrate, and each invites you and two others {months_of_notice} months ahead. "
+        "In that month you may attend once, with one treasure, unless the host owes you an answer. "
+        "The host takes it as any present. Each guest gives credit too, or takes offense if it has "
+        "owned or seen it, and will remember it either way. Staying away costs nothing."
+      </Topic>
+      <Topic title="The toast">
+        "The guests bring presents too, and the post names them. If yours offends nobody, and the host "
+        "values it at the standard or more and above each of theirs, you’re the toast of the evening. "
+        "The host adds a third of its treaty’s price in credit, and pays half the standard in crowns."
       </Topic>
     </div>
   </Room>
