@@ -95,35 +95,168 @@ pub spec fn is_recorded(
     and game.treasures.differs_only_in(earlier.treasures, id)
 }
 
+spec fn offends_anyone(item: Treasure, celebration: Celebration) -> Bool {
+  item.history.is_remembered_by(celebration.host)
+    or item.history.is_remembered_by(celebration.guests[0])
+    or item.history.is_remembered_by(celebration.guests[1])
+}
+
+spec fn deserves_the_toast(game: Game, celebration: Celebration, id: TreasureId) -> Bool {
+  value = game.treasure(id).esteem(celebration.host)
+  not offends_anyone(game.treasure(id), celebration)
+    and value >= celebration.standard
+    and every report in game.reports {
+      if report.month == game.month and report.news is :brought(_, _, _, _, rival) { value > rival }
+    }
+}
+
+// Whether a court that's there has judged the present for itself, and one that isn't is as it was.
+spec fn judges_fairly(
+  earlier: Game,
+  game: Game,
+  celebration: Celebration,
+  id: TreasureId,
+  court: Court,
+) -> Bool {
+  (was, now) = (earlier.relation(court), game.relation(court))
+  if court != celebration.host and not celebration.guests.has(court) { return now == was }
+  if now.has_treaty != was.has_treaty { return false }
+  if earlier.treasure(id).history.is_remembered_by(court) {
+    return now.credit == was.credit - gifts.offense_cost(earlier, court)
+      and now.exchange == was.exchange
+  }
+
+  now.credit > was.credit
+    and if court == celebration.host {
+      gifts.opens_or_answers(earlier, game, id, court)
+    } else {
+      now.exchange == was.exchange
+    }
+}
+
+// Whether each court has judged fairly, and you're caught once and the treasure traced just if one
+// of them was offended.
+spec fn is_fairly_received(
+  earlier: Game,
+  game: Game,
+  celebration: Celebration,
+  id: TreasureId,
+) -> Bool {
+  given = earlier.treasure(id)
+  is_caught = offends_anyone(given, celebration)
+  game.offenses == earlier.offenses + (if is_caught { 1 } else { 0 })
+    and game.treasure(id).traced
+      == (if is_caught { given.history.stays.size } else { given.traced })
+    and every court: Court { judges_fairly(earlier, game, celebration, id, court) }
+}
+
 pub fn attend(edit game: Game, id: TreasureId) {
+  spec party = (old game).celebration()
+  claim succeeds
+    == (party is some(it)
+      and (old game).attendance(old game.month) is none
+      and gifts.is_acceptable(old game, id, it.host))
+  claim if fails { identical(game, old game) } else { game.attendance(game.month) is not none }
+  claim if (old game).debts_are_true() { game.debts_are_true() }
+  claim if succeeds and party is some(it) { is_recorded(old game, game, it, id) }
+  claim if succeeds and party is some(it) { is_fairly_received(old game, game, it, id) }
+  claim if succeeds and party is some(it) {
+    game.purse
+      == old game.purse + (if deserves_the_toast(old game, it, id) { it.standard / 2 } else { 0 })
+  }
+
   celebration = game.celebration() else fail Refusal.no_celebration
   if game.attendance(game.month) is not none { fail Refusal.once_a_month }
-  host = celebration.host
 
   // A present that's refused is turned away at the door, before anyone has seen it.
-  _ = gifts.hoped_reception(game, id, host)
-  is_fine_enough = game.treasure(id).esteem(host) >= toast_mark(game, celebration)
+  _ = gifts.hoped_reception(game, id, celebration.host)
+  is_fine_enough = game.treasure(id).esteem(celebration.host) >= toast_mark(game, celebration)
 
-  first = show_to_guest(edit game, id, celebration.guests[0])
-  second = show_to_guest(edit game, id, celebration.guests[1])
-  is_a_guest_offended = first.mood == :offended or second.mood == :offended
-  if is_a_guest_offended { game.treasures.trace(id) }
-
-  // You're caught just once, and an offended host has counted that already.
-  reception = gifts.give(edit game, id, host)
-  if is_a_guest_offended and reception.mood != :offended { game.offenses += 1 }
-
-  is_toast = is_fine_enough and not is_a_guest_offended and reception.mood != :offended
+  receptions = give_in_public(edit game, celebration, id)
+  is_toast = is_fine_enough and receptions.all(it => it.mood != :offended)
   if is_toast {
-    game.relation(host).credit += toast_credit(celebration)
+    game.relation(celebration.host).credit += toast_credit(celebration)
     game.purse += toast_crowns(celebration)
   }
 
-  receptions = [reception, first, second]
   game.attendances.push(Attendance { month: game.month, present: id, receptions, is_toast })
 }
 
+fn give_in_public(edit game: Game, celebration: Celebration, id: TreasureId) -> [Reception; 3] {
+  proved require gifts.is_acceptable(game, id, celebration.host)
+  spec given = (old game).treasure(id)
+  claim succeeds and game.purse == old game.purse
+  claim if (old game).debts_are_true() { game.debts_are_true() }
+  claim is_recorded(old game, game, celebration, id)
+  claim is_fairly_received(old game, game, celebration, id)
+  claim succeeds and every at, court in celebration.courts() {
+    (result[at].mood == :offended) == given.history.is_remembered_by(court)
+  }
+
+  host = celebration.host
+  [first, second] = show_to_guests(edit game, celebration, id)
+  is_a_guest_offended = first.mood == :offended or second.mood == :offended
+  if is_a_guest_offended { game.treasures.trace(id) }
+
+  spec shown = game
+  prove if (old game).debts_are_true() { shown.debts_are_true() }
+  prove shown.treasure(id).history.adds_guests(given.history, celebration.guests)
+  prove shown.treasures.differs_only_in(old game.treasures, id)
+  prove shown.treasure(id).history.is_remembered_by(host) == given.history.is_remembered_by(host)
+  prove shown.treasure(id).esteem(host) == given.esteem(host)
+  prove shown.relation(host) == (old game).relation(host)
+  prove gifts.is_acceptable(shown, id, host)
+  reception = gifts.give(edit game, id, host)
+  prove (reception.mood == :offended) == given.history.is_remembered_by(host)
+  proof provenance.showing_then_passing(
+    given.history,
+    shown.treasure(id).history,
+    game.treasure(id).history,
+    celebration.guests,
+    :court(host),
+    game.month,
+  )
+  prove judges_fairly(old game, game, celebration, id, host)
+
+  // You're caught just once, and an offended host has counted that already.
+  if is_a_guest_offended and reception.mood != :offended { game.offenses += 1 }
+  [reception, first, second]
+}
+
+fn show_to_guests(edit game: Game, celebration: Celebration, id: TreasureId) -> [Reception; 2] {
+  spec was = (old game).treasure(id)
+  claim if (old game).debts_are_true() { game.debts_are_true() }
+  claim game.treasures.differs_only_in(old game.treasures, id)
+  claim game.treasure(id) == Treasure { ..was, history: game.treasure(id).history }
+  claim game.treasure(id).history.adds_guests(was.history, celebration.guests)
+  claim (result[0].mood == :offended) == was.history.is_remembered_by(celebration.guests[0])
+  claim (result[1].mood == :offended) == was.history.is_remembered_by(celebration.guests[1])
+  claim every court: Court {
+    if court == celebration.host {
+      game.relation(court) == (old game).relation(court)
+    } else {
+      judges_fairly(old game, game, celebration, id, court)
+    }
+  }
+
+  first = show_to_guest(edit game, id, celebration.guests[0])
+  second = show_to_guest(edit game, id, celebration.guests[1])
+  [first, second]
+}
+
 fn show_to_guest(edit game: Game, id: TreasureId, guest: Court) -> Reception {
+  spec was = (old game).treasure(id)
+  claim if was.history.is_remembered_by(guest) {
+    result.credit == -gifts.offense_cost(old game, guest)
+  } else {
+    result.credit > 0
+  }
+
+  claim every court: Court {
+    court == guest
+      or game.treasure(id).history.is_remembered_by(court) == was.history.is_remembered_by(court)
+  }
+
   reception = if game.treasure(id).history.is_remembered_by(guest) {
     Reception { mood: :offended, credit: -gifts.offense_cost(game, guest) }
   } else {

@@ -29,6 +29,15 @@ pub fn offense_cost(game: Game, court: Court) -> Int {
   max(game.relation(court).credit, 0) / 2 + court.pride.slight
 }
 
+// Whether the treasure is yours, and the court is even with you or would count it a finer answer.
+pub spec fn is_acceptable(game: Game, id: TreasureId, court: Court) -> Bool {
+  game.is_yours(id) and match game.relation(court).exchange {
+    :settled => true
+    :you_owe(debt) => game.treasure(id).esteem(court) > debt.worth
+    :they_owe(_) => false
+  }
+}
+
 // Whether a present has put a court in your debt, or else has outdone its own and made you even.
 pub spec fn opens_or_answers(earlier: Game, game: Game, id: TreasureId, court: Court) -> Bool {
   exchange = game.relation(court).exchange
@@ -56,7 +65,7 @@ pub fn give(edit game: Game, id: TreasureId, court: Court) -> Reception {
     other == court or game.relation(other) == (old game).relation(other)
   }
 
-  claim if (old game).is_yours(id) and (old game).relation(court).exchange == :settled { succeeds }
+  claim succeeds == is_acceptable(old game, id, court)
   claim if succeeds {
     (old game).is_yours(id) and game.treasure(id).holder() == :court(court)
   }

@@ -44,12 +44,21 @@ pub fn advance(edit game: Game) {
 
   // Each month has its own stream, so that a saved game replays exactly.
   var rng = random.stream(game.seed, game.month)
+  proof rescue_is_still_needed(old game, game)
   send_overture(edit game, edit rng)
-  deliver_invitation(edit game)
   spec before_trade = game
-  society.stir(edit game, edit rng)
+  mind_their_own_affairs(edit game, edit rng)
   proof society.trade_after_others(old game, before_trade, game)
+}
+
+// A celebration's guests arrive after all other business.
+fn mind_their_own_affairs(edit game: Game, edit rng: Rng) {
+  claim all_is_told(old game, game) and society.leaves_you_alone(old game, game)
+  claim society.dealer_has_traded(old game, game)
+
+  society.stir(edit game, edit rng)
   spec after_trade = game
+  deliver_invitation(edit game)
   guests.arrive(edit game)
   proof society.trade_before_others(old game, after_trade, game)
 }
@@ -128,6 +137,17 @@ spec fn needs_rescue(game: Game, purse: Int) -> Bool {
 spec fn can_send(game: Game, court: Court) -> Bool {
   game.relation(court).exchange == :settled
     and any id: TreasureId { may_send_you(court, game.treasure(id)) }
+}
+
+proof fn rescue_is_still_needed(earlier: Game, game: Game) {
+  require only_brings_presents(earlier, game)
+  require every court: Court {
+    keeps_its_word(earlier, game, court) and waits_until_due(earlier, game, court)
+  }
+
+  claim if needs_rescue(earlier, game.purse) {
+    needs_rescue(game, game.purse) or any id: TreasureId { game.is_yours(id) }
+  }
 }
 
 // Whether all that has changed among the treasures is that courts have sent you some.
@@ -237,7 +257,7 @@ fn collect_income(edit game: Game) {
 }
 
 fn deliver_invitation(edit game: Game) {
-  claim all_is_told(old game, game)
+  claim all_is_told(old game, game) and society.leaves_you_alone(old game, game)
 
   if game.invitation() is some(celebration) and game.month == celebration.invitation_month() {
     game.report(:invited(celebration))

@@ -122,11 +122,7 @@ pub fn play(edit game: Game, move: Move) {
 // The moves that are never refused while the posting lasts.
 spec fn is_always_open(game: Game, move: Move) -> Bool {
   match move {
-    :give(id, court) => game.is_yours(id) and match game.relation(court).exchange {
-      :settled => true
-      :you_owe(debt) => game.treasure(id).esteem(court) > debt.worth
-      :they_owe(_) => false
-    }
+    :give(id, court) => gifts.is_acceptable(game, id, court)
     :sell(id) => game.is_yours(id)
     :end_month => true
     else => false

@@ -88,6 +88,22 @@ pub spec fn Provenance.adds_guests_and_stay(
     }
 }
 
+pub proof fn showing_then_passing(
+  first: Provenance,
+  second: Provenance,
+  third: Provenance,
+  guests: [Court],
+  holder: Holder,
+  month: Int,
+) {
+  require second.adds_guests(first, guests) and third.adds_stay(second, holder, month)
+  claim third.adds_guests_and_stay(first, guests, Stay {
+    holder,
+    giver: first.holder(),
+    since: month,
+  })
+}
+
 pub fn Provenance.pass_to(edit self, receiver: Holder, month: Int) {
   claim @stays == old @stays + [Stay { holder: receiver, giver: old @holder(), since: month }]
   claim @continues(old self)
