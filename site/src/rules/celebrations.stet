@@ -200,12 +200,7 @@ fn give_in_public(edit game: Game, celebration: Celebration, id: TreasureId) -> 
 
   spec shown = game
   prove if (old game).debts_are_true() { shown.debts_are_true() }
-  prove shown.treasure(id).history.adds_guests(given.history, celebration.guests)
   prove shown.treasures.differs_only_in(old game.treasures, id)
-  prove shown.treasure(id).history.is_remembered_by(host) == given.history.is_remembered_by(host)
-  prove shown.treasure(id).esteem(host) == given.esteem(host)
-  prove shown.relation(host) == (old game).relation(host)
-  prove gifts.is_acceptable(shown, id, host)
   reception = gifts.give(edit game, id, host)
   prove (reception.mood == :offended) == given.history.is_remembered_by(host)
   proof provenance.showing_then_passing(

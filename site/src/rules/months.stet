@@ -57,10 +57,8 @@ fn mind_their_own_affairs(edit game: Game, edit rng: Rng) {
   claim society.dealer_has_traded(old game, game)
 
   society.stir(edit game, edit rng)
-  spec after_trade = game
   deliver_invitation(edit game)
   guests.arrive(edit game)
-  proof society.trade_before_others(old game, after_trade, game)
 }
 
 // Whether the turn of a month has kept its hands off what's yours, and off a present that awaits

@@ -89,7 +89,7 @@ pub proof fn trade_after_others(first: Game, second: Game, third: Game) {
   claim dealer_has_traded(first, third)
 }
 
-pub proof fn trade_before_others(first: Game, second: Game, third: Game) {
+proof fn trade_before_others(first: Game, second: Game, third: Game) {
   require dealer_has_traded(first, second)
   require keeps_the_window(second, third) and third.treasures.continues(second.treasures)
   claim dealer_has_traded(first, third)
