@@ -56,7 +56,7 @@ view Scene(celebration: Celebration, attendance: Attendance?) {
     state.picked
   }
 
-  <div class="stack">
+  <div id="scene" class="stack">
     <Ballroom
       celebration={celebration}
       bows={if attendance is some(it) { it.receptions.map(bow) } else { [0, 0, 0] }}
@@ -110,10 +110,15 @@ view PublicOffer(celebration: Celebration, item: Treasure) {
     </p>
   }
   <Prospects prospects={forecast.prospects}/>
-  <p class="toast-hopes note" class.good={forecast.is_fine_enough and offended.is_empty()}>
+  <p
+    class="toast-hopes note"
+    class.good={forecast.is_fine_enough and hoped is not none and offended.is_empty()}
+  >
     if not forecast.is_fine_enough {
       "It isn’t fine enough for the toast. {country(host)} would have to value it at "
       "{celebrations.toast_mark(state.game, celebration)}."
+    } else if hoped is none {
+      "It’s fine enough for the toast, but {country(host)} won’t take it."
     } else if not offended.is_empty() {
       "It’s fine enough for the toast, but there will be none, since it will offend "
       "{words.countries(offended)}."
@@ -126,7 +131,7 @@ view PublicOffer(celebration: Celebration, item: Treasure) {
       type="button"
       class={if offended.is_empty() { "primary" } else { "danger" }}
       disabled={hoped is none}
-      on.click={state.play(:attend(item.id))}
+      on.click={await present(item)}
     >
       if is_safe { "Present it" } else if offended.is_empty() { "Risk it" } else { "Give offense" }
     </button>
@@ -135,6 +140,12 @@ view PublicOffer(celebration: Celebration, item: Treasure) {
   <h3>"Its history"</h3>
   <Inquiry item={item}/>
   <History item={item}/>
+}
+
+fn present(item: Treasure) {
+  state.play(:attend(item.id))
+  await next_draw()
+  Window.scroll_into_view("scene")  // On a phone, the envoys are far above the button.
 }
 
 fn prize(celebration: Celebration) -> Text {

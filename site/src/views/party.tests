@@ -104,6 +104,18 @@ test "a present that's sure to offend, or too poor an answer, is shown as such" 
   expect tab.is_visible("It isn’t fine enough to answer their present. You have to beat 32.")
 }
 
+test "no toast is promised for a present that's sure to offend or be refused" {
+  set_time_limit(120s)
+  (seed, month, present, reason) = each(
+    (u32(42), 5, "Lapis Vase", "there will be none, since it will offend Zaffara"),
+    (u32(347), 9, "Silver Songbird", "Dunmarrow won’t take it"),
+  )
+  tab = open_game(moves: List.filled(month - 1, Move.end_month), seed: seed)
+  for control in [present, "Attend"] { tab.click(control) }
+  expect tab.texts(css(".toast-hopes:not(.good)"))
+    == ["It’s fine enough for the toast, but {reason}."]
+}
+
 test "the host's door leads to the celebration only in its month, and until you've attended" {
   set_time_limit(120s)
   fan = id_of(:porcelain, :fan)
@@ -156,6 +168,7 @@ test "the keyboard alone can attend, on a phone's screen" {
   }
 
   expect tab.is_focused("Take your leave") and tab.count(css(".confetti")) == 1
+  expect visits.lies_within(tab.bounding_box(css(".ballroom")), tab.bounding_box(css("dialog")))
   tab.press("enter")
   expect tab.is_focused("Look back")
 }
