@@ -10,6 +10,15 @@ pub fn arrive(edit game: Game) {
   claim all_is_told(old game, game) and leaves_you_alone(old game, game)
   claim has_same_window(old game, game)
 
+  // All that moves is a guest's own, and new to both the other courts.
+  claim every id: TreasureId {
+    item = (old game).treasure(id)
+    game.treasure(id) == item
+      or ((old game).celebration() is some(it)
+        and (is_suitable(item, it.guests[0], it.host, it.guests[1])
+          or is_suitable(item, it.guests[1], it.host, it.guests[0])))
+  }
+
   celebration = game.celebration() else return
   [first, second] = celebration.guests
   bring_a_present(edit game, celebration, first, second)
@@ -19,6 +28,12 @@ pub fn arrive(edit game: Game) {
 fn bring_a_present(edit game: Game, celebration: Celebration, guest: Court, onlooker: Court) {
   claim all_is_told(old game, game) and leaves_you_alone(old game, game)
   claim has_same_window(old game, game)
+  claim every id: TreasureId {
+    item = (old game).treasure(id)
+    game.treasure(id) == item
+      or (is_suitable(item, guest, celebration.host, onlooker)
+        and game.treasure(id).holder() == :court(celebration.host))
+  }
 
   host = celebration.host
   id = choose(game, celebration, guest, onlooker)
