@@ -2,7 +2,7 @@
 import ./collection { Collection }
 import ./courts { Court, Holder }
 import ./game { Game }
-import ./news { News, Report }
+import ./news { News, Report, Subject }
 import ./provenance { Stay }
 import ./treasure { TreasureId, form_of, material_of }
 
@@ -17,7 +17,7 @@ pub spec fn tells_of_handover(reports: [Report], month: Int, id: TreasureId, sta
         giver == some(Holder.court(court)) and holder == :you and theirs == id
       :overture(court, theirs, _) =>
         giver == some(Holder.court(court)) and holder == :you and theirs == id
-      :parcel(from, to, form) => giver == some(from) and holder == to and form == form_of(id)
+      :parcel(from, to, form, _) => giver == some(from) and holder == to and form == form_of(id)
       else => false
     }
   }
@@ -36,7 +36,7 @@ pub spec fn tells_of_guest(
 ) -> Bool {
   any report in reports {
     report.month == month and match report.news {
-      :dinner(host, guests, material) =>
+      :dinner(host, guests, material, _) =>
         holder == :court(host) and guests.has(guest) and material == material_of(id)
       :brought(giver, _, onlooker, present, _) =>
         holder == :court(giver) and onlooker == guest and present == id
@@ -91,10 +91,10 @@ spec fn is_borne_out(treasures: Collection, news: News, month: Int) -> Bool {
   match news {
     :answered(court, _, theirs) => changed_hands(treasures, theirs, :court(court), :you, month)
     :overture(court, theirs, _) => changed_hands(treasures, theirs, :court(court), :you, month)
-    :parcel(from, to, form) => any id: TreasureId {
+    :parcel(from, to, form, _) => any id: TreasureId {
       form_of(id) == form and changed_hands(treasures, id, from, to, month)
     }
-    :dinner(host, guests, material) => any id: TreasureId {
+    :dinner(host, guests, material, _) => any id: TreasureId {
       material_of(id) == material and was_shown(treasures, id, host, guests)
     }
     :brought(guest, host, onlooker, id, _) => any stay in treasures.get(id).history.stays {
@@ -142,13 +142,14 @@ pub proof fn dinner_is_told(
   id: TreasureId,
   host: Court,
   guests: List<Court>,
+  subject: Subject,
 ) {
   require game.month == earlier.month and earlier.treasure(id).holder() == :court(host)
   require game.treasures.differs_only_in(earlier.treasures, id)
   require game.treasure(id).history.adds_guests(earlier.treasure(id).history, guests)
   require game.reports
     == earlier.reports
-      + [Report { month: game.month, news: :dinner(host, guests, material_of(id)) }]
+      + [Report { month: game.month, news: :dinner(host, guests, material_of(id), subject) }]
   claim all_is_told(earlier, game)
 
   prove was_shown(game.treasures, id, host, guests)

@@ -15,10 +15,13 @@ pub type News =
   // `esteem` is the present's value to the host.
   | brought(guest: Court, host: Court, onlooker: Court, present: TreasureId, esteem: Int)
   | empty_handed(guest: Court, host: Court)
-  // Rumors give only a hint of which treasure they're about.
-  | parcel(from: Holder, to: Holder, form: Form)
-  | dinner(host: Court, guests: List<Court>, material: Material)
+  // A rumor's words give only a hint of which treasure it's about, and may fit several.
+  | parcel(from: Holder, to: Holder, form: Form, subject: Subject)
+  | dinner(host: Court, guests: List<Court>, material: Material, subject: Subject)
+
+// The stay that a parcel began, or in which a dinner was held, by its place in a treasure's history.
+pub data Subject { id: TreasureId, at: Int }
 
 pub data Report { month: Int, news: News }
 
-pub fn News.is_rumor(self) -> Bool { self is :parcel(_, _, _) | :dinner(_, _, _) }
+pub fn News.is_rumor(self) -> Bool { self is :parcel(_, _, _, _) | :dinner(_, _, _, _) }

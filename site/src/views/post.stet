@@ -138,9 +138,9 @@ view Item(news: News) {
       <p>"{country(guest)} comes to {country(host)} empty-handed."</p>
     }
     :parcel(
-      from, to, form,
+      from, to, form, _,
     ) => "{parcel_hint(form)} left {words.holder_name(from)} for {words.holder_name(to)}."
-    :dinner(host, guests, material) => {
+    :dinner(host, guests, material, _) => {
       "{country(host)} showed something {material.name} to {words.countries(guests)}."
     }
   }
