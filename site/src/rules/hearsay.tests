@@ -1,0 +1,113 @@
+import ./courts { Court, Holder }
+import ./game { Game }
+import ./kinds { Form }
+import ./moves { Diary, Move, play }
+import ./players { Style, erratic_game, whole_game }
+import ./treasure { TreasureId, form_of, id_of }
+
+// The lines under one entry in September 1784, if you've only ended months.
+fn heard_by_september(seed: u32, id: TreasureId, at: Int) -> List<Text> {
+  game = Diary(seed, List.filled(6, Move.end_month)).replay()
+  lines(game.reports, game.treasure(id), at).map(wording)
+}
+
+test "the parcel comes first, and then the dinners, oldest first" {
+  expect heard_by_september(113, id_of(:gold, :teapot), 3) == [
+    "3: teapot left tulpen for borovia",
+    "3: borovia showed gold to dunmarrow, tulpen",
+    "6: borovia showed gold to zaffara, kinsai",
+  ]
+}
+
+// Hochstolz has both, and Serenza and Zaffara have seen both there.
+test "a dinner isn't quoted for another treasure that its words would fit" {
+  expect heard_by_september(55, id_of(:silver, :clock), 2) == [
+    "3: hochstolz showed silver to kinsai, borovia",
+    "5: hochstolz showed silver to zaffara, serenza",
+  ]
+  expect heard_by_september(55, id_of(:silver, :elephant), 0)
+    == ["6: hochstolz showed silver to serenza, zaffara"]
+}
+
+test "a second dinner for the same two guests is quoted too" {
+  expect heard_by_september(54, id_of(:lacquer, :saber), 0) == [
+    "2: aurelle showed lacquer to dunmarrow, tulpen",
+    "4: aurelle showed lacquer to dunmarrow, tulpen",
+  ]
+}
+
+test "just the gossip about each gap is quoted, in erratic games" (seed: u32) {
+  set_time_limit(120s)
+  compare_with_a_watcher(erratic_game(seed))
+}
+
+test "just the gossip about each gap is quoted, in well played games" {
+  set_time_limit(120s)
+  compare_with_a_watcher(whole_game(u32(each(1..5)), Style.festive))
+}
+
+// A rumor's month and words, with nothing about its subject.
+fn wording(report: Report) -> Text {
+  match report.news {
+    :parcel(from, to, form, _) => parcel_wording(report.month, from, to, form)
+    :dinner(host, guests, material, _) =>
+      "{report.month}: {host.name} showed {material.name} to {guests.map(it => it.name).join(", ")}"
+    else => panic("only gossip is quoted")
+  }
+}
+
+fn parcel_wording(month: Int, from: Holder, to: Holder, form: Form) -> Text {
+  names = [from, to].map(holder => if holder is :court(court) { court.name } else { "dealer" })
+  "{month}: {form.name} left {names[0]} for {names[1]}"
+}
+
+// Someone who watches every table writes down each stay's dinners, and the lines are worked out
+// from those notes and the history.
+fn compare_with_a_watcher(diary: Diary) {
+  var game = Game(diary.seed), dinners = Map<(Int, Int), List<Text>>()
+  for move in diary.moves {
+    before = copy game
+    play(edit game, move)
+    if move != :end_month { continue }
+    for report in game.reports[before.reports.size..] {
+      :dinner(host, _, _, subject) = report.news else continue
+
+      // If both guests had seen it there already, the dinner leaves no mark to go by.
+      stay = newly_shown(before, game, host) else (subject.id, subject.at)
+      dinners.get_or_insert(stay, []).push(wording(report))
+    }
+
+    for item in game.treasures.items {
+      for at in 0..item.history.stays.size {
+        expect lines(game.reports, item, at).map(wording)
+          == plain_lines(item, at, dinners.get((item.id, at)) else [])
+      }
+    }
+  }
+}
+
+fn newly_shown(before: Game, game: Game, host: Court) -> (Int, Int)? {
+  for item in game.treasures.items {
+    for at, stay in item.history.stays {
+      earlier = before.treasure(item.id).history.stays.get(at)?.guests else []
+      onlooker = item.history.stays.get(at + 1)?.onlooker
+      has_new_guest = stay.guests.any(it => not earlier.has(it) and onlooker != it)
+      if stay.holder == :court(host) and has_new_guest { return (item.id, at) }
+    }
+  }
+
+  none
+}
+
+fn plain_lines(item: Treasure, at: Int, dinners: [Text]) -> List<Text> {
+  (stay, shown) = (item.history.stays[at], known_stays(item))
+  var expected = List<Text>()
+  if stay.since > 0
+      and stay.giver is some(giver)
+      and shown[at - 1..=at].any(it => it.holder is none) {
+    expected.push(parcel_wording(stay.since, giver, stay.holder, form_of(item.id)))
+  }
+
+  if shown[at].guests.any(guest => guest is none) { expected.extend(dinners) }
+  expected
+}
