@@ -1,9 +1,11 @@
 // A treasure's history, as far as you know it.
 import ../art/crest { Crest }
+import ../rules/hearsay
 import ../rules/secretary { KnownStay }
 import ../rules/treasure { Treasure }
 import ../state
 import ../words
+import ./post
 
 pub view History(item: Treasure) {
   <ol class="history" aria-label="History of the {item.name()}">
@@ -20,6 +22,9 @@ pub view History(item: Treasure) {
           {if stay.since == 0 { "before you came" } else { words.date(stay.since) }}
         </small>
         <Guests stay={stay}/>
+        for line, report in hearsay.lines(state.game.reports, item, i) key line {
+          <blockquote>"{words.date(report.month)}: " <post.Item news={report.news}/></blockquote>
+        }
       </li>
     }
   </ol>

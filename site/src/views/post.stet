@@ -84,7 +84,7 @@ table parcel_hint(form: Form) -> Str {
   :elephant => "A parcel with a trunk"
 }
 
-view Item(news: News) {
+pub view Item(news: News) {
   match news {
     :answered(court, yours, theirs) => {
       <Arrival id={theirs}>
