@@ -56,6 +56,23 @@ test "a first game keeps its deal when it's reloaded" {
   expect gossip.size > 0 and tab.texts(css(".rumors li")) == gossip
 }
 
+test "a game that was saved before gossip was quoted opens as it stood, with its gossip" {
+  tab = open_tab("/")
+  tab.store(
+    :local,
+    "diary",
+    `{"edition":4,"seed":4,"moves":[{"give":[1,"dunmarrow"]},{"give":[2,"serenza"]},`
+      + `{"give":[0,"hochstolz"]},"end_month","end_month",{"inquire":11},{"give":[11,"kinsai"]},`
+      + `"end_month",{"inquire":46},"end_month",{"inquire":33},{"attend":46},{"sell":33}]}`,
+  )
+  tab.reload()
+  expect tab.count(role(:alert)) == 0 and tab.texts(css("#date")) == ["July 1784"]
+  expect tab.texts(css("#purse")) == ["30"] and tab.texts(css("#fortune")) == ["159"]
+  tab.click("Silver Songbird")
+  expect tab.texts(css(".history blockquote"))
+    == ["May 1784: A chirping parcel left Dunmarrow for Hochstolz."]
+}
+
 test "a damaged save gives a new game" {
   tab = open_tab("/")
   damaged = each(
