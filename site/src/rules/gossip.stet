@@ -7,7 +7,13 @@ import ./provenance { Stay }
 import ./treasure { TreasureId, form_of, material_of }
 
 // A letter names what comes to you or is given in public, and a rumor hints at all the rest.
-pub spec fn tells_of_handover(reports: [Report], month: Int, id: TreasureId, stay: Stay) -> Bool {
+pub spec fn tells_of_handover(
+  reports: [Report],
+  month: Int,
+  id: TreasureId,
+  at: Int,
+  stay: Stay,
+) -> Bool {
   (giver, holder) = (stay.giver, stay.holder)
   any report in reports {
     report.month == month and stay.onlooker == onlooker_in(report.news) and match report.news {
@@ -17,7 +23,10 @@ pub spec fn tells_of_handover(reports: [Report], month: Int, id: TreasureId, sta
         giver == some(Holder.court(court)) and holder == :you and theirs == id
       :overture(court, theirs, _) =>
         giver == some(Holder.court(court)) and holder == :you and theirs == id
-      :parcel(from, to, form, _) => giver == some(from) and holder == to and form == form_of(id)
+      :parcel(from, to, form, subject) => giver == some(from)
+        and holder == to
+        and form == form_of(id)
+        and subject == Subject { id, at }
       else => false
     }
   }
@@ -31,13 +40,16 @@ pub spec fn tells_of_guest(
   reports: [Report],
   month: Int,
   id: TreasureId,
+  at: Int,
   holder: Holder,
   guest: Court,
 ) -> Bool {
   any report in reports {
     report.month == month and match report.news {
-      :dinner(host, guests, material, _) =>
-        holder == :court(host) and guests.has(guest) and material == material_of(id)
+      :dinner(host, guests, material, subject) => holder == :court(host)
+        and guests.has(guest)
+        and material == material_of(id)
+        and subject == Subject { id, at }
       :brought(giver, _, onlooker, present, _) =>
         holder == :court(giver) and onlooker == guest and present == id
       else => false
@@ -50,7 +62,7 @@ pub spec fn new_stays_are_told(earlier: Game, game: Game) -> Bool {
   every id: TreasureId {
     every at, stay in game.treasure(id).history.stays {
       at < earlier.treasure(id).history.stays.size
-        or (stay.since == game.month and tells_of_handover(game.reports, game.month, id, stay))
+        or (stay.since == game.month and tells_of_handover(game.reports, game.month, id, at, stay))
     }
   }
 }
@@ -63,7 +75,7 @@ pub spec fn new_guests_are_told(earlier: Game, game: Game) -> Bool {
         not stay.guests.has(guest)
           or (at < earlier.treasure(id).history.stays.size
             and earlier.treasure(id).history.stays[at].guests.has(guest))
-          or tells_of_guest(game.reports, game.month, id, stay.holder, guest)
+          or tells_of_guest(game.reports, game.month, id, at, stay.holder, guest)
       }
     }
   }
@@ -81,9 +93,17 @@ spec fn changed_hands(
   }
 }
 
-spec fn was_shown(treasures: Collection, id: TreasureId, host: Court, guests: [Court]) -> Bool {
-  any stay in treasures.get(id).history.stays {
-    stay.holder == :court(host) and every guest in guests { stay.guests.has(guest) }
+// Whether a rumor is true of this stay of this treasure, and has the right hint.
+pub spec fn is_true_of(news: News, month: Int, id: TreasureId, stay: Stay) -> Bool {
+  match news {
+    :parcel(from, to, form, _) =>
+      form == form_of(id) and stay.giver == some(from) and stay.holder == to and stay.since == month
+    :dinner(host, guests, material, _) => {
+      material == material_of(id)
+        and stay.holder == :court(host)
+        and every guest in guests { stay.guests.has(guest) }
+    }
+    else => false
   }
 }
 
@@ -91,11 +111,9 @@ spec fn is_borne_out(treasures: Collection, news: News, month: Int) -> Bool {
   match news {
     :answered(court, _, theirs) => changed_hands(treasures, theirs, :court(court), :you, month)
     :overture(court, theirs, _) => changed_hands(treasures, theirs, :court(court), :you, month)
-    :parcel(from, to, form, _) => any id: TreasureId {
-      form_of(id) == form and changed_hands(treasures, id, from, to, month)
-    }
-    :dinner(host, guests, material, _) => any id: TreasureId {
-      material_of(id) == material and was_shown(treasures, id, host, guests)
+    :parcel(_, _, _, subject) | :dinner(_, _, _, subject) => {
+      stays = treasures.get(subject.id).history.stays
+      0 <= subject.at < stays.size and is_true_of(news, month, subject.id, stays[subject.at])
     }
     :brought(guest, host, onlooker, id, _) => any stay in treasures.get(id).history.stays {
       stay.giver == some(Holder.court(guest))
@@ -114,6 +132,13 @@ pub spec fn new_reports_are_true(earlier: Game, game: Game) -> Bool {
   every at, report in game.reports {
     at < earlier.reports.size
       or (report.month == game.month and is_borne_out(game.treasures, report.news, game.month))
+  }
+}
+
+// Whether every rumor since you came is true of the stay that it's about.
+pub spec fn rumors_are_true(game: Game) -> Bool {
+  every report in game.reports {
+    not report.news.is_rumor() or is_borne_out(game.treasures, report.news, report.month)
   }
 }
 
@@ -145,12 +170,11 @@ pub proof fn dinner_is_told(
   subject: Subject,
 ) {
   require game.month == earlier.month and earlier.treasure(id).holder() == :court(host)
+  require subject.id == id and subject.at == earlier.treasure(id).history.stays.size - 1
   require game.treasures.differs_only_in(earlier.treasures, id)
   require game.treasure(id).history.adds_guests(earlier.treasure(id).history, guests)
   require game.reports
     == earlier.reports
       + [Report { month: game.month, news: :dinner(host, guests, material_of(id), subject) }]
   claim all_is_told(earlier, game)
-
-  prove was_shown(game.treasures, id, host, guests)
 }

@@ -49,6 +49,7 @@ pub fn play(edit game: Game, move: Move) {
   // The histories and the news gain just what happened, and the dates stay in order.
   claim if succeeds { is_recorded(old game, game, move) }
   claim move == :end_month or game.reports == old game.reports
+  claim if gossip.rumors_are_true(old game) { gossip.rumors_are_true(game) }
   claim if (old game.treasures).is_dated_up_to(old game.month) {
     game.treasures.is_dated_up_to(game.month)
   }
@@ -212,6 +213,8 @@ pub fn Diary.replay(self) -> Game {
   claim if succeeds {
     result.debts_are_true() and result.treasures.is_dated_up_to(result.month)
   }
+
+  claim if succeeds { gossip.rumors_are_true(result) }
 
   // If there's a game, every move was made in it, in order, and none was refused.
   claim before play(_, move) { @moves.get(play.calls.size) == move }

@@ -19,7 +19,7 @@ pub type News =
   | parcel(from: Holder, to: Holder, form: Form, subject: Subject)
   | dinner(host: Court, guests: List<Court>, material: Material, subject: Subject)
 
-// The stay that a parcel began, or in which a dinner was held, by its place in a treasure's history.
+// The stay that a parcel began, or in which a dinner was held. `at` is its place in the history.
 pub data Subject { id: TreasureId, at: Int }
 
 pub data Report { month: Int, news: News }

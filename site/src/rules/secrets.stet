@@ -1,10 +1,13 @@
-// Proofs that nothing you're told about a treasure depends on the names in its history's gaps.
+// Proofs that nothing you're told about a treasure, apart from the gossip itself, depends on the
+// names in its history's gaps.
 import ./calendar { Celebration }
 import ./celebrations
 import ./courts { Court }
 import ./dinners
 import ./game { Game, Refusal }
 import ./gifts { Reception }
+import ./hearsay
+import ./news { Report }
 import ./secretary { advice, has_gaps, known_stays }
 import ./treasure { Treasure, TreasureId }
 
@@ -50,6 +53,15 @@ pub proof fn the_secretary_keeps_secrets(a: Treasure, b: Treasure, court: Court)
   claim known_stays(a) == known_stays(b)
   claim has_gaps(a) == has_gaps(b)
   claim advice(a, court) == advice(b, court)
+}
+
+// What's quoted comes from the gossip, and never from the names in the gaps.
+pub proof fn quoting_keeps_secrets(reports: [Report], a: Treasure, b: Treasure, at: Int) {
+  require differ_only_in_secrets(a, b) and 0 <= at < a.history.stays.size
+
+  claim hearsay.lines(reports, a, at) == hearsay.lines(reports, b, at)
+
+  the_secretary_keeps_secrets(a, b, :aurelle)  // Any court will do.
 }
 
 pub proof fn invitations_keep_secrets(a: Treasure, b: Treasure, guest: Court) {
