@@ -27,3 +27,26 @@ To open a save, put it in the browser's local storage under "diary", and reload.
 
 5. **Should another edition's save be kept?** With `{"edition":5,"seed":1,"moves":["x"]}` saved, the first move replaces it and leaves no copy, though a damaged save is set aside. README.md allows that. It would matter if a newer edition were ever rolled back.
 6. **A killed browser does lose moves,** as README.md says. Killed half a second after reaching June 1784, it opened again in April, with no notice. You accepted this in an earlier ticket, so it's here only as a gap that was tried.
+
+## 2027-01-08, at a4e1529
+
+**No bug found.** Four faults of display are left for the owner to decide. None loses a game or changes a result. The six points above still stand, since the code is the same.
+
+### What I tried
+
+I looked where the review above didn't, all in Chromium but for the last item.
+
+- 45 whole games through the controls of the released site: 3,263 moves, with 1,016 presents and 258 offenses. I kept my own accounts from what the page said, and the purse, the fortune and each court's credit agreed with them after every move. All 609 answers came in the month that was promised, and each offense agreed with the history that the register showed at the end. Sixteen random engravings that the page doesn't offer were put straight into the save.
+- The 2,076 lines that were quoted in those games, against each month's post and the finished histories. Each was heard in its month, and fitted its entry. No parcel was missing. I didn't check for missing dinners.
+- The ticket's seven cases, which all come out as written.
+- 180 saves, opened both in this build and in one from before the ticket (9e6f0c2). Apart from the quoted lines, the square, the desk, the cupboard's histories and the ending read the same.
+- Giving, selling, engraving and tracing by keyboard alone, and Enter held down on Next month, Sell and Start over. None made an extra move.
+- Dark mode, high contrast, reduced motion, an Arabic locale, a touch screen, widths down to 320, and sorting the register.
+- README.md's other figures for seeds 0 to 999, which are right: 3.3 celebrations, 1.1 toasts, and a first treaty in month 16 against 17.
+
+### For the owner to decide
+
+1. **Should the ending open at its top after an eighth treaty?** On a phone of 390 by 750, take `players.whole_game(22, :festive)` without its last move. Scroll to Aurelle, sign, and press Write to the Minister. The page stays scrolled down, so "Cast in bronze" and the Minister's letter are about 400 pixels above the screen. What you see is the figures and Accept another posting, which replaces the game without asking. So a player can win the best ending and never read it. The verdict was out of sight in all five such games that I tried, by up to 1,500 pixels, and the festive player ends early in 161 of 1,000. Start over and Accept another posting don't go to the top either, so the new game opens with the vases out of sight.
+2. **Should a touch screen show what an engraving would do before you pay?** On seed 1, sell the Lacquer Vase, pick the Porcelain Vase and call on Hochstolz. With a mouse, Engrave their arms says "They would value it at 45". By touch that never appears, even on a long press, and a tap pays at once. The figure matters when you have a debt or a toast to beat. You can work it out from the 40% in How to play.
+3. **Should the rooms fit a phone that's 320 wide?** On seed 1, open the game as in the ticket's cases, and go on to June 1784. Pick the Amethyst Songbird and call on Zaffara. Repair and Engrave stay on one line, and "Engrave their arms for 15" is cut off just before its price, until you scroll the room sideways. A celebration's room does the same. The price showed at 344 and wider.
+4. **Should high contrast be supported?** With forced colors and a dark theme, the picked treasure's label is white on yellow, and the dates and peak of the ending's chart are almost black on black. The rest that I saw was readable.
