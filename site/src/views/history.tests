@@ -133,6 +133,47 @@ test "the shop quotes the parcels to and from an unknown court" {
   ]
 }
 
+test "two crates that left Tulpen in one month are both quoted, since either may be the vase" {
+  set_time_limit(120s)
+  tab = open_game(moves: opening(1), seed: 4)
+  for control in ["Gift register", "Copper Vase"] { tab.click(control) }
+  expect holders_and_lines(tab) == [
+    "Your embassy",
+    "Tulpen",
+    "An unknown court",
+    "April 1784: A crate marked “fragile” left Tulpen for Borovia.",
+    "April 1784: A crate marked “fragile” left Tulpen for Dunmarrow.",
+  ]
+}
+
+test "each dinner that fits is quoted, but not a parcel between two other houses" {
+  tab = open_game(moves: opening(4), seed: 20)
+  expect tab.is_visible("A parcel with a spout left Tulpen for Serenza.")
+  for control in ["Magpie’s shop", "Gold Teapot"] { tab.click(control) }
+  expect tab.texts(css(".history b, .history p, .history blockquote")) == [
+    "An unknown court",
+    "Shown to 2 unknown guests",
+    "May 1784: Dunmarrow showed something gold to Zaffara and Serenza.",
+    "July 1784: Dunmarrow showed something gold to Serenza and Borovia.",
+    "Magpie’s shop",
+    "July 1784: A parcel with a spout left Dunmarrow for Magpie’s shop.",
+  ]
+}
+
+test "a parcel that fits is quoted even if another entry's line rules it out" {
+  tab = open_game(moves: opening(2), seed: 9)
+  for control in ["Magpie’s shop", "Jade Saber"] { tab.click(control) }
+  expect holders_and_lines(tab) == [
+    "An unknown court",
+    "An unknown court",
+    "April 1784: A long, sharp parcel left Borovia for Zaffara.",
+    "April 1784: A long, sharp parcel left Aurelle for Dunmarrow.",
+    "April 1784: A long, sharp parcel left Dunmarrow for Kinsai.",
+    "Magpie’s shop",
+    "May 1784: A long, sharp parcel left Zaffara for Magpie’s shop.",
+  ]
+}
+
 test "nothing is quoted from before you came, or for a parcel whose ends are both named" {
   tab = open_game(moves: opening(3))
   tab.click("Older gossip")
