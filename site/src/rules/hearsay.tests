@@ -2,8 +2,9 @@ import ./courts { Court, Holder }
 import ./game { Game }
 import ./kinds { Form }
 import ./moves { Diary, Move, play }
+import ./secretary { KnownStay }
 import ./players { Style, erratic_game, whole_game }
-import ./treasure { TreasureId, form_of, id_of }
+import ./treasure { TreasureId, form_of, id_of, material_of }
 
 // The lines under one entry in September 1784, if you've only ended months.
 fn heard_by_september(seed: u32, id: TreasureId, at: Int) -> List<Text> {
@@ -46,6 +47,16 @@ test "just the gossip about each gap is quoted, in well played games" {
   compare_with_a_watcher(whole_game(u32(each(1..5)), Style.festive))
 }
 
+test "the lines are just those that a reader could find in the post, in erratic games" (seed: u32) {
+  set_time_limit(120s)
+  compare_with_a_reader(erratic_game(seed))
+}
+
+test "the lines are just those that a reader could find in the post, in well played games" {
+  set_time_limit(120s)
+  compare_with_a_reader(whole_game(u32(each(1..5)), Style.festive))
+}
+
 // A rumor's month and words, with nothing about its subject.
 fn wording(report: Report) -> Text {
   match report.news {
@@ -59,6 +70,69 @@ fn wording(report: Report) -> Text {
 fn parcel_wording(month: Int, from: Holder, to: Holder, form: Form) -> Text {
   names = [from, to].map(holder => if holder is :court(court) { court.name } else { "dealer" })
   "{month}: {form.name} left {names[0]} for {names[1]}"
+}
+
+fn compare_with_a_reader(diary: Diary) {
+  var game = Game(diary.seed)
+  for move in diary.moves {
+    play(edit game, move)
+    if move != :end_month { continue }
+    post = game.reports.filter(report => report.news.is_rumor()).map(wording)
+    for item in game.treasures.items {
+      (shown, form, material) = (known_stays(item), form_of(item.id), material_of(item.id))
+      parcels = post.filter(line => line.contains(": {form.name} left"))
+      dinners = post.filter(line => line.contains("showed {material.name} to"))
+      for at in 0..shown.size {
+        expect lines(game.reports, item, at).map(wording)
+          == read_parcels(parcels, shown, at) + read_dinners(dinners, shown, at, game.month)
+      }
+    }
+  }
+}
+
+// The reader has only the post's text, and the history as it's shown.
+fn read_parcels(parcels: [Text], shown: [KnownStay], at: Int) -> List<Text> {
+  if at == 0 or shown[at - 1..=at].all(it => it.holder is not none) { return [] }
+  parcels.filter(line => {
+    [month, _, _, from, _, to] = line.words().list() else panic("a parcel has six words")
+    month == "{shown[at].since}:" and may_be(shown[at - 1], from) and may_be(shown[at], to)
+  })
+}
+
+fn read_dinners(dinners: [Text], shown: [KnownStay], at: Int, now: Int) -> List<Text> {
+  entry = shown[at]
+  var found = List<Text>()
+  if not entry.guests.has(none) { return found }
+  for month in entry.since..=(shown.get(at + 1)?.since else now) {
+    for line in dinners.filter(line => line.starts_with("{month}:")) {
+      plain = line.replace(",", "")
+      [_, host, _, _, _, first, second] =
+        plain.words().list() else panic("a dinner has seven words")
+      var seats = entry.guests.map(guest => guest?.name else "?"), has_room = true
+      for guest in [first, second] {
+        if seats.find(guest) is some(seat) {
+          seats.remove(seat)
+        } else if seats.find("?") is some(seat) {
+          seats.remove(seat)
+        } else {
+          has_room = false
+        }
+      }
+
+      if has_room and may_be(entry, host) { found.push(line) }
+    }
+  }
+
+  found
+}
+
+fn may_be(entry: KnownStay, name: Str) -> Bool {
+  match entry.holder {
+    none => name != "dealer"
+    some(:court(court)) => name == court.name
+    some(:dealer) => name == "dealer"
+    some(:you) => false
+  }
 }
 
 // Someone who watches every table writes down each stay's dinners, and the lines are worked out
