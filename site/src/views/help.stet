@@ -22,8 +22,8 @@ pub view Help() {
         "Give a court something that it has owned or seen, and it keeps the thing, sends nothing, "
         "and takes back half of your credit and more. A question mark means that a history has gaps. "
         "I can trace one treasure a month. Otherwise, read the gossip, or take your chances. "
-        "Beside each gap, I quote any parcel or dinner that the square has spoken of. That’s free, "
-        "but it’s only gossip, so my advice takes no notice of it."
+        "Beside each gap, I quote every parcel and dinner whose words would fit, so a line may be "
+        "about another treasure. That’s free, but it’s only gossip, and my advice takes no notice of it."
       </Topic>
       <Topic title="Their presents">
         "Courts also send presents unasked. You have {months_to_answer} months, counting the first, "

@@ -225,7 +225,7 @@ test "a long history's lines fit a phone, and go when the posting is over" {
   tab.click("Gift register")
   tab.click("Lacquer Vase")
   boxes = tab.bounding_boxes(css(".history blockquote"))
-  expect boxes.size == 10 and boxes.all(box => lies_within(box, tab.bounding_box(css(".history"))))
+  expect boxes.size == 12 and boxes.all(box => lies_within(box, tab.bounding_box(css(".history"))))
   expect not tab.overflows_horizontally(css("dialog"))
 
   ending = open_game(moves: played, seed: 92)
