@@ -85,7 +85,8 @@ fn audit_handovers(take unexplained: List<Handover>, move: Move, heard: [News], 
     else => {}
   }
 
-  for news in heard {
+  // The letters go first, since a rumor's hint may also fit a treasure that a letter names.
+  for news in heard.sorted_by(news => news.is_rumor()) {
     match news {
       :answered(court, _, id) | :overture(court, id, _) => {
         tick_off(edit unexplained, :court(court), :you, it => it == id)
@@ -93,12 +94,7 @@ fn audit_handovers(take unexplained: List<Handover>, move: Move, heard: [News], 
       :brought(guest, host, _, id, _) => {
         tick_off(edit unexplained, :court(guest), :court(host), it => it == id)
       }
-      :parcel(from, to, form, subject) => {
-        stay = game.treasure(subject.id).history.stays[subject.at]
-        expect form == form_of(subject.id)
-        expect (stay.giver, stay.holder, stay.since) == (some(from), to, game.month)
-        tick_off(edit unexplained, from, to, it => it == subject.id)
-      }
+      :parcel(from, to, form) => tick_off(edit unexplained, from, to, it => form_of(it) == form)
       else => {}
     }
   }
@@ -146,12 +142,18 @@ fn audit_sightings(sightings: [Sighting], move: Move, heard: [News], game: Game)
     (stays, guests) = (game.treasure(id).history.stays, celebration_in(game).guests)
     expect guests.all(guest => stays[stays.size - 2].guests.has(guest))
     expect sightings.all(it => it.id == id and it.at == stays.size - 2 and guests.has(it.guest))
-  } else if heard.first_where(it => it is :dinner(_, _, _, _))
-      is some(:dinner(host, guests, material, subject)) {
-    expect material == material_of(subject.id)
-    expect sightings.all(it => guests.has(it.guest) and (it.id, it.at) == (subject.id, subject.at))
-    stay = game.treasure(subject.id).history.stays[subject.at]
-    expect stay.holder == :court(host) and guests.all(it => stay.guests.has(it))
+  } else if heard.first_where(it => it is :dinner(_, _, _))
+      is some(:dinner(host, guests, material)) {
+    expect sightings.all(it => guests.has(it.guest) and material_of(it.id) == material)
+    stays = if sightings.first() is some(seen) {
+      List.filled(1, game.treasure(seen.id).history.stays[seen.at])
+    } else {
+      game.treasures.items
+        .filter(it => material_of(it.id) == material)
+        .flat_map(it => it.history.stays)
+    }
+
+    expect stays.any(stay => stay.holder == :court(host) and guests.all(it => stay.guests.has(it)))
   } else {
     expect sightings.is_empty()
   }

@@ -2,7 +2,7 @@
 import ./collection { Collection }
 import ./courts { Court, Holder }
 import ./game { Game }
-import ./news { News, Report, Subject }
+import ./news { News, Report }
 import ./provenance { Stay }
 import ./treasure { TreasureId, form_of, material_of }
 
@@ -11,7 +11,6 @@ pub spec fn tells_of_handover(
   reports: [Report],
   month: Int,
   id: TreasureId,
-  at: Int,
   stay: Stay,
 ) -> Bool {
   (giver, holder) = (stay.giver, stay.holder)
@@ -23,10 +22,7 @@ pub spec fn tells_of_handover(
         giver == some(Holder.court(court)) and holder == :you and theirs == id
       :overture(court, theirs, _) =>
         giver == some(Holder.court(court)) and holder == :you and theirs == id
-      :parcel(from, to, form, subject) => giver == some(from)
-        and holder == to
-        and form == form_of(id)
-        and subject == Subject { id, at }
+      :parcel(_, _, _) => is_true_of(report.news, month, id, stay)
       else => false
     }
   }
@@ -40,18 +36,14 @@ pub spec fn tells_of_guest(
   reports: [Report],
   month: Int,
   id: TreasureId,
-  at: Int,
-  holder: Holder,
+  stay: Stay,
   guest: Court,
 ) -> Bool {
   any report in reports {
     report.month == month and match report.news {
-      :dinner(host, guests, material, subject) => holder == :court(host)
-        and guests.has(guest)
-        and material == material_of(id)
-        and subject == Subject { id, at }
+      :dinner(_, guests, _) => guests.has(guest) and is_true_of(report.news, month, id, stay)
       :brought(giver, _, onlooker, present, _) =>
-        holder == :court(giver) and onlooker == guest and present == id
+        stay.holder == :court(giver) and onlooker == guest and present == id
       else => false
     }
   }
@@ -62,7 +54,7 @@ pub spec fn new_stays_are_told(earlier: Game, game: Game) -> Bool {
   every id: TreasureId {
     every at, stay in game.treasure(id).history.stays {
       at < earlier.treasure(id).history.stays.size
-        or (stay.since == game.month and tells_of_handover(game.reports, game.month, id, at, stay))
+        or (stay.since == game.month and tells_of_handover(game.reports, game.month, id, stay))
     }
   }
 }
@@ -75,7 +67,7 @@ pub spec fn new_guests_are_told(earlier: Game, game: Game) -> Bool {
         not stay.guests.has(guest)
           or (at < earlier.treasure(id).history.stays.size
             and earlier.treasure(id).history.stays[at].guests.has(guest))
-          or tells_of_guest(game.reports, game.month, id, at, stay.holder, guest)
+          or tells_of_guest(game.reports, game.month, id, stay, guest)
       }
     }
   }
@@ -96,9 +88,9 @@ spec fn changed_hands(
 // Whether a rumor is true of this stay of this treasure, and has the right hint.
 pub spec fn is_true_of(news: News, month: Int, id: TreasureId, stay: Stay) -> Bool {
   match news {
-    :parcel(from, to, form, _) =>
+    :parcel(from, to, form) =>
       form == form_of(id) and stay.giver == some(from) and stay.holder == to and stay.since == month
-    :dinner(host, guests, material, _) => {
+    :dinner(host, guests, material) => {
       material == material_of(id)
         and stay.holder == :court(host)
         and every guest in guests { stay.guests.has(guest) }
@@ -111,9 +103,8 @@ spec fn is_borne_out(treasures: Collection, news: News, month: Int) -> Bool {
   match news {
     :answered(court, _, theirs) => changed_hands(treasures, theirs, :court(court), :you, month)
     :overture(court, theirs, _) => changed_hands(treasures, theirs, :court(court), :you, month)
-    :parcel(_, _, _, subject) | :dinner(_, _, _, subject) => {
-      stays = treasures.get(subject.id).history.stays
-      0 <= subject.at < stays.size and is_true_of(news, month, subject.id, stays[subject.at])
+    :parcel(_, _, _) | :dinner(_, _, _) => any id: TreasureId {
+      any stay in treasures.get(id).history.stays { is_true_of(news, month, id, stay) }
     }
     :brought(guest, host, onlooker, id, _) => any stay in treasures.get(id).history.stays {
       stay.giver == some(Holder.court(guest))
@@ -135,7 +126,7 @@ pub spec fn new_reports_are_true(earlier: Game, game: Game) -> Bool {
   }
 }
 
-// Whether every rumor since you came is true of the stay that it's about.
+// Whether every rumor since you came is true of some treasure's stay.
 pub spec fn rumors_are_true(game: Game) -> Bool {
   every report in game.reports {
     not report.news.is_rumor() or is_borne_out(game.treasures, report.news, report.month)
@@ -167,14 +158,12 @@ pub proof fn dinner_is_told(
   id: TreasureId,
   host: Court,
   guests: List<Court>,
-  subject: Subject,
 ) {
   require game.month == earlier.month and earlier.treasure(id).holder() == :court(host)
-  require subject.id == id and subject.at == earlier.treasure(id).history.stays.size - 1
   require game.treasures.differs_only_in(earlier.treasures, id)
   require game.treasure(id).history.adds_guests(earlier.treasure(id).history, guests)
   require game.reports
     == earlier.reports
-      + [Report { month: game.month, news: :dinner(host, guests, material_of(id), subject) }]
+      + [Report { month: game.month, news: :dinner(host, guests, material_of(id)) }]
   claim all_is_told(earlier, game)
 }

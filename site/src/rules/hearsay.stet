@@ -23,7 +23,7 @@ pub fn lines(reports: [Report], item: Treasure, at: Int) -> List<Report> {
 }
 
 fn is_fitting_parcel(report: Report, form: Form, shown: [KnownStay], at: Int) -> Bool {
-  :parcel(from, to, hint, _) = report.news else return false
+  :parcel(from, to, hint) = report.news else return false
   if at == 0 { return false }
   (before, entry) = (shown[at - 1], shown[at])
   (before.holder is none or entry.holder is none)
@@ -34,7 +34,7 @@ fn is_fitting_parcel(report: Report, form: Form, shown: [KnownStay], at: Int) ->
 }
 
 fn is_fitting_dinner(report: Report, material: Material, shown: [KnownStay], at: Int) -> Bool {
-  :dinner(host, guests, hint, _) = report.news else return false
+  :dinner(host, guests, hint) = report.news else return false
   entry = shown[at]
   entry.guests.has(none)
     and hint == material

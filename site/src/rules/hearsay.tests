@@ -1,6 +1,5 @@
 import ./courts { Court, Holder }
 import ./game { Game }
-import ./kinds { Form }
 import ./moves { Diary, Move, play }
 import ./secretary { KnownStay }
 import ./players { Style, erratic_game, whole_game }
@@ -58,11 +57,11 @@ test "the lines are just those that a reader could find in the post, in well pla
   compare_with_a_reader(whole_game(u32(each(1..5)), Style.festive))
 }
 
-// A rumor's month and words, with nothing about its subject.
+// A rumor's month and words.
 fn wording(report: Report) -> Text {
   match report.news {
-    :parcel(from, to, form, _) => parcel_wording(report.month, from, to, form)
-    :dinner(host, guests, material, _) =>
+    :parcel(from, to, form) => parcel_wording(report.month, from, to, form)
+    :dinner(host, guests, material) =>
       "{report.month}: {host.name} showed {material.name} to {guests.map(it => it.name).join(", ")}"
     else => panic("only gossip is quoted")
   }
@@ -145,11 +144,10 @@ fn compare_with_a_watcher(diary: Diary) {
     play(edit game, move)
     if move != :end_month { continue }
     for report in game.reports[before.reports.size..] {
-      :dinner(host, _, _, subject) = report.news else continue
-
-      // If both guests had seen it there already, the dinner leaves no mark to go by.
-      stay = newly_shown(before, game, host) else (subject.id, subject.at)
-      dinners.get_or_insert(stay, []).push(wording(report))
+      :dinner(host, guests, material) = report.news else continue
+      seen = stays_seen_by(game, host, guests, material)
+      expect not seen.is_empty()
+      for stay in seen { dinners.get_or_insert(stay, []).push(wording(report)) }
     }
 
     for item in game.treasures.items {
@@ -163,17 +161,22 @@ fn compare_with_a_watcher(diary: Diary) {
   }
 }
 
-fn newly_shown(before: Game, game: Game, host: Court) -> (Int, Int)? {
-  for item in game.treasures.items {
+// A dinner leaves no mark if both guests had seen its centerpiece there already. So this has every
+// stay of the host's that lasted into this month, and that both have seen.
+fn stays_seen_by(game: Game, host: Court, guests: [Court], material: Material) -> List<(Int, Int)> {
+  var seen = List<(Int, Int)>()
+  for item in game.treasures.items.filter(it => material_of(it.id) == material) {
     for at, stay in item.history.stays {
-      earlier = before.treasure(item.id).history.stays.get(at)?.guests else []
-      onlooker = item.history.stays.get(at + 1)?.onlooker
-      has_new_guest = stay.guests.any(it => not earlier.has(it) and onlooker != it)
-      if stay.holder == :court(host) and has_new_guest { return (item.id, at) }
+      until = item.history.stays.get(at + 1)?.since else game.month
+      if stay.holder == :court(host)
+          and until == game.month
+          and guests.all(it => stay.guests.has(it)) {
+        seen.push((item.id, at))
+      }
     }
   }
 
-  none
+  seen
 }
 
 fn true_rumors(item: Treasure, at: Int, dinners: [Text]) -> List<Text> {

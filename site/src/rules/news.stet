@@ -15,13 +15,10 @@ pub type News =
   // `esteem` is the present's value to the host.
   | brought(guest: Court, host: Court, onlooker: Court, present: TreasureId, esteem: Int)
   | empty_handed(guest: Court, host: Court)
-  // A rumor's words give only a hint of which treasure it's about, and may fit several.
-  | parcel(from: Holder, to: Holder, form: Form, subject: Subject)
-  | dinner(host: Court, guests: List<Court>, material: Material, subject: Subject)
-
-// The stay that a parcel began, or in which a dinner was held. `at` is its place in the history.
-pub data Subject { id: TreasureId, at: Int }
+  // A rumor holds only its words, which may fit several treasures. Which one it's about is a secret.
+  | parcel(from: Holder, to: Holder, form: Form)
+  | dinner(host: Court, guests: List<Court>, material: Material)
 
 pub data Report { month: Int, news: News }
 
-pub fn News.is_rumor(self) -> Bool { self is :parcel(_, _, _, _) | :dinner(_, _, _, _) }
+pub fn News.is_rumor(self) -> Bool { self is :parcel(_, _, _) | :dinner(_, _, _) }

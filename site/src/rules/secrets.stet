@@ -1,5 +1,4 @@
-// Proofs that nothing you're told about a treasure, apart from the gossip itself, depends on the
-// names in its history's gaps.
+// Proofs that nothing you're told about a treasure depends on the names in its history's gaps.
 import ./calendar { Celebration }
 import ./celebrations
 import ./courts { Court }
@@ -55,31 +54,11 @@ pub proof fn the_secretary_keeps_secrets(a: Treasure, b: Treasure, court: Court)
   claim advice(a, court) == advice(b, court)
 }
 
-spec fn sound_alike(a: [Report], b: [Report]) -> Bool {
-  a.size == b.size and every i, report in a {
-    report.month == b[i].month and match report.news {
-      :parcel(from, to, form, _) => b[i].news is :parcel(its_from, its_to, its_form, _)
-        and (from, to, form) == (its_from, its_to, its_form)
-      :dinner(host, guests, material, _) => b[i].news is :dinner(its_host, its_guests, its_material, _)
-        and (host, guests, material) == (its_host, its_guests, its_material)
-      else => report.news == b[i].news
-    }
-  }
-}
-
-// What's quoted comes from the gossip's months and words. It never comes from the names in the
-// gaps, or from what a rumor was really about.
-pub proof fn quoting_keeps_secrets(
-  heard: [Report],
-  heard_instead: [Report],
-  a: Treasure,
-  b: Treasure,
-  at: Int,
-) {
+// A report holds nothing but its month and its words, so the same gossip is the same reports.
+pub proof fn quoting_keeps_secrets(reports: [Report], a: Treasure, b: Treasure, at: Int) {
   require differ_only_in_secrets(a, b) and 0 <= at < a.history.stays.size
-  require sound_alike(heard, heard_instead)
 
-  claim sound_alike(hearsay.lines(heard, a, at), hearsay.lines(heard_instead, b, at))
+  claim hearsay.lines(reports, a, at) == hearsay.lines(reports, b, at)
 
   the_secretary_keeps_secrets(a, b, :aurelle)  // Any court will do.
 }

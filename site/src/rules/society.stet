@@ -3,7 +3,6 @@ import random { Rng }
 import ./courts { Court, Holder }
 import ./game { Game }
 import ./gossip { all_is_told }
-import ./news { Subject }
 import ./treasure { Treasure, TreasureId, form_of, material_of }
 
 const presents_a_month = 3
@@ -152,9 +151,8 @@ fn hold_a_dinner(edit game: Game, edit rng: Rng) {
   centerpiece = rng.choice(game.treasures.held_by(:court(host))) else return
   game.treasures.show(centerpiece.id, first)
   game.treasures.show(centerpiece.id, second)
-  subject = latest_stay(game, centerpiece.id)
-  game.report(:dinner(host, [first, second], material_of(centerpiece.id), subject))
-  proof gossip.dinner_is_told(old game, game, centerpiece.id, host, [first, second], subject)
+  game.report(:dinner(host, [first, second], material_of(centerpiece.id)))
+  proof gossip.dinner_is_told(old game, game, centerpiece.id, host, [first, second])
 }
 
 fn sell_from_the_window(edit game: Game, edit rng: Rng) {
@@ -214,9 +212,5 @@ fn send(edit game: Game, id: TreasureId, from: Holder, to: Holder) {
   claim all_is_told(old game, game) and leaves_you_alone(old game, game)
 
   game.treasures.hand_over(id, from, to, game.month)
-  game.report(:parcel(from, to, form_of(id), latest_stay(game, id)))
-}
-
-fn latest_stay(game: Game, id: TreasureId) -> Subject {
-  Subject { id, at: game.treasure(id).history.stays.size - 1 }
+  game.report(:parcel(from, to, form_of(id)))
 }

@@ -7,7 +7,7 @@ import ./shop
 import ./treasure { id_of }
 
 fn sales(game: Game) -> List<News> {
-  game.latest_news().filter(it => it is :parcel(:dealer, _, _, _))
+  game.latest_news().filter(it => it is :parcel(:dealer, _, _))
 }
 
 test "the dealer passes over a clock that every court knows, and keeps it on sale to you" {

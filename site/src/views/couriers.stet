@@ -9,7 +9,7 @@ fn route(news: News) -> (Holder, Holder)? {
   match news {
     :answered(court, _, _) | :overture(court, _, _) => (Holder.court(court), Holder.you)
     :brought(guest, host, _, _, _) => (Holder.court(guest), Holder.court(host))
-    :parcel(from, to, _, _) => (from, to)
+    :parcel(from, to, _) => (from, to)
     else => none
   }
 }
