@@ -7,12 +7,7 @@ import ./provenance { Stay }
 import ./treasure { TreasureId, form_of, material_of }
 
 // A letter names what comes to you or is given in public, and a rumor hints at all the rest.
-pub spec fn tells_of_handover(
-  reports: [Report],
-  month: Int,
-  id: TreasureId,
-  stay: Stay,
-) -> Bool {
+pub spec fn tells_of_handover(reports: [Report], month: Int, id: TreasureId, stay: Stay) -> Bool {
   (giver, holder) = (stay.giver, stay.holder)
   any report in reports {
     report.month == month and stay.onlooker == onlooker_in(report.news) and match report.news {
@@ -59,7 +54,7 @@ pub spec fn new_stays_are_told(earlier: Game, game: Game) -> Bool {
   }
 }
 
-// Whether every guest that's new is named in this month's news.
+// Whether every guest that's new came to a stay that lasted into this month, and is in its news.
 pub spec fn new_guests_are_told(earlier: Game, game: Game) -> Bool {
   every id: TreasureId {
     every at, stay in game.treasure(id).history.stays {
@@ -67,10 +62,15 @@ pub spec fn new_guests_are_told(earlier: Game, game: Game) -> Bool {
         not stay.guests.has(guest)
           or (at < earlier.treasure(id).history.stays.size
             and earlier.treasure(id).history.stays[at].guests.has(guest))
-          or tells_of_guest(game.reports, game.month, id, stay, guest)
+          or (lasts_into(game.month, game.treasure(id).history.stays, at)
+            and tells_of_guest(game.reports, game.month, id, stay, guest))
       }
     }
   }
+}
+
+pub spec fn lasts_into(month: Int, stays: [Stay], at: Int) -> Bool {
+  at == stays.size - 1 or month <= stays[at + 1].since
 }
 
 spec fn changed_hands(
@@ -93,6 +93,8 @@ pub spec fn is_true_of(news: News, month: Int, id: TreasureId, stay: Stay) -> Bo
     :dinner(host, guests, material) => {
       material == material_of(id)
         and stay.holder == :court(host)
+        and guests.size == 2
+        and guests[0] != guests[1]
         and every guest in guests { stay.guests.has(guest) }
     }
     else => false
@@ -133,6 +135,16 @@ pub spec fn rumors_are_true(game: Game) -> Bool {
   }
 }
 
+proof fn rumors_stay_true(earlier: Game, game: Game) {
+  about rumors_are_true(earlier), rumors_are_true(game)
+  claim if rumors_are_true(earlier)
+      and game.treasures.continues(earlier.treasures)
+      and earlier.reports.is_prefix_of(game.reports)
+      and new_reports_are_true(earlier, game) {
+    rumors_are_true(game)
+  }
+}
+
 // Whether the news and the histories agree on all that has happened since the earlier game.
 pub spec fn matches_histories(earlier: Game, game: Game) -> Bool {
   earlier.reports.is_prefix_of(game.reports)
@@ -160,6 +172,7 @@ pub proof fn dinner_is_told(
   guests: List<Court>,
 ) {
   require game.month == earlier.month and earlier.treasure(id).holder() == :court(host)
+  require guests.size == 2 and guests[0] != guests[1]
   require game.treasures.differs_only_in(earlier.treasures, id)
   require game.treasure(id).history.adds_guests(earlier.treasure(id).history, guests)
   require game.reports

@@ -1,7 +1,8 @@
 // The gossip that's quoted beside the gaps in a history.
 import ./courts { Holder }
+import ./gossip
 import ./kinds { Form, Material }
-import ./news { Report }
+import ./news { News, Report }
 import ./secretary { KnownStay, known_stays }
 import ./treasure { Treasure, form_of, material_of }
 
@@ -14,6 +15,7 @@ pub fn lines(reports: [Report], item: Treasure, at: Int) -> List<Report> {
   claim every line in result { reports.has(line) and line.news.is_rumor() }
 
   // Only a gap has lines, so tracing leaves none.
+  claim every line in result { could_fill_a_gap(line.news, known_stays(item), at) }
   claim if at < item.traced { result.is_empty() }
 
   shown = known_stays(item)
@@ -48,4 +50,25 @@ fn is_fitting_dinner(report: Report, material: Material, shown: [KnownStay], at:
 // An unknown court may be any court, but not the dealer.
 fn may_be(entry: KnownStay, holder: Holder) -> Bool {
   if entry.holder is some(named) { named == holder } else { holder is :court(_) }
+}
+
+spec fn could_fill_a_gap(news: News, shown: [KnownStay], at: Int) -> Bool {
+  match news {
+    :parcel(_, _, _) => any i, stay in shown { (i == at or i == at - 1) and stay.holder is none }
+    :dinner(_, _, _) => any guest in shown[at].guests { guest is none }
+    else => false
+  }
+}
+
+// Whatever else is quoted, a rumor that's true of a gap is, if it was heard during that stay.
+pub proof fn true_rumors_are_quoted(reports: [Report], rumor: Report, item: Treasure, at: Int) {
+  spec stays = item.history.stays
+
+  require 0 <= at < stays.size and reports.has(rumor)
+  require gossip.is_true_of(rumor.news, rumor.month, item.id, stays[at])
+  require stays[at].since <= rumor.month
+  require rumor.news is :parcel(_, _, _) or gossip.lasts_into(rumor.month, stays, at)
+  require could_fill_a_gap(rumor.news, known_stays(item), at)
+
+  claim lines(reports, item, at).has(rumor)
 }

@@ -15,7 +15,7 @@ pub type News =
   // `esteem` is the present's value to the host.
   | brought(guest: Court, host: Court, onlooker: Court, present: TreasureId, esteem: Int)
   | empty_handed(guest: Court, host: Court)
-  // A rumor holds only its words, which may fit several treasures. Which one it's about is a secret.
+  // A rumor holds only its words, since which treasure it's about is a secret.
   | parcel(from: Holder, to: Holder, form: Form)
   | dinner(host: Court, guests: List<Court>, material: Material)
 

@@ -137,7 +137,9 @@ pub view Item(news: News) {
       <span class="mark"><Crest holder={:court(guest)}/></span>
       <p>"{country(guest)} comes to {country(host)} empty-handed."</p>
     }
-    :parcel(from, to, form) => "{parcel_hint(form)} left {words.holder_name(from)} for {words.holder_name(to)}."
+    :parcel(
+      from, to, form,
+    ) => "{parcel_hint(form)} left {words.holder_name(from)} for {words.holder_name(to)}."
     :dinner(host, guests, material) => {
       "{country(host)} showed something {material.name} to {words.countries(guests)}."
     }
