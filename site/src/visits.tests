@@ -47,3 +47,10 @@ pub fn lies_within(inner: BoundingBox, outer: BoundingBox) -> Bool {
     and inner.x + inner.width <= outer.x + outer.width
     and inner.y + inner.height <= outer.y + outer.height
 }
+
+// Whether all of it is on a screen of this size.
+pub fn is_on_screen(tab: BrowserTab, target: Str, width: Int, height: Int) -> Bool {
+  screen = BoundingBox { x: 0.0, y: 0.0, width: F64(width), height: F64(height) }
+  boxes = tab.bounding_boxes(target)
+  not boxes.is_empty() and boxes.all(box => lies_within(box, screen))
+}

@@ -1,7 +1,7 @@
 import test_tabs { css }
 import ../rules/moves { Diary, Move }
 import ../rules/players
-import ../visits { moves_until, open_game, opening }
+import ../visits { is_on_screen, moves_until, open_game, opening }
 
 with test_tabs
 
@@ -36,6 +36,26 @@ test "the eighth treaty ends the posting at once" {
   tab.click("Sign the treaty for {court.pride.treaty_price} credit")
   tab.click("Write to the Minister")
   expect tab.is_visible("Cast in bronze") and tab.count(css(".farewell small", text: "signed")) == 8
+}
+
+test "on a phone, an eighth treaty's verdict is in sight, and so are the next game's vases" {
+  set_time_limit(120s)
+  diary = players.whole_game(22, :festive)
+  :sign(court) = diary.moves[diary.moves.size - 1] else panic("this game ends with a treaty")
+  tab = open_game(moves: diary.moves[..diary.moves.size - 1], seed: diary.seed)
+  tab.resize(390, 750)
+  tab.click(words.country(court))
+  expect not is_on_screen(tab, css("h1"), 390, 750)
+  tab.click("Sign the treaty for {court.pride.treaty_price} credit")
+  tab.click("Write to the Minister")
+  expect tab.is_visible("Cast in bronze") and is_on_screen(tab, css("main > h2, .letter"), 390, 750)
+
+  for controls in [List.filled(1, "Accept another posting"), ["Start over", "Resign"]] {
+    tab.scroll_by(css("main"), 0.0, 9000.0)
+    expect not is_on_screen(tab, css("h1"), 390, 750)
+    for control in controls { tab.click(control) }
+    expect tab.count(css(".piece")) == 3 and is_on_screen(tab, css(".piece"), 390, 750)
+  }
 }
 
 test "a treaty that you can afford is signed as you sail" {

@@ -1,6 +1,6 @@
 import test_tabs { css, wait }
 import ../rules/treasure { id_of }
-import ../visits { moves_until, open_game, opening }
+import ../visits { lies_within, moves_until, open_game, opening }
 
 with test_tabs
 
@@ -74,4 +74,19 @@ test "the post names each guest's present, and its value to the host" {
 test "the post says that a guest who owes you an answer has brought nothing" {
   tab = open_game(moves: opening(3) + [:give(id_of(:porcelain, :fan), :borovia), :end_month])
   expect tab.texts(css(".letters p")).last() == "Borovia comes to Dunmarrow empty-handed."
+}
+
+test "a new month's letters are in sight, though the desk was scrolled to old gossip" {
+  set_time_limit(120s)
+  tab = open_game(moves: opening(12))
+  tab.resize(1366, 768)
+  tab.click("Older gossip")
+  tab.scroll_by(css("aside"), 0.0, 1000.0)
+  desk = tab.bounding_box(css("aside"))
+  expect not lies_within(tab.bounding_box(css("aside h2")), desk)
+
+  for control in ["Next month", "Let it end"] { tab.click(control) }
+  for words in ["The April post", "You never answered Serenza for the Gold Saber. −28 credit."] {
+    expect lies_within(tab.bounding_box(css("aside :is(h2, p)", text: words)), desk)
+  }
 }
