@@ -1,0 +1,96 @@
+// Whatever brings a new month, an ending or a new game, it opens at its top.
+import json
+import test_tabs { BrowserTab, css, wait }
+import ./rules/moves { Diary, Move }
+import ./rules/players
+import ./visits { open_game, opening }
+import ./words
+
+with test_tabs
+
+// The desk scrolls only on the last, which is short enough for the page to scroll too.
+const screens = [(390, 750), (1366, 500)]
+
+fn scroll_to_the_foot(tab: BrowserTab) {
+  if tab.is_visible("Older gossip") {
+    tab.click("Older gossip")
+    tab.scroll_by(css("aside"), 0.0, 9000.0)
+  }
+
+  tab.scroll_by(css("main"), 0.0, 9000.0)
+  expect page_scroll(tab) > 0.0
+}
+
+fn page_scroll(tab: BrowserTab) -> F64 { -tab.bounding_box(css(".page")).y }
+
+fn is_at_the_top(tab: BrowserTab) -> Bool {
+  wait(100ms)
+  if page_scroll(tab) != 0.0 { return false }
+  desk = css("aside")
+  not tab.is_visible(desk) or tab.bounding_box(css("aside h2")).y > tab.bounding_box(desk).y
+}
+
+test "every control that brings something new opens it at its top" {
+  set_time_limit(180s)
+  (months, controls) = each(
+    (11, "Next month"),
+    (12, "Next month, Let it end"),
+    (23, "Sail home"),
+    (0, "Start over, Resign"),
+    (12, "Start over, Resign"),
+    (24, "Start over, Resign"),
+    (24, "Accept another posting"),
+  )
+  (width, height) = each(screens)
+  tab = open_game(moves: opening(months))
+  tab.resize(width, height)
+  scroll_to_the_foot(tab)
+  for control in controls.split_text(", ") { tab.click(control) }
+  expect is_at_the_top(tab)
+}
+
+test "whatever another tab or a reload brings opens at its top too" {
+  set_time_limit(180s)
+  (width, height) = each(screens)
+  tab = open_game(moves: opening(12))
+  tab.resize(width, height)
+  for diary in [Diary(1, opening(13)), Diary(2, opening(13)), Diary(2, opening(24))] {
+    scroll_to_the_foot(tab)
+    tab.store(:local, "diary", json.encode(diary))
+    expect is_at_the_top(tab)
+  }
+
+  scroll_to_the_foot(tab)
+  tab.store(:local, "diary", `{"edition":1}`, is_heard: false)
+  tab.reload()
+  expect tab.is_visible(visits.rules_changed) and is_at_the_top(tab)
+}
+
+test "an eighth treaty's ending opens at its top, even if you scroll behind the room" {
+  set_time_limit(180s)
+  diary = players.whole_game(22, :festive)
+  :sign(court) = diary.moves[diary.moves.size - 1] else panic("this game ends with a treaty")
+  (width, height) = each(screens)
+  tab = open_game(moves: diary.moves[..diary.moves.size - 1], seed: diary.seed)
+  tab.resize(width, height)
+  scroll_to_the_foot(tab)
+  tab.click(words.country(court))
+  tab.click("Sign the treaty for {court.pride.treaty_price} credit")
+  tab.scroll_by(css("dialog"), 0.0, 9000.0)
+  tab.press(each("enter", "escape"))
+  expect tab.count(css("dialog")) == 0 and is_at_the_top(tab)
+}
+
+test "a present or a look at the rules leaves the page where it was" {
+  set_time_limit(180s)
+  (months, controls) =
+    each((1, "Zaffara, Jade Goblet, Risk it, Take your leave"), (24, "How to play, Close"))
+  tab = open_game(moves: opening(months))
+  tab.resize(390, 750)
+  scroll_to_the_foot(tab)
+  for control in controls.split_text(", ") {
+    tab.click(if control == "Jade Goblet" { css("dialog .piece") } else { control })
+  }
+
+  expect not is_at_the_top(tab)
+}
