@@ -1,3 +1,4 @@
+import browser
 import widgets/dialog
 import widgets/tooltips
 import ./state
@@ -20,6 +21,19 @@ claim never uses dialog.confirm except [state.confirm]
 
 // Nothing is saved over a game that this tab hasn't shown.
 claim never uses Storage.set except [state.save]
+
+// After an eighth treaty, the ending stays behind that audience until you leave it.
+live is_ending_open = state.game.is_over() and state.room is not some(:audience(_))
+
+// A new game, a new month and the ending open at the top, whichever control or tab brings them.
+task open_at_the_top {
+  restart on state.game.seed, state.game.month, @is_ending_open
+
+  // A reload can bring a new game too, and the browser would scroll it to where the old one was.
+  window.history.scroll_restoration = :manual
+  await next_draw()
+  for id in ["html", "desk"] { Window.scroll(id, 0, 0) }
+}
 
 view Page() {
   <div class="page light">
@@ -55,7 +69,7 @@ view Posting() {
     <Cupboard/>
     <div class="desk">
       <Invitation/>
-      <aside aria-label="Your desk">
+      <aside id="desk" aria-label="Your desk">
         if state.picked is some(item) { <Dossier item={item}/> } else { <Post/> }
       </aside>
     </div>

@@ -35,7 +35,7 @@ test "every control that brings something new opens it at its top" {
   (months, controls) = each(
     (11, "Next month"),
     (12, "Next month, Let it end"),
-    (23, "Sail home"),
+    (23, "Sail home, Let it end"),
     (0, "Start over, Resign"),
     (12, "Start over, Resign"),
     (24, "Start over, Resign"),

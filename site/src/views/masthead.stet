@@ -6,7 +6,7 @@ import ../state
 import ../words
 
 pub view Masthead() {
-  <header id="masthead">
+  <header>
     <h1>"The Ambassador’s Cupboard"</h1>
     <dl>
       <div tabindex="0" data-tip="Crowns to spend on repairs, engraving and dinners">
@@ -58,7 +58,6 @@ action end_month() {
   }
 
   state.end_month()
-  Window.scroll_into_view("masthead")  // On a phone, the post is far above the square.
 
   // The pause keeps a double click from spending two months.
   await sleep(400ms)
