@@ -1,5 +1,6 @@
-import test_tabs { css }
-import ../rules/deal { copper_vase, porcelain_vase }
+import test_tabs { css, wait }
+import ../rules/deal { copper_vase, porcelain_vase, your_vases }
+import ../rules/moves { Move }
 import ../visits { open_game }
 
 with test_tabs
@@ -18,4 +19,29 @@ test "the dealer sells what you can afford" {
   tab.click("Close")
   expect tab.texts(css("#purse")) == ["10"]
   expect tab.texts(css("#cupboard .ticket")) == ["Lacquer Vase 20", "Silver Clock 16"]
+}
+
+test "the window dwindles to five, and fills up again after you buy" {
+  set_time_limit(120s)
+  tab = open_game(moves: your_vases.map(id => Move.sell(id)))
+  for size in [7, 6, 5] {
+    for control in ["Next month", "Magpie’s shop"] { tab.click(control) }
+    expect tab.count(css("dialog .piece")) == size
+    tab.click("Close")
+    wait(1s)
+  }
+
+  for control in ["Magpie’s shop", "Silver Clock", "Buy for 16", "Silver Saber", "Buy for 18"] {
+    tab.click(control)
+  }
+
+  expect tab.is_visible("Silver Vase")
+  for control in ["Close", "Next month"] { tab.click(control) }
+  expect tab.texts(css("#date")) == ["July 1784"]
+  expect tab.texts(css("aside > .rumors li")).count(it => it.ends_with("for Magpie’s shop.")) == 3
+
+  tab.click("Magpie’s shop")
+  expect tab.count(css("dialog .piece")) == 5 and not tab.is_visible("Silver Vase")
+  expect tab.is_visible("Copper Vase") and tab.is_visible("Lacquer Vase")
+  expect tab.count(css("dialog .piece:not([aria-label='Lacquer Vase']) .crack")) == 3
 }
