@@ -95,10 +95,18 @@ proof fn trade_before_others(first: Game, second: Game, third: Game) {
   claim dealer_has_traded(first, third)
 }
 
+// Whether the dealer has five treasures, or else each court owes you an answer or is down to four.
+spec fn is_well_stocked(game: Game) -> Bool {
+  game.treasures.held_by(:dealer).size >= 5 or every court: Court {
+    not is_free_to_give(game, :court(court)) or game.treasures.held_by(:court(court)).size <= 4
+  }
+}
+
 pub fn stir(edit game: Game, edit rng: Rng) {
   claim game.relations == old game.relations and game.purse == old game.purse
   claim all_is_told(old game, game) and leaves_you_alone(old game, game)
   claim dealer_has_traded(old game, game)
+  claim is_well_stocked(game)
 
   for _ in 0..presents_a_month {
     invariant has_same_window(old game, game)

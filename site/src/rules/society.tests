@@ -49,3 +49,19 @@ test "the gossip has one sale a month, unless every court knows all that she has
     }
   }
 }
+
+test "after her sale the dealer takes in cracked treasures until she has five" (seed: u32) {
+  set_time_limit(120s)
+  var game = Game(seed)
+  for move in players.erratic_game(seed).moves {
+    before = game.treasures.held_by(:dealer).size
+    moves.play(edit game, move)
+    if move != :end_month or game.is_over() { continue }
+
+    (kept, window) = (before - sales(game).size, game.treasures.held_by(:dealer))
+    newcomers = window.filter(item => item.history.latest().since == game.month)
+    expect window.size == max(kept, 5) and newcomers.size == window.size - kept
+    expect newcomers.all(item => item.condition == :cracked)
+    expect game.latest_news().count(it => it is :parcel(_, :dealer, _)) == newcomers.size
+  }
+}
