@@ -56,15 +56,16 @@ test "a first game keeps its deal when it's reloaded" {
   expect gossip.size > 0 and tab.texts(css(".rumors li")) == gossip
 }
 
-test "a game that was saved before gossip was quoted opens as it stood, with its gossip" {
+test "a save opens as it stood, with its gossip, but not if it's of the last edition" {
+  played = `"seed":4,"moves":[{"give":[1,"dunmarrow"]},{"give":[2,"serenza"]},`
+    + `{"give":[0,"hochstolz"]},"end_month","end_month",{"inquire":11},{"give":[11,"kinsai"]},`
+    + `"end_month",{"inquire":46},"end_month",{"inquire":33},{"attend":46},{"sell":33}]}`
   tab = open_tab("/")
-  tab.store(
-    :local,
-    "diary",
-    `{"edition":4,"seed":4,"moves":[{"give":[1,"dunmarrow"]},{"give":[2,"serenza"]},`
-      + `{"give":[0,"hochstolz"]},"end_month","end_month",{"inquire":11},{"give":[11,"kinsai"]},`
-      + `"end_month",{"inquire":46},"end_month",{"inquire":33},{"attend":46},{"sell":33}]}`,
-  )
+  tab.store(:local, "diary", `{"edition":4,` + played)
+  tab.reload()
+  expect tab.texts(role(:alert)) == [rules_changed] and tab.texts(css("#date")) == ["March 1784"]
+
+  tab.store(:local, "diary", `{"edition":5,` + played)
   tab.reload()
   expect tab.count(role(:alert)) == 0 and tab.texts(css("#date")) == ["July 1784"]
   expect tab.texts(css("#purse")) == ["30"] and tab.texts(css("#fortune")) == ["159"]

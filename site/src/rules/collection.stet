@@ -95,6 +95,13 @@ pub spec fn Collection.differs_only_in(self, other: Collection, id: TreasureId) 
   every each: TreasureId { each == id or @get(each) == other.get(each) }
 }
 
+pub proof fn gains_at_most_one(earlier: Collection, later: Collection, id: TreasureId, holder: Holder) {
+  require later.differs_only_in(earlier, id)
+  claim later.held_by(holder).size <= earlier.held_by(holder).size + 1
+
+  prove later.items == earlier.items.with_item_at(id, later.get(id))
+}
+
 // Whether the only news in any history is that this treasure changed hands in this month.
 pub spec fn Collection.records_handover(
   self,

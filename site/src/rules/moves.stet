@@ -25,7 +25,7 @@ pub type Move =
   | end_month
 
 // Add one whenever the same seed and moves could give a different game. README.md says more.
-pub const edition = 4
+pub const edition = 5
 
 // No field has a default, since a save that had lost one would open as some other game.
 pub data Diary { edition: Int, seed: u32, moves: List<Move> }

@@ -41,13 +41,13 @@ test "a diary reads back, and nothing can be done once its game is over" {
 // If a change moves these figures, it would rewrite people's games in progress. So change them only
 // along with the edition.
 test "games come out as they always have in this edition" {
-  expect edition == 4
+  expect edition == 5
   expect List.filled_by(12, seed => whole_game(u32(seed), :lavish).replay().fortune())
-    == [252, 669, 727, 1182, 843, 305, 675, 886, 683, 1418, 233, 913]
+    == [252, 713, 727, 1182, 843, 305, 675, 886, 683, 1418, 233, 913]
   expect List.filled_by(12, seed => whole_game(u32(seed), :festive).replay().fortune())
-    == [670, 715, 626, 1152, 783, 366, 1089, 703, 627, 741, 121, 646]
+    == [670, 715, 626, 1152, 783, 366, 1089, 243, 627, 1160, 121, 646]
   expect List.filled_by(12, seed => players.erratic_game(u32(seed)).replay().fortune())
-    == [0, 3, 1, 235, 146, 19, 1, 8, 23, 69, 25, 24]
+    == [0, 17, 57, 235, 50, 73, 1, 177, 105, 69, 25, 38]
 }
 
 test "a refused move changes nothing" (seed: u32, moves: List<Move>) {

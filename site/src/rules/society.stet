@@ -1,5 +1,6 @@
 // What the courts and the dealer do among themselves, which keeps the treasures moving.
 import random { Rng }
+import ./collection
 import ./courts { Court, Holder }
 import ./game { Game }
 import ./gossip { all_is_told }
@@ -179,12 +180,26 @@ fn sell_from_the_window(edit game: Game, edit rng: Rng) {
 
 fn restock_the_window(edit game: Game, edit rng: Rng) {
   claim all_is_told(old game, game) and leaves_you_alone(old game, game)
-  claim keeps_the_window(old game, game)
+  claim keeps_the_window(old game, game) and is_well_stocked(game)
+  claim if (old game.treasures).held_by(:dealer).size >= 5 {
+    identical(game, old game)
+  } else {
+    game.treasures.held_by(:dealer).size <= 5
+  }
 
-  if game.treasures.held_by(:dealer).size >= dealer_stock { return }
-  castoff = rng.sample(spare_treasures(game), 3).min_by(item => item.worth()) else return
-  send(edit game, castoff.id, castoff.holder(), :dealer)
-  game.treasures.set_condition(castoff.id, :cracked)
+  while game.treasures.held_by(:dealer).size < dealer_stock {
+    invariant all_is_told(old game, game) and leaves_you_alone(old game, game)
+    invariant keeps_the_window(old game, game)
+    invariant identical(game, old game)
+      or ((old game.treasures).held_by(:dealer).size < 5
+        and game.treasures.held_by(:dealer).size <= 5)
+
+    spec before = game.treasures
+    castoff = rng.sample(spare_treasures(game), 3).min_by(item => item.worth()) else return
+    send(edit game, castoff.id, castoff.holder(), :dealer)
+    game.treasures.set_condition(castoff.id, :cracked)
+    proof collection.gains_at_most_one(before, game.treasures, castoff.id, :dealer)
+  }
 }
 
 fn strangers_to(item: Treasure) -> List<Court> {

@@ -1,3 +1,4 @@
+import ./game { Debt }
 import ./months
 import ./moves { Diary, Move }
 import ./news { News }
@@ -60,8 +61,32 @@ test "after her sale the dealer takes in cracked treasures until she has five" (
 
     (kept, window) = (before - sales(game).size, game.treasures.held_by(:dealer))
     newcomers = window.filter(item => item.history.latest().since == game.month)
-    expect window.size == max(kept, 5) and newcomers.size == window.size - kept
+    expect window.size == max(kept, 5) or (window.size < 5 and had_nothing_to_spare(game))
+    expect newcomers.size == window.size - kept
     expect newcomers.all(item => item.condition == :cracked)
     expect game.latest_news().count(it => it is :parcel(_, :dealer, _)) == newcomers.size
   }
+}
+
+// A celebration's guests bring their presents after she has shut up shop.
+fn had_nothing_to_spare(game: Game) -> Bool {
+  Court.all.all(court => {
+    brought = game.latest_news().count(it => it is :brought(_, host, _, _, _) and host == court)
+    game.relation(court).exchange is :they_owe(_)
+      or game.treasures.held_by(:court(court)).size - brought <= 4
+  })
+}
+
+test "the dealer makes do with fewer once the courts have nothing to spare" {
+  // Tulpen has six treasures and Kinsai nine, but Kinsai owes you an answer. You have the rest.
+  var game = scene(List.filled_by(treasure.treasure_count, id => {
+    (id, if id < 6 { Holder.court(:tulpen) } else if id < 15 { :court(:kinsai) } else { :you }, 50)
+  }))
+
+  game.relation(:kinsai).exchange = :they_owe(Debt { treasure: 6, worth: 50, esteem: 50, due: 5 })
+  var rng = random.new(1)
+  restock_the_window(edit game, edit rng)
+  expect [Holder.dealer, :court(:tulpen), :court(:kinsai)].map(
+    it => game.treasures.held_by(it).size
+  ) == [2, 4, 9]
 }

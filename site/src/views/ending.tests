@@ -76,16 +76,16 @@ test "the verdict counts the times that you were caught" {
 }
 
 test "the last post says where the fortune went, and names the one treaty that it brought" {
-  played = players.whole_game(517, :lavish).moves
-  tab = open_game(moves: played[..played.size - 1], seed: 517)
-  expect tab.texts(css("#fortune, #treaties")) == ["848", "5 of 5"]
+  played = players.whole_game(464, :lavish).moves
+  tab = open_game(moves: played[..played.size - 1], seed: 464)
+  expect tab.texts(css("#fortune, #treaties")) == ["1,137", "5 of 5"]
   tab.click("Sail home")
-  expect tab.texts(css("#fortune, #treaties")) == ["120", "6 of 8"]
+  expect tab.texts(css("#fortune, #treaties")) == ["239", "6 of 8"]
   expect tab.texts(css(".letters p")) == [
-    "Dunmarrow can’t outdo your Gold Saber, and admits it. +31 credit.",
-    "Hochstolz can’t outdo your Copper Saber, and admits it. +58 credit.",
+    "Hochstolz can’t outdo your Porcelain Fan, and admits it. +99 credit.",
+    "Serenza can’t outdo your Amethyst Fan, and admits it. +53 credit.",
     "Your treaties pay 100 crowns.",
-    "Dunmarrow’s treaty is signed on the quay, for 60 credit.",
+    "Serenza’s treaty is signed on the quay, for 90 credit.",
   ]
   expect tab.is_visible("The last post") and not tab.is_visible("Nothing came for you.")
   expect tab.count(css(".awaited")) == 0
@@ -107,7 +107,7 @@ test "an early eighth treaty has no last post, and says how much of the fortune 
 // Between them these have every kind of letter, and the last gets its eighth treaty on the quay.
 test "the ending tells of all that sailing changed, and of nothing else" {
   set_time_limit(120s)
-  diary = players.whole_game(each(3, 38, 88, 211), :lavish)
+  diary = players.whole_game(each(3, 38, 88, 235), :lavish)
   before = Diary(diary.seed, diary.moves[..diary.moves.size - 1]).replay()
   after = diary.replay()
   letters = open_game(moves: diary.moves, seed: diary.seed).texts(css(".letters p"))
@@ -128,7 +128,7 @@ test "the ending tells of all that sailing changed, and of nothing else" {
 // These end early with answers due before and after sailing, early with none, and on the quay.
 test "the ending accounts for whatever of the fortune you don't hold" {
   set_time_limit(120s)
-  diary = players.whole_game(each(30, 37, 59, 211), :lavish)
+  diary = players.whole_game(each(30, 239, 467, 235), :lavish)
   game = diary.replay()
   tab = open_game(moves: diary.moves, seed: diary.seed)
 

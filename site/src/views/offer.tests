@@ -14,13 +14,13 @@ fn forecast(id: TreasureId, court: Court) -> Text {
 }
 
 test "you're told when a court has nothing finer, even if its answer would meet you on the quay" {
-  expect forecast(id_of(:porcelain, :clock), :aurelle).starts_with(
-    "+56 credit. They have nothing finer to send. Unless they find something by March,"
+  expect forecast(id_of(:jade, :songbird), :aurelle).starts_with(
+    "+28 credit. They have nothing finer to send. Unless they find something by March,"
   )
 }
 
 test "you're told when an answer would come too late" {
-  expect forecast(id_of(:copper, :goblet), :dunmarrow)
+  expect forecast(id_of(:copper, :goblet), :borovia)
     == "+83 credit. You will have sailed home before they answer."
 }
 
