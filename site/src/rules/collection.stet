@@ -95,7 +95,12 @@ pub spec fn Collection.differs_only_in(self, other: Collection, id: TreasureId) 
   every each: TreasureId { each == id or @get(each) == other.get(each) }
 }
 
-pub proof fn gains_at_most_one(earlier: Collection, later: Collection, id: TreasureId, holder: Holder) {
+pub proof fn gains_at_most_one(
+  earlier: Collection,
+  later: Collection,
+  id: TreasureId,
+  holder: Holder,
+) {
   require later.differs_only_in(earlier, id)
   claim later.held_by(holder).size <= earlier.held_by(holder).size + 1
 

@@ -142,3 +142,24 @@ test "the last post names a treaty that's signed on the quay, and not an earlier
   advance(edit game)
   expect game.latest_news() == [:outdone(:tulpen, 0, 14), :income(30), :signed_on_the_quay(:tulpen)]
 }
+
+fn owing_zaffara(credit: Int, month: Int) -> Game {
+  var game = Game { ..scene([]), month, purse: 7 }
+  debt = Debt { treasure: 0, worth: 25, esteem: 25, due: month }
+  game.relation(:zaffara) = Relation { credit, exchange: :you_owe(debt) }
+  game
+}
+
+test "a treaty that's ready as you sail is signed, though the last post's charge stands" {
+  var game = owing_zaffara(91, last_month)
+  advance(edit game)
+  expect game.latest_news() == [:neglected(:zaffara, 0, 23), :signed_on_the_quay(:zaffara)]
+  expect game.relation(:zaffara) == Relation { credit: -22, has_treaty: true } and game.purse == 7
+}
+
+test "no treaty is signed for you if it wasn't ready, or if you aren't sailing yet" {
+  (credit, month, left) = each((89, last_month, 66), (91, last_month - 1, 68))
+  var game = owing_zaffara(credit, month)
+  advance(edit game)
+  expect game.relation(:zaffara) == Relation { credit: left }
+}

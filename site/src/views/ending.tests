@@ -68,6 +68,19 @@ test "a treaty that you can afford is signed as you sail" {
   expect tab.texts(css(".stats dd"))[0] == "{ready}" and ready > 0
 }
 
+test "a treaty that's ready to sign outlasts the charge for an unanswered present" {
+  played = players.erratic_game(2595).moves
+  tab = open_game(moves: played[..played.size - 1], seed: 2595)
+  expect tab.texts(css("#at-serenza :is(.credit, .ready)")) == ["91/90", "Ready to sign!"]
+  for control in ["Sail home", "Let it end"] { tab.click(control) }
+  expect tab.texts(css(".letters p")) == [
+    "Dunmarrow answers your Amethyst Elephant with the Lacquer Songbird.",
+    "You never answered Serenza for the Lacquer Vase. −22 credit.",
+    "Serenza’s treaty is signed on the quay, for 90 credit.",
+  ]
+  expect tab.is_visible("Recalled without comment") and tab.texts(css("#purse")) == ["3"]
+}
+
 test "the verdict counts the times that you were caught" {
   tab = open_game(
     moves: opening(1) + [:give(visits.jade_goblet, :tulpen)] + List.filled(23, Move.end_month)
