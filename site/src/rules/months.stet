@@ -27,6 +27,10 @@ pub fn advance(edit game: Game) {
   claim every court: Court { keeps_its_regard(old game, game, court) }
   claim every court: Court { asks_fairly(old game, game, court) }
   claim every court: Court { announces_its_treaty(old game, game, court) }
+  claim every court: Court {
+    if game.has_sailed() { leaves_no_treaty_behind(old game, game, court) }
+  }
+
   claim if game.month <= last_month { society.dealer_has_traded(old game, game) }
 
   // Until the last three months, you're never left with nothing to give and no way to get anything.
@@ -110,6 +114,12 @@ pub spec fn keeps_its_regard(earlier: Game, game: Game, court: Court) -> Bool {
     and (is_neglected or now.credit >= was.credit - spent)
     and now.credit <= was.credit + if_outdone - spent
     and (spent == 0 or (game.month > last_month and now.credit >= 0))
+}
+
+// Whether a court has signed, if you had the credit for it either before the last post or after.
+spec fn leaves_no_treaty_behind(earlier: Game, game: Game, court: Court) -> Bool {
+  (was, now) = (earlier.relation(court), game.relation(court))
+  now.has_treaty or max(was.credit, now.credit) < court.pride.treaty_price
 }
 
 // Whether a treaty that's new is named in this month's post.

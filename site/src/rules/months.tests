@@ -163,3 +163,45 @@ test "no treaty is signed for you if it wasn't ready, or if you aren't sailing y
   advance(edit game)
   expect game.relation(:zaffara) == Relation { credit: left }
 }
+
+type Credit = Int where -40 <= it <= 160
+type Business = even | unanswered | outdone
+
+// A present worth 80 costs 10 more than a slight if you ignore it, and pays 12 if it isn't outdone.
+test "the last post settles every court's account, and a new treaty pays nothing" (
+  accounts: [(Credit, Business, Bool); 8],
+) {
+  var game = Game { ..scene([]), month: last_month }
+  for at, (credit, business, has_treaty) in accounts {
+    debt = Debt { treasure: at, worth: 80, esteem: 80, due: last_month }
+    game.relations[at] = Relation {
+      credit,
+      has_treaty,
+      exchange: match business {
+        :even => :settled
+        :unanswered => :you_owe(debt)
+        :outdone => :they_owe(Debt { ..debt, due: last_month + 1 })
+      },
+    }
+  }
+
+  advance(edit game)
+  var income = 0
+  for at, (credit, business, had_treaty) in accounts {
+    court = Court.all[at]
+    price = court.pride.treaty_price
+    after_post = match business {
+      :even => credit
+      :unanswered => credit - court.pride.slight - 10
+      :outdone => credit + 12
+    }
+
+    is_signed = not had_treaty and (credit >= price or after_post >= price)
+    left = if is_signed { after_post - price } else { after_post }
+    expect game.relation(court) == Relation { credit: left, has_treaty: had_treaty or is_signed }
+    expect game.latest_news().count(it => it == :signed_on_the_quay(court)) == Int(is_signed)
+    if had_treaty and after_post >= 0 { income += court.income }
+  }
+
+  expect game.purse == income
+}

@@ -58,6 +58,13 @@ pub fn play(edit game: Game, move: Move) {
   claim if (old game).debts_are_true() { game.debts_are_true() }
   claim every court: Court { fails or keeps_fair_accounts(old game, game, move, court) }
 
+  // However the posting ends, it never loses a treaty that you could have signed just before.
+  claim every court: Court {
+    if succeeds and game.is_over() and treaties.can_sign(old game, court) {
+      game.relation(court).has_treaty
+    }
+  }
+
   // Only a regift offends.
   claim if succeeds {
     game.offenses == old game.offenses + (if is_regift(old game, move) { 1 } else { 0 })
