@@ -38,13 +38,14 @@ pub fn advance(edit game: Game) {
     any id: TreasureId { game.is_yours(id) }
   }
 
+  ready = Court.all.filter(court => treaties.can_sign(game, court))
   game.fortunes.push(game.fortune())
   game.month += 1
   game.has_dined = false
   game.has_inquired = false
   settle_all(edit game)
   collect_income(edit game)
-  if game.has_sailed() { return sign_on_the_quay(edit game) }
+  if game.has_sailed() { return sign_on_the_quay(edit game, ready) }
 
   // Each month has its own stream, so that a saved game replays exactly.
   var rng = random.stream(game.seed, game.month)
@@ -104,7 +105,8 @@ pub spec fn asks_fairly(earlier: Game, game: Game, court: Court) -> Bool {
 }
 
 // Whether a court has kept its treaty, and taken no credit except for a new one or for neglect.
-// A new one comes only as you sail, and is paid for in full.
+// A new one comes only as you sail, if you had the credit before the last post or after, and is
+// paid for in full.
 pub spec fn keeps_its_regard(earlier: Game, game: Game, court: Court) -> Bool {
   (was, now) = (earlier.relation(court), game.relation(court))
   is_neglected = was.exchange is :you_owe(debt) and game.month > debt.due
@@ -113,7 +115,7 @@ pub spec fn keeps_its_regard(earlier: Game, game: Game, court: Court) -> Bool {
   (now.has_treaty or not was.has_treaty)
     and (is_neglected or now.credit >= was.credit - spent)
     and now.credit <= was.credit + if_outdone - spent
-    and (spent == 0 or (game.month > last_month and now.credit >= 0))
+    and (spent == 0 or (game.month > last_month and (was.credit >= spent or now.credit >= 0)))
 }
 
 // Whether a court has signed, if you had the credit for it either before the last post or after.
@@ -237,19 +239,26 @@ fn settle(edit game: Game, court: Court) {
   }
 }
 
-// Credit can arrive with the very last post, when you've no move left to spend it.
-fn sign_on_the_quay(edit game: Game) {
+// Credit can arrive with the very last post, when you've no move left to spend it. And the treaties
+// that were `ready` before it came are signed whatever it has cost you.
+fn sign_on_the_quay(edit game: Game, ready: [Court]) {
   claim succeeds and all_is_told(old game, game)
   claim identical(game, Game { ..old game, relations: game.relations, reports: game.reports })
   claim every court: Court { announces_its_treaty(old game, game, court) }
-  claim every court: Court { treaties.spends_only_on_treaty(old game, game, court) }
   claim every court: Court {
-    game.relation(court).exchange == (old game).relation(court).exchange
+    (was, now) = ((old game).relation(court), game.relation(court))
+    price = court.pride.treaty_price
+    if not was.has_treaty and (ready.has(court) or was.credit >= price) {
+      now.has_treaty and now.credit == was.credit - price and now.exchange == was.exchange
+    } else {
+      now == was
+    }
   }
 
   for court in Court.all {
-    if treaties.can_sign(game, court) {
-      treaties.sign(edit game, court)
+    if game.relation(court).has_treaty { continue }
+    if ready.has(court) or treaties.can_sign(game, court) {
+      treaties.seal(edit game, court)
       game.report(:signed_on_the_quay(court))
     }
   }

@@ -31,6 +31,13 @@ pub fn sign(edit game: Game, court: Court) {
   }
 
   if not can_sign(game, court) { fail Refusal.no_treaty_on_offer }
+  seal(edit game, court)
+}
+
+// The price is paid in full, even if that leaves your credit below zero.
+pub fn seal(edit game: Game, court: Court) {
+  proved require not game.relation(court).has_treaty
+
   edit relation = game.relation(court)
   relation.credit -= court.pride.treaty_price
   relation.has_treaty = true
