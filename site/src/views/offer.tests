@@ -1,7 +1,8 @@
-import test_tabs { css, role, wait }
-import ../rules/moves { Move }
+import json
+import test_tabs { css, open_blank_tab, role, wait }
+import ../rules/moves { Diary, Move }
 import ../rules/treasure { TreasureId, id_of, name_of }
-import ../visits { moves_until, open_game, opening }
+import ../visits { is_on_screen, moves_until, open_game, opening }
 
 with test_tabs
 
@@ -33,6 +34,31 @@ test "the keyboard can find out what engraving would do, before you can afford i
   for _ in 0..2 { tab.press("tab") }
   wait(1s)
   expect tab.texts(role(:tooltip)) == ["They would value it at 38"]
+}
+
+test "a touch screen shows what engraving would do, with an empty purse and no pressing" {
+  set_time_limit(120s)
+  tab = open_blank_tab()
+  tab.add_touch_screen()
+  tab.resize(360, 740)
+  tab.visit("/")
+  tab.store(:local, "diary", json.encode(Diary(1, [])))
+  tab.reload()
+  for control in ["Porcelain Vase", "Hochstolz"] { tab.tap(control) }
+  expect tab.texts(css(".appraisal b")) == ["36"] and tab.is_disabled("Engrave their arms for 6")
+  expect tab.is_visible("Engraved, they would value it at 45.")
+  expect is_on_screen(tab, "Engrave their arms for 6", 360, 740)
+  expect is_on_screen(tab, css(".if-engraved"), 360, 740)
+
+  for control in [
+    "Close", "Lacquer Vase", "Sell for 12", "Sell it", "Porcelain Vase", "Hochstolz",
+  ] {
+    tab.tap(control)
+  }
+
+  tab.tap("Engrave their arms for 6")
+  expect tab.texts(css(".appraisal b, .purse b")) == ["6", "45"]
+  expect not tab.is_visible(css(".if-engraved"))
 }
 
 // On this seed Serenza, which answers in two months, has a wedding in November 1784.
