@@ -155,6 +155,19 @@ test "on every screen, whatever has a tooltip can take the keyboard's focus" {
   expect open_game(moves: opening(24)).count(mouse_only) == 0
 }
 
+test "no button keeps a figure in its tooltip, where a finger couldn't find it without pressing" {
+  set_time_limit(120s)
+  has_a_digit = List.filled_by(10, digit => "[data-tip*='{digit}']").join(", ")
+  hidden_figures = css(":is(button, button *):is({has_a_digit})")
+  tab = open_game(moves: opening(4))
+  tab.click("Amethyst Songbird")
+  for door in ["Zaffara", "Attend", "Your embassy", "Magpie’s shop"] {
+    tab.click(door)
+    expect tab.count(hidden_figures) == 0
+    tab.click("Close")
+  }
+}
+
 test "every screen fits a phone" {
   set_time_limit(180s)
   tab = open_game(moves: opening(3))

@@ -61,6 +61,22 @@ test "a touch screen shows what engraving would do, with an empty purse and no p
   expect not tab.is_visible(css(".if-engraved"))
 }
 
+// The songbird is cracked, and bears a rival's arms. The fan is neither.
+test "wherever engraving is offered, a phone shows the value that it then turns out to give" {
+  set_time_limit(180s)
+  played = opening(4) + [:sell(visits.jade_goblet), :engrave(visits.amethyst_songbird, :kinsai)]
+  tab = open_game(moves: played + [:sell(id_of(:gold, :fan))])
+  tab.resize(360, 740)
+  (present, price) = each(("Amethyst Songbird", 15), ("Porcelain Fan", 8))
+  for control in [present, each("Borovia", "Attend")] { tab.click(control) }
+  foretold = tab.texts(css(".if-engraved b"))
+  expect foretold.size == 1 and foretold != tab.texts(css(".appraisal b"))
+  expect not tab.overflows_horizontally(css("dialog"))
+
+  tab.click("Engrave their arms for {price}")
+  expect tab.texts(css(".appraisal b")) == foretold
+}
+
 // On this seed Serenza, which answers in two months, has a wedding in November 1784.
 test "an offer to the host warns you if its answer would come after the celebration" {
   warning = "If you give it now, you can’t attend their wedding in November, since they will still owe you an answer."
