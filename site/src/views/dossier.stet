@@ -47,7 +47,7 @@ pub view Repair(item: Treasure) {
 }
 
 // A button that costs crowns, and is disabled when you're short of them. It can still take the
-// focus then, which shows its tooltip.
+// focus then, so that a screen reader gives its price.
 pub view Expense(verb: Str, price: Int, on.pay, ...button) {
   <button type="button" aria-disabled={price > state.game.purse} on.click={on.pay()} ...>
     "{verb} for {price}"

@@ -65,11 +65,16 @@ pub view Improvements(court: Court, item: Treasure) {
       <Expense
         verb="Engrave their arms"
         price={shop.engraving_price(item)}
-        data-tip="They would value it at {engraved.esteem(court)}"
+        aria-describedby="if-engraved"
         on.pay={state.play(:engrave(item.id, court))}
       />
     }
   </span>
+  if item != engraved {
+    <p id="if-engraved">
+      "Engraved, they would value it at " <b>"{engraved.esteem(court)}"</b> "."
+    </p>
+  }
 }
 
 fn reason(opinion: Opinion, court: Court) -> Text {

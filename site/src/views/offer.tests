@@ -1,5 +1,5 @@
 import json
-import test_tabs { css, open_blank_tab, role, wait }
+import test_tabs { css, open_blank_tab }
 import ../rules/moves { Diary, Move }
 import ../rules/treasure { TreasureId, id_of, name_of }
 import ../visits { is_on_screen, moves_until, open_game, opening }
@@ -32,8 +32,9 @@ test "the keyboard can find out what engraving would do, before you can afford i
   tab.click("Serenza")
   tab.focus("Present it")
   for _ in 0..2 { tab.press("tab") }
-  wait(1s)
-  expect tab.texts(role(:tooltip)) == ["They would value it at 38"]
+  expect tab.is_focused("Engrave their arms for 8")
+  description = tab.attribute("Engrave their arms for 8", "aria-describedby") else "nothing"
+  expect tab.texts(css("#{description}")) == ["Engraved, they would value it at 38."]
 }
 
 test "a touch screen shows what engraving would do, with an empty purse and no pressing" {
@@ -48,7 +49,7 @@ test "a touch screen shows what engraving would do, with an empty purse and no p
   expect tab.texts(css(".appraisal b")) == ["36"] and tab.is_disabled("Engrave their arms for 6")
   expect tab.is_visible("Engraved, they would value it at 45.")
   expect is_on_screen(tab, "Engrave their arms for 6", 360, 740)
-  expect is_on_screen(tab, css(".if-engraved"), 360, 740)
+  expect is_on_screen(tab, css("#if-engraved"), 360, 740)
 
   for control in [
     "Close", "Lacquer Vase", "Sell for 12", "Sell it", "Porcelain Vase", "Hochstolz",
@@ -58,7 +59,7 @@ test "a touch screen shows what engraving would do, with an empty purse and no p
 
   tab.tap("Engrave their arms for 6")
   expect tab.texts(css(".appraisal b, .purse b")) == ["6", "45"]
-  expect not tab.is_visible(css(".if-engraved"))
+  expect not tab.is_visible(css("#if-engraved"))
 }
 
 // The songbird is cracked, and bears a rival's arms. The fan is neither.
@@ -69,7 +70,7 @@ test "wherever engraving is offered, a phone shows the value that it then turns 
   tab.resize(360, 740)
   (present, price) = each(("Amethyst Songbird", 15), ("Porcelain Fan", 8))
   for control in [present, each("Borovia", "Attend")] { tab.click(control) }
-  foretold = tab.texts(css(".if-engraved b"))
+  foretold = tab.texts(css("#if-engraved b"))
   expect foretold.size == 1 and foretold != tab.texts(css(".appraisal b"))
   expect not tab.overflows_horizontally(css("dialog"))
 
