@@ -174,6 +174,12 @@ test "a parcel that fits is quoted even if another entry's line rules it out" {
   ]
 }
 
+test "How to play warns that a line may be about another treasure" {
+  tab = open_game()
+  tab.click("How to play")
+  expect tab.has_text(css("dialog"), "a line may be about another treasure")
+}
+
 test "nothing is quoted from before you came, or for a parcel whose ends are both named" {
   tab = open_game(moves: opening(3))
   tab.click("Older gossip")
