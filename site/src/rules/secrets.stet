@@ -63,6 +63,12 @@ pub proof fn quoting_keeps_secrets(reports: [Report], a: Treasure, b: Treasure, 
   the_secretary_keeps_secrets(a, b, :aurelle)  // Any court will do.
 }
 
+pub proof fn quoting_goes_by_what_is_shown(reports: [Report], a: Treasure, b: Treasure, at: Int) {
+  require a.id == b.id and known_stays(a) == known_stays(b) and 0 <= at < a.history.stays.size
+
+  claim hearsay.lines(reports, a, at) == hearsay.lines(reports, b, at)
+}
+
 pub proof fn invitations_keep_secrets(a: Treasure, b: Treasure, guest: Court) {
   require differ_only_in_secrets(a, b) and a.holder() == :you
 
