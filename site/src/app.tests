@@ -1,7 +1,7 @@
 import test_tabs { css, open_tab, role, wait }
 import ./rules/deal { copper_vase }
 import ./rules/moves { edition }
-import ./visits { open_game, opening, rules_changed, unreadable }
+import ./visits { click_each, open_game, opening, rules_changed, unreadable }
 
 with test_tabs
 
@@ -108,7 +108,7 @@ test "a save from before there were editions gives way to a new game, and you're
   expect tab.texts(role(:alert)) == [rules_changed]
   expect tab.texts(css("#date")) == ["March 1784"] and tab.count(css("#cupboard .piece")) == 3
 
-  for control in ["Porcelain Vase", "Hochstolz", "Present it"] { tab.click(control) }
+  click_each(tab, ["Porcelain Vase", "Hochstolz", "Present it"])
   tab.click("Take your leave")
   expect tab.count(role(:alert)) == 0
   tab.reload()
@@ -150,7 +150,7 @@ test "on every screen, whatever has a tooltip can take the keyboard's focus" {
   }
 
   at_a_party = open_game(moves: opening(4))
-  for control in ["Jade Goblet", "Attend"] { at_a_party.click(control) }
+  click_each(at_a_party, ["Jade Goblet", "Attend"])
   expect at_a_party.count(mouse_only) == 0
   expect open_game(moves: opening(24)).count(mouse_only) == 0
 }

@@ -3,8 +3,7 @@ import json
 import test_tabs { BrowserTab, css, wait }
 import ./rules/moves { Diary, Move }
 import ./rules/players
-import ./visits { open_game, opening }
-import ./words
+import ./visits { click_each, open_before_eighth_treaty, open_game, opening, sign_with }
 
 with test_tabs
 
@@ -30,22 +29,25 @@ fn is_at_the_top(tab: BrowserTab) -> Bool {
   not tab.is_visible(desk) or tab.bounding_box(css("aside h2")).y > tab.bounding_box(desk).y
 }
 
+// How many months have ended, and what's then clicked.
+const ways_to_something_new: List<(Size, List<Text>)> = [
+  (11, ["Next month"]),
+  (12, ["Next month", "Let it end"]),
+  (23, ["Sail home", "Let it end"]),
+  (0, ["Start over", "Resign"]),
+  (12, ["Start over", "Resign"]),
+  (24, ["Start over", "Resign"]),
+  (24, ["Accept another posting"]),
+]
+
 test "every control that brings something new opens it at its top" {
   set_time_limit(180s)
-  (months, controls) = each(
-    (11, "Next month"),
-    (12, "Next month, Let it end"),
-    (23, "Sail home, Let it end"),
-    (0, "Start over, Resign"),
-    (12, "Start over, Resign"),
-    (24, "Start over, Resign"),
-    (24, "Accept another posting"),
-  )
+  (months, controls) = each(ways_to_something_new)
   (width, height) = each(screens)
   tab = open_game(moves: opening(months))
   tab.resize(width, height)
   scroll_to_the_foot(tab)
-  for control in controls.split_text(", ") { tab.click(control) }
+  click_each(tab, controls)
   expect is_at_the_top(tab)
 }
 
@@ -68,14 +70,11 @@ test "whatever another tab or a reload brings opens at its top too" {
 
 test "an eighth treaty's ending opens at its top, even if you scroll behind the room" {
   set_time_limit(180s)
-  diary = players.whole_game(22, :festive)
-  :sign(court) = diary.moves[diary.moves.size - 1] else panic("this game ends with a treaty")
   (width, height) = each(screens)
-  tab = open_game(moves: diary.moves[..diary.moves.size - 1], seed: diary.seed)
+  (tab, court) = open_before_eighth_treaty(players.whole_game(22, :festive))
   tab.resize(width, height)
   scroll_to_the_foot(tab)
-  tab.click(words.country(court))
-  tab.click("Sign the treaty for {court.pride.treaty_price} credit")
+  sign_with(tab, court)
   tab.scroll_by(css("dialog"), 0.0, 9000.0)
   tab.press(each("enter", "escape"))
   expect tab.count(css("dialog")) == 0 and is_at_the_top(tab)
@@ -83,14 +82,12 @@ test "an eighth treaty's ending opens at its top, even if you scroll behind the 
 
 test "a present or a look at the rules leaves the page where it was" {
   set_time_limit(180s)
-  (months, controls) =
-    each((1, "Zaffara, Jade Goblet, Risk it, Take your leave"), (24, "How to play, Close"))
+  present: List<Text> = ["Zaffara", css("dialog .piece"), "Risk it", "Take your leave"]
+  look: List<Text> = ["How to play", "Close"]
+  (months, controls) = each((1, present), (24, look))
   tab = open_game(moves: opening(months))
   tab.resize(390, 750)
   scroll_to_the_foot(tab)
-  for control in controls.split_text(", ") {
-    tab.click(if control == "Jade Goblet" { css("dialog .piece") } else { control })
-  }
-
+  click_each(tab, controls)
   expect not is_at_the_top(tab)
 }

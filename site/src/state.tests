@@ -1,6 +1,6 @@
 import json
 import test_tabs { css, open_tab, role, wait }
-import ./visits { open_game, opening }
+import ./visits { click_each, open_game, opening }
 
 with test_tabs
 
@@ -52,7 +52,7 @@ test "no control changes a game that its tab hasn't shown, and the tab catches u
   other = each(saves_from_another_tab(played))
   tab.store(:local, "diary", other, is_heard: false)
 
-  for control in each(ways_to_change_the_game) { tab.click(control) }
+  click_each(tab, each(ways_to_change_the_game))
   expect tab.stored(:local, "diary") == other
   expect tab.count(css("dialog")) == 0
   expect tab.texts(css("main")) == open_tab("/").texts(css("main"))

@@ -1,10 +1,12 @@
 // Helpers for the page tests.
 import json
-import test_tabs { BoundingBox, BrowserTab, open_tab }
+import test_tabs { BoundingBox, BrowserTab, css, open_tab }
+import ./rules/courts { Court }
 import ./rules/deal { copper_vase, lacquer_vase, porcelain_vase }
 import ./rules/players
 import ./rules/moves { Diary, Move }
 import ./rules/treasure { id_of }
+import ./words
 
 pub const jade_goblet = id_of(:jade, :goblet)
 pub const amethyst_songbird = id_of(:amethyst, :songbird)
@@ -18,6 +20,34 @@ pub fn open_game(moves: List<Move> = [], seed: u32 = 1) -> BrowserTab {
   tab.store(:local, "diary", json.encode(Diary(seed, moves)))
   tab.reload()
   tab
+}
+
+pub fn open_before_last_move(diary: Diary) -> BrowserTab {
+  open_game(moves: without_last_move(diary).moves, seed: diary.seed)
+}
+
+pub fn without_last_move(diary: Diary) -> Diary {
+  Diary(diary.seed, diary.moves[..diary.moves.size - 1])
+}
+
+// Opens a game that ends with an eighth treaty, just before that, and says who is about to sign.
+pub fn open_before_eighth_treaty(diary: Diary) -> (BrowserTab, Court) {
+  some(:sign(court)) = diary.moves.last() else panic("this game ends with a treaty")
+  (open_before_last_move(diary), court)
+}
+
+pub fn click_each(tab: BrowserTab, controls: [Text]) {
+  for control in controls { tab.click(control) }
+}
+
+// Calls on a court and signs its treaty, and stays in the room.
+pub fn sign_with(tab: BrowserTab, court: Court) {
+  click_each(tab, [words.country(court), "Sign the treaty for {court.pride.treaty_price} credit"])
+}
+
+// The rows of the open room's table, which has four columns, with commas between their cells.
+pub fn table_rows(tab: BrowserTab) -> List<Text> {
+  tab.texts(css("dialog td")).filter(cell => cell != "").chunks(4).map(row => row.join(", "))
 }
 
 // The vases go to courts that love them. With seed 1, this is what follows.

@@ -2,7 +2,7 @@ import test_tabs { css }
 import ../rules/deal { porcelain_vase }
 import ../rules/game { last_month }
 import ../rules/moves { Diary, Move }
-import ../visits { open_game, opening }
+import ../visits { click_each, open_game, opening }
 
 with test_tabs
 
@@ -78,7 +78,7 @@ test "a double click on an embassy doesn't press the button that opens under the
 
 test "a present that's given too late isn't promised an answer" {
   tab = open_game(moves: opening(23))
-  for control in ["Jade Goblet", "Aurelle", "Risk it"] { tab.click(control) }
+  click_each(tab, ["Jade Goblet", "Aurelle", "Risk it"])
   expect tab.texts(css(".outcome"))
     == ["+8 credit. They will answer the Jade Goblet after you sail."]
 }

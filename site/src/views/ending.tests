@@ -1,7 +1,10 @@
 import test_tabs { css }
-import ../rules/moves { Diary, Move }
+import ../rules/moves { Move }
 import ../rules/players
-import ../visits { is_on_screen, moves_until, open_game, opening }
+import ../visits {
+  click_each, is_on_screen, moves_until, open_before_eighth_treaty, open_before_last_move,
+  open_game, opening, sign_with, without_last_move,
+}
 
 with test_tabs
 
@@ -28,32 +31,27 @@ test "an idle ambassador is recalled after 24 months, and can start again" {
 }
 
 test "the eighth treaty ends the posting at once" {
-  diary = players.whole_game(30, :lavish)
-  :sign(court) = diary.moves[diary.moves.size - 1] else panic("this game ends with a treaty")
-  tab = open_game(moves: diary.moves[..diary.moves.size - 1], seed: diary.seed)
+  (tab, court) = open_before_eighth_treaty(players.whole_game(30, :lavish))
   expect tab.texts(css("#treaties")) == ["7 of 8"]
-  tab.click(words.country(court))
-  tab.click("Sign the treaty for {court.pride.treaty_price} credit")
+  sign_with(tab, court)
   tab.click("Write to the Minister")
   expect tab.is_visible("Cast in bronze") and tab.count(css(".farewell small", text: "signed")) == 8
 }
 
 test "on a phone, an eighth treaty's verdict is in sight, and so are the next game's vases" {
   set_time_limit(120s)
-  diary = players.whole_game(22, :festive)
-  :sign(court) = diary.moves[diary.moves.size - 1] else panic("this game ends with a treaty")
-  tab = open_game(moves: diary.moves[..diary.moves.size - 1], seed: diary.seed)
+  (tab, court) = open_before_eighth_treaty(players.whole_game(22, :festive))
   tab.resize(390, 750)
-  tab.click(words.country(court))
+  sign_with(tab, court)
   expect not is_on_screen(tab, css("h1"), 390, 750)
-  tab.click("Sign the treaty for {court.pride.treaty_price} credit")
   tab.click("Write to the Minister")
   expect tab.is_visible("Cast in bronze") and is_on_screen(tab, css("main > h2, .letter"), 390, 750)
 
-  for controls in [List.filled(1, "Accept another posting"), ["Start over", "Resign"]] {
+  ways_to_start: List<List<Text>> = [["Accept another posting"], ["Start over", "Resign"]]
+  for controls in ways_to_start {
     tab.scroll_by(css("main"), 0.0, 9000.0)
     expect not is_on_screen(tab, css("h1"), 390, 750)
-    for control in controls { tab.click(control) }
+    click_each(tab, controls)
     expect tab.count(css(".piece")) == 3 and is_on_screen(tab, css(".piece"), 390, 750)
   }
 }
@@ -69,10 +67,9 @@ test "a treaty that you can afford is signed as you sail" {
 }
 
 test "a treaty that's ready to sign outlasts the charge for an unanswered present" {
-  played = players.erratic_game(2595).moves
-  tab = open_game(moves: played[..played.size - 1], seed: 2595)
+  tab = open_before_last_move(players.erratic_game(2595))
   expect tab.texts(css("#at-serenza :is(.credit, .ready)")) == ["91/90", "Ready to sign!"]
-  for control in ["Sail home", "Let it end"] { tab.click(control) }
+  click_each(tab, ["Sail home", "Let it end"])
   expect tab.texts(css(".letters p")) == [
     "Dunmarrow answers your Amethyst Elephant with the Lacquer Songbird.",
     "You never answered Serenza for the Lacquer Vase. −22 credit.",
@@ -89,8 +86,7 @@ test "the verdict counts the times that you were caught" {
 }
 
 test "the last post says where the fortune went, and names the one treaty that it brought" {
-  played = players.whole_game(464, :lavish).moves
-  tab = open_game(moves: played[..played.size - 1], seed: 464)
+  tab = open_before_last_move(players.whole_game(464, :lavish))
   expect tab.texts(css("#fortune, #treaties")) == ["1,137", "5 of 5"]
   tab.click("Sail home")
   expect tab.texts(css("#fortune, #treaties")) == ["239", "6 of 8"]
@@ -121,7 +117,7 @@ test "an early eighth treaty has no last post, and says how much of the fortune 
 test "the ending tells of all that sailing changed, and of nothing else" {
   set_time_limit(120s)
   diary = players.whole_game(each(3, 38, 88, 235), :lavish)
-  before = Diary(diary.seed, diary.moves[..diary.moves.size - 1]).replay()
+  before = without_last_move(diary).replay()
   after = diary.replay()
   letters = open_game(moves: diary.moves, seed: diary.seed).texts(css(".letters p"))
 

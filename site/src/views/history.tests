@@ -1,6 +1,6 @@
 import test_tabs { BrowserTab, css }
 import ../rules/players
-import ../visits { jade_goblet, lies_within, open_game, opening }
+import ../visits { click_each, jade_goblet, lies_within, open_before_last_move, open_game, opening }
 
 with test_tabs
 
@@ -136,7 +136,7 @@ test "the shop quotes the parcels to and from an unknown court" {
 test "two crates that left Tulpen in one month are both quoted, since either may be the vase" {
   set_time_limit(120s)
   tab = open_game(moves: opening(1), seed: 4)
-  for control in ["Gift register", "Copper Vase"] { tab.click(control) }
+  click_each(tab, ["Gift register", "Copper Vase"])
   expect holders_and_lines(tab) == [
     "Your embassy",
     "Tulpen",
@@ -149,7 +149,7 @@ test "two crates that left Tulpen in one month are both quoted, since either may
 test "each dinner that fits is quoted, but not a parcel between two other houses" {
   tab = open_game(moves: opening(4), seed: 20)
   expect tab.is_visible("A parcel with a spout left Tulpen for Serenza.")
-  for control in ["Magpie’s shop", "Gold Teapot"] { tab.click(control) }
+  click_each(tab, ["Magpie’s shop", "Gold Teapot"])
   expect tab.texts(css(".history b, .history p, .history blockquote")) == [
     "An unknown court",
     "Shown to 2 unknown guests",
@@ -162,7 +162,7 @@ test "each dinner that fits is quoted, but not a parcel between two other houses
 
 test "a parcel that fits is quoted even if another entry's line rules it out" {
   tab = open_game(moves: opening(2), seed: 9)
-  for control in ["Magpie’s shop", "Jade Saber"] { tab.click(control) }
+  click_each(tab, ["Magpie’s shop", "Jade Saber"])
   expect holders_and_lines(tab) == [
     "An unknown court",
     "An unknown court",
@@ -225,8 +225,8 @@ test "a guest's present at a celebration isn't gossip" {
 
 test "a long history's lines fit a phone, and go when the posting is over" {
   set_time_limit(180s)
-  played = players.whole_game(92, :lavish).moves
-  tab = open_game(moves: played[..played.size - 1], seed: 92)
+  diary = players.whole_game(92, :lavish)
+  tab = open_before_last_move(diary)
   tab.resize(360, 740)
   tab.click("Gift register")
   tab.click("Lacquer Vase")
@@ -234,6 +234,6 @@ test "a long history's lines fit a phone, and go when the posting is over" {
   expect boxes.size == 12 and boxes.all(box => lies_within(box, tab.bounding_box(css(".history"))))
   expect not tab.overflows_horizontally(css("dialog"))
 
-  ending = open_game(moves: played, seed: 92)
+  ending = open_game(moves: diary.moves, seed: diary.seed)
   expect ending.count(css(".history")) == 3 and ending.count(css(".history blockquote")) == 0
 }

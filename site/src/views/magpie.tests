@@ -1,7 +1,7 @@
 import test_tabs { css, wait }
 import ../rules/deal { copper_vase, porcelain_vase, your_vases }
 import ../rules/moves { Move }
-import ../visits { open_game }
+import ../visits { click_each, open_game }
 
 with test_tabs
 
@@ -25,18 +25,15 @@ test "the window dwindles to five, and fills up again after you buy" {
   set_time_limit(120s)
   tab = open_game(moves: your_vases.map(id => Move.sell(id)))
   for size in [7, 6, 5] {
-    for control in ["Next month", "Magpie’s shop"] { tab.click(control) }
+    click_each(tab, ["Next month", "Magpie’s shop"])
     expect tab.count(css("dialog .piece")) == size
     tab.click("Close")
     wait(1s)
   }
 
-  for control in ["Magpie’s shop", "Silver Clock", "Buy for 16", "Silver Saber", "Buy for 18"] {
-    tab.click(control)
-  }
-
+  click_each(tab, ["Magpie’s shop", "Silver Clock", "Buy for 16", "Silver Saber", "Buy for 18"])
   expect tab.is_visible("Silver Vase")
-  for control in ["Close", "Next month"] { tab.click(control) }
+  click_each(tab, ["Close", "Next month"])
   expect tab.texts(css("#date")) == ["July 1784"]
   expect tab.texts(css("aside > .rumors li")).count(it => it.ends_with("for Magpie’s shop.")) == 3
 

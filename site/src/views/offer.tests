@@ -1,8 +1,8 @@
 import json
-import test_tabs { css, open_blank_tab }
+import test_tabs { BrowserTab, css, open_blank_tab }
 import ../rules/moves { Diary, Move }
 import ../rules/treasure { TreasureId, id_of, name_of }
-import ../visits { is_on_screen, moves_until, open_game, opening }
+import ../visits { click_each, is_on_screen, moves_until, open_game, opening }
 
 with test_tabs
 
@@ -37,6 +37,10 @@ test "the keyboard can find out what engraving would do, before you can afford i
   expect tab.texts(css("#{description}")) == ["Engraved, they would value it at 38."]
 }
 
+fn tap_each(tab: BrowserTab, controls: [Text]) {
+  for control in controls { tab.tap(control) }
+}
+
 test "a touch screen shows what engraving would do, with an empty purse and no pressing" {
   set_time_limit(120s)
   tab = open_blank_tab()
@@ -45,18 +49,13 @@ test "a touch screen shows what engraving would do, with an empty purse and no p
   tab.visit("/")
   tab.store(:local, "diary", json.encode(Diary(1, [])))
   tab.reload()
-  for control in ["Porcelain Vase", "Hochstolz"] { tab.tap(control) }
+  tap_each(tab, ["Porcelain Vase", "Hochstolz"])
   expect tab.texts(css(".appraisal b")) == ["36"] and tab.is_disabled("Engrave their arms for 6")
   expect tab.is_visible("Engraved, they would value it at 45.")
   expect is_on_screen(tab, "Engrave their arms for 6", 360, 740)
   expect is_on_screen(tab, css("#if-engraved"), 360, 740)
 
-  for control in [
-    "Close", "Lacquer Vase", "Sell for 12", "Sell it", "Porcelain Vase", "Hochstolz",
-  ] {
-    tab.tap(control)
-  }
-
+  tap_each(tab, ["Close", "Lacquer Vase", "Sell for 12", "Sell it", "Porcelain Vase", "Hochstolz"])
   tab.tap("Engrave their arms for 6")
   expect tab.texts(css(".appraisal b, .purse b")) == ["6", "45"]
   expect not tab.is_visible(css("#if-engraved"))
@@ -69,7 +68,7 @@ test "wherever engraving is offered, a phone shows the value that it then turns 
   tab = open_game(moves: played + [:sell(id_of(:gold, :fan))])
   tab.resize(360, 740)
   (present, price) = each(("Amethyst Songbird", 15), ("Porcelain Fan", 8))
-  for control in [present, each("Borovia", "Attend")] { tab.click(control) }
+  click_each(tab, [present, each("Borovia", "Attend")])
   foretold = tab.texts(css("#if-engraved b"))
   expect foretold.size == 1 and foretold != tab.texts(css(".appraisal b"))
   expect not tab.overflows_horizontally(css("dialog"))
@@ -83,17 +82,17 @@ test "an offer to the host warns you if its answer would come after the celebrat
   warning = "If you give it now, you can’t attend their wedding in November, since they will still owe you an answer."
   (month, is_too_late) = each((7, false), (8, true), (9, true), (10, false))
   tab = open_game(moves: List.filled(month - 1, Move.end_month), seed: 1134)
-  for control in ["Copper Vase", "Serenza"] { tab.click(control) }
+  click_each(tab, ["Copper Vase", "Serenza"])
   expect tab.is_enabled("Present it") and tab.is_visible(warning) == is_too_late
 }
 
 test "there's no such warning for an answer or a sure offense, which put the host in no debt" {
   var tab = open_game(moves: opening(3))
-  for control in ["Porcelain Fan", "Dunmarrow"] { tab.click(control) }
+  click_each(tab, ["Porcelain Fan", "Dunmarrow"])
   expect tab.has_text(css(".forecast"), "It settles what you owe") and tab.count(css(".clash")) == 0
 
   tab = open_game(moves: opening(11) + [:inquire(id_of(:gold, :saber))])
-  for control in ["Gold Saber", "Zaffara"] { tab.click(control) }
+  click_each(tab, ["Gold Saber", "Zaffara"])
   expect tab.is_enabled("Give offense") and tab.count(css(".clash")) == 0
   tab.click(css("dialog [aria-label='Porcelain Fan']"))
   expect tab.count(css(".clash")) == 1

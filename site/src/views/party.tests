@@ -2,13 +2,9 @@ import test_tabs { BrowserTab, css }
 import ../rules/moves { Move }
 import ../rules/players
 import ../rules/treasure { id_of }
-import ../visits { open_game, opening }
+import ../visits { click_each, open_game, opening, table_rows }
 
 with test_tabs
-
-fn prospects(tab: BrowserTab) -> List<Text> {
-  tab.texts(css(".prospects td")).filter(cell => cell != "").chunks(4).map(row => row.join(", "))
-}
 
 // It's Tulpen's jubilee, and you have a saber worth 229 that's new to all three.
 fn before_a_toast() -> BrowserTab {
@@ -20,14 +16,14 @@ fn before_a_toast() -> BrowserTab {
 test "a toast is forecast, drunk and paid for, and can be looked back on after a reload" {
   set_time_limit(120s)
   tab = before_a_toast()
-  for control in ["Porcelain Saber", "Attend"] { tab.click(control) }
+  click_each(tab, ["Porcelain Saber", "Attend"])
   expect tab.texts(css(".presents li")) == [
     "Kinsai’s Lacquer Clock is valued at 112.",
     "Borovia’s Lapis Saber is valued at 43.",
     "The standard is 130.",
   ]
   expect tab.count(css(".ballroom .envoy")) == 3 and tab.count(css(".ballroom .treasure")) == 3
-  expect prospects(tab) == [
+  expect table_rows(tab) == [
     "Tulpen, new to them, +26, −21",
     "Kinsai, new to them, +26, −39",
     "Borovia, new to them, +17, −27",
@@ -59,14 +55,14 @@ test "a toast is forecast, drunk and paid for, and can be looked back on after a
 test "the forecast doesn't let on who is in the gaps, and each envoy then speaks for itself" {
   set_time_limit(120s)
   tab = open_game(moves: opening(4))
-  for control in ["Porcelain Fan", "Attend"] { tab.click(control) }
-  expect prospects(tab) == [
+  click_each(tab, ["Porcelain Fan", "Attend"])
+  expect table_rows(tab) == [
     "Dunmarrow, may know it, +16, −10",
     "Tulpen, may know it, +8, −13",
     "Borovia, may know it, +6, −20",
   ]
   tab.click(css("dialog [aria-label='Amethyst Songbird']"))
-  expect prospects(tab) == [
+  expect table_rows(tab) == [
     "Dunmarrow, may know it, +18, −10",
     "Tulpen, may know it, +9, −13",
     "Borovia, may know it, +11, −20",
@@ -95,11 +91,11 @@ test "the forecast doesn't let on who is in the gaps, and each envoy then speaks
 test "a present that's sure to offend, or too poor an answer, is shown as such" {
   set_time_limit(120s)
   tab = open_game(moves: opening(4))
-  for control in ["Jade Goblet", "Attend"] { tab.click(control) }
-  expect prospects(tab)[1] == "Tulpen, owned it, none, −13" and tab.is_enabled("Give offense")
+  click_each(tab, ["Jade Goblet", "Attend"])
+  expect table_rows(tab)[1] == "Tulpen, owned it, none, −13" and tab.is_enabled("Give offense")
 
   tab.click(css("dialog [aria-label='Gold Fan']"))
-  expect prospects(tab)[0] == "Dunmarrow, owned it, refused, −10"
+  expect table_rows(tab)[0] == "Dunmarrow, owned it, refused, −10"
     and tab.is_disabled("Give offense")
   expect tab.is_visible("It isn’t fine enough to answer their present. You have to beat 32.")
 }
@@ -111,7 +107,7 @@ test "no toast is promised for a present that's sure to offend or be refused" {
     (u32(347), 9, "Silver Songbird", "Dunmarrow won’t take it"),
   )
   tab = open_game(moves: List.filled(month - 1, Move.end_month), seed: seed)
-  for control in [present, "Attend"] { tab.click(control) }
+  click_each(tab, [present, "Attend"])
   expect tab.texts(css(".toast-hopes:not(.good)"))
     == ["It’s fine enough for the toast, but {reason}."]
 }
@@ -138,7 +134,7 @@ test "the host's door leads to the celebration only in its month, and until you'
 test "you can't attend while the host owes you an answer" {
   played = List.filled(7, Move.end_month) + [:give(id_of(:copper, :vase), :serenza), :end_month]
   tab = open_game(moves: played, seed: 1134)
-  for control in ["Porcelain Vase", "Attend"] { tab.click(control) }
+  click_each(tab, ["Porcelain Vase", "Attend"])
   expect tab.texts(css(".barred"))
     == ["You can’t attend while Serenza owes you an answer. It comes in December."]
   expect tab.count(css("dialog button")) == 1
@@ -178,7 +174,7 @@ test "of two tabs at the same celebration, only the first gives a present" {
   first = open_game(moves: opening(4))
   second = test_tabs.open_tab("/")
   for (tab, present) in [(first, "Porcelain Fan"), (second, "Amethyst Songbird")] {
-    for control in [present, "Attend"] { tab.click(control) }
+    click_each(tab, [present, "Attend"])
   }
 
   first.click("Risk it")

@@ -1,6 +1,6 @@
 import test_tabs { css, wait }
 import ../rules/treasure { id_of }
-import ../visits { lies_within, moves_until, open_game, opening }
+import ../visits { click_each, lies_within, moves_until, open_game, opening }
 
 with test_tabs
 
@@ -85,7 +85,7 @@ test "a new month's letters are in sight, though the desk was scrolled to old go
   desk = tab.bounding_box(css("aside"))
   expect not lies_within(tab.bounding_box(css("aside h2")), desk)
 
-  for control in ["Next month", "Let it end"] { tab.click(control) }
+  click_each(tab, ["Next month", "Let it end"])
   for words in ["The April post", "You never answered Serenza for the Gold Saber. −28 credit."] {
     expect lies_within(tab.bounding_box(css("aside :is(h2, p)", text: words)), desk)
   }
