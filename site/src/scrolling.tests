@@ -3,7 +3,9 @@ import json
 import test_tabs { BrowserTab, css, wait }
 import ./rules/moves { Diary, Move }
 import ./rules/players
-import ./visits { click_each, open_before_eighth_treaty, open_game, opening, sign_with }
+import ./visits {
+  click_each, is_on_screen, lies_within, open_before_eighth_treaty, open_game, opening, sign_with,
+}
 
 with test_tabs
 
@@ -66,6 +68,39 @@ test "whatever another tab or a reload brings opens at its top too" {
   tab.store(:local, "diary", `{"edition":1}`, is_heard: false)
   tab.reload()
   expect tab.is_visible(visits.rules_changed) and is_at_the_top(tab)
+}
+
+test "a new month's letters are in sight, though the desk was scrolled to old gossip" {
+  set_time_limit(120s)
+  tab = open_game(moves: opening(12))
+  tab.resize(1366, 768)
+  tab.click("Older gossip")
+  tab.scroll_by(css("aside"), 0.0, 1000.0)
+  desk = tab.bounding_box(css("aside"))
+  expect not lies_within(tab.bounding_box(css("aside h2")), desk)
+
+  click_each(tab, ["Next month", "Let it end"])
+  for words in ["The April post", "You never answered Serenza for the Gold Saber. −28 credit."] {
+    expect lies_within(tab.bounding_box(css("aside :is(h2, p)", text: words)), desk)
+  }
+}
+
+test "on a phone, an eighth treaty's verdict is in sight, and so are the next game's vases" {
+  set_time_limit(120s)
+  (tab, court) = open_before_eighth_treaty(players.whole_game(22, :festive))
+  tab.resize(390, 750)
+  sign_with(tab, court)
+  expect not is_on_screen(tab, css("h1"), 390, 750)
+  tab.click("Write to the Minister")
+  expect tab.is_visible("Cast in bronze") and is_on_screen(tab, css("main > h2, .letter"), 390, 750)
+
+  ways_to_start: List<List<Text>> = [["Accept another posting"], ["Start over", "Resign"]]
+  for controls in ways_to_start {
+    tab.scroll_by(css("main"), 0.0, 9000.0)
+    expect not is_on_screen(tab, css("h1"), 390, 750)
+    click_each(tab, controls)
+    expect tab.count(css(".piece")) == 3 and is_on_screen(tab, css(".piece"), 390, 750)
+  }
 }
 
 test "an eighth treaty's ending opens at its top, even if you scroll behind the room" {

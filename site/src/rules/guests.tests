@@ -70,8 +70,8 @@ test "a guest's present that comes to you later names the celebration's courts, 
     == [:unsure, :unsure, :owned_it, :unsure, :saw_it, :owned_it, :unsure, :unsure]
 }
 
-// The month is turned once with the calendar and once without. Then the ticket's words say what
-// each guest should have brought, from what it had when all other business was done.
+// The month is turned once with the calendar and once without. Then `plainly` says what each guest
+// should have brought, from what it had when all other business was done.
 test "the guests come last, and bring what a plain reading of the rule says" (seed: u32) {
   set_time_limit(120s)
   var game = Game(seed)

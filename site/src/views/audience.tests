@@ -61,6 +61,18 @@ test "a court's own present has to be answered with a finer one" {
     == ["+16 credit. The Jade Goblet answers their present, and you are even."]
 }
 
+test "a gamble on an untraced treasure can be found out" {
+  tab = open_game(moves: opening(2))
+  tab.click("Porcelain Fan")
+  tab.click("Kinsai")
+  expect tab.texts(css(".advice"))
+    == ["Its history has gaps. If they know it, you lose the treasure and 30 credit."]
+  tab.click("Risk it")
+  expect tab.texts(css(".outcome"))
+    == ["−30 credit. They remember the Porcelain Fan. They keep it, and send nothing back."]
+  expect tab.is_visible("Shown to Kinsai") and tab.is_visible("Nose in the air")
+}
+
 test "a double click on an embassy doesn't press the button that opens under the pointer" {
   set_time_limit(120s)
   tab = open_game()

@@ -1,7 +1,15 @@
-import test_tabs { css, wait }
+import test_tabs { css, open_tab, wait }
 import ../visits { lies_within, open_game, opening }
 
 with test_tabs
+
+test "you arrive with three vases, one of them cracked" {
+  tab = open_tab("/")
+  expect tab.texts(css("#cupboard .ticket"))
+    == ["Porcelain Vase 24", "Copper Vase 20", "Lacquer Vase 20"]
+  expect tab.count(css("#cupboard .crack")) == 1
+  expect tab.count(css("[aria-label='Lacquer Vase'] .crack")) == 1
+}
 
 test "a question mark is on its treasure's own label, on every shelf and at any width" {
   set_time_limit(180s)

@@ -2,8 +2,8 @@ import test_tabs { css }
 import ../rules/moves { Move }
 import ../rules/players
 import ../visits {
-  click_each, is_on_screen, moves_until, open_before_eighth_treaty, open_before_last_move,
-  open_game, opening, sign_with, without_last_move,
+  click_each, moves_until, open_before_eighth_treaty, open_before_last_move, open_game, opening,
+  sign_with, without_last_move,
 }
 
 with test_tabs
@@ -36,24 +36,6 @@ test "the eighth treaty ends the posting at once" {
   sign_with(tab, court)
   tab.click("Write to the Minister")
   expect tab.is_visible("Cast in bronze") and tab.count(css(".farewell small", text: "signed")) == 8
-}
-
-test "on a phone, an eighth treaty's verdict is in sight, and so are the next game's vases" {
-  set_time_limit(120s)
-  (tab, court) = open_before_eighth_treaty(players.whole_game(22, :festive))
-  tab.resize(390, 750)
-  sign_with(tab, court)
-  expect not is_on_screen(tab, css("h1"), 390, 750)
-  tab.click("Write to the Minister")
-  expect tab.is_visible("Cast in bronze") and is_on_screen(tab, css("main > h2, .letter"), 390, 750)
-
-  ways_to_start: List<List<Text>> = [["Accept another posting"], ["Start over", "Resign"]]
-  for controls in ways_to_start {
-    tab.scroll_by(css("main"), 0.0, 9000.0)
-    expect not is_on_screen(tab, css("h1"), 390, 750)
-    click_each(tab, controls)
-    expect tab.count(css(".piece")) == 3 and is_on_screen(tab, css(".piece"), 390, 750)
-  }
 }
 
 test "a treaty that you can afford is signed as you sail" {

@@ -1,4 +1,4 @@
-import test_tabs { css }
+import test_tabs { css, open_tab }
 import ../rules/moves { Diary, Move }
 import ../visits { moves_until, open_game, opening }
 
@@ -27,6 +27,16 @@ test "every court that you owe shows the debt and its tastes, whatever else is o
   }
 
   expect plates.any(plate => plate.has("Ready to sign!"))
+}
+
+test "picking a treasure shows what each court would make of it" {
+  tab = open_tab("/")
+  tab.click("Copper Vase")
+  expect tab.texts(css(".verdict .value")).map(tag => tag.replace("values it at ", ""))
+    == ["12", "20", "♥ 30", "20", "20", "20", "♥ 30", "20"]
+  expect tab.count(css(".verdict.is-safe")) == 8
+  tab.click("Copper Vase")
+  expect tab.count(css(".verdict")) == 0
 }
 
 test "a tag gives the treasure's value apart from the warning" {

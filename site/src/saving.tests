@@ -1,8 +1,112 @@
+// Saving and loading, in one tab and in several, and what comes of a save that can't be played.
 import json
 import test_tabs { css, open_tab, role, wait }
-import ./visits { click_each, open_game, opening }
+import ./rules/deal { copper_vase }
+import ./rules/moves { Diary, Move, edition }
+import ./visits { click_each, open_game, opening, rules_changed, unreadable }
 
 with test_tabs
+
+test "a first game keeps its deal when it's reloaded" {
+  tab = open_tab("/")
+  tab.click("Next month")
+  gossip = tab.texts(css(".rumors li"))
+  tab.reload()
+  expect gossip.size > 0 and tab.texts(css(".rumors li")) == gossip
+}
+
+test "a save opens as it stood, with its gossip, but not if it's of the last edition" {
+  played = `"seed":4,"moves":[{"give":[1,"dunmarrow"]},{"give":[2,"serenza"]},`
+    + `{"give":[0,"hochstolz"]},"end_month","end_month",{"inquire":11},{"give":[11,"kinsai"]},`
+    + `"end_month",{"inquire":46},"end_month",{"inquire":33},{"attend":46},{"sell":33}]}`
+  tab = open_tab("/")
+  tab.store(:local, "diary", `{"edition":4,` + played)
+  tab.reload()
+  expect tab.texts(role(:alert)) == [rules_changed] and tab.texts(css("#date")) == ["March 1784"]
+
+  tab.store(:local, "diary", `{"edition":5,` + played)
+  tab.reload()
+  expect tab.count(role(:alert)) == 0 and tab.texts(css("#date")) == ["July 1784"]
+  expect tab.texts(css("#purse")) == ["30"] and tab.texts(css("#fortune")) == ["159"]
+  tab.click("Silver Songbird")
+  expect tab.texts(css(".history blockquote"))
+    == ["May 1784: A chirping parcel left Dunmarrow for Hochstolz."]
+}
+
+test "a damaged save gives a new game" {
+  tab = open_tab("/")
+  damaged = each(
+    "nonsense",
+    `{"edition":NOW,"seed":1,"moves":[{"sell":64}]}`,
+    `{"edition":NOW,"seed":1,"moves":[{"sell":9}]}`,
+    `{"edition":NOW,"moves":["end_month"]}`,
+    `{"edition":NOW,"seed":1}`,
+  )
+  tab.store(:local, "diary", damaged.replace("NOW", "{edition}"))
+  tab.reload()
+  expect tab.texts(role(:alert)) == [unreadable]
+  expect tab.count(css("#cupboard .piece")) == 3 and tab.texts(css("#purse")) == ["0"]
+}
+
+test "you're told when your save can't be read" {
+  tab = open_tab("/")
+  tab.store(:local, "diary", `{"seed":5,"moves":["end_month","end_mo`)
+  tab.reload()
+  expect tab.texts(role(:alert)) == [unreadable]
+
+  tab.click("Next month")
+  expect tab.count(role(:alert)) == 0
+  expect tab.stored(:local, "diary.unread") == `{"seed":5,"moves":["end_month","end_mo`
+}
+
+test "a save from before there were editions gives way to a new game, and you're told why" {
+  set_time_limit(120s)
+  tab = open_tab("/")
+  tab.store(:local, "diary", `{"seed":1,"moves":[{"give":[1,"tulpen"]},"end_month"]}`)
+  tab.reload()
+  expect tab.texts(role(:alert)) == [rules_changed]
+  expect tab.texts(css("#date")) == ["March 1784"] and tab.count(css("#cupboard .piece")) == 3
+
+  click_each(tab, ["Porcelain Vase", "Hochstolz", "Present it"])
+  tab.click("Take your leave")
+  expect tab.count(role(:alert)) == 0
+  tab.reload()
+  expect tab.texts(css("#at-hochstolz small")) == ["Answers in June"]
+  expect tab.count(css("#cupboard .piece")) == 2 and tab.count(role(:alert)) == 0
+}
+
+test "a save that sells the same vase twice can't be read" {
+  tab = open_game(moves: [:sell(copper_vase), :sell(copper_vase)])
+  expect tab.texts(role(:alert)) == [unreadable]
+  expect tab.count(css("#cupboard .piece")) == 3 and tab.texts(css("#purse")) == ["0"]
+
+  tab.click("Next month")
+  tab.reload()
+  expect tab.texts(css("#date")) == ["April 1784"] and tab.count(role(:alert)) == 0
+}
+
+test "the game goes on when it can't be saved" {
+  tab = open_tab("/")
+  tab.set_storage_full(true)
+  tab.click("Next month")
+  wait(1s)
+  tab.click("Next month")
+  expect tab.texts(css("#date")) == ["May 1784"]
+}
+
+test "two tabs can't give the same vase twice" {
+  first = open_game()
+  second = open_tab("/")
+  for (tab, court) in [(first, "Tulpen"), (second, "Dunmarrow")] {
+    tab.click("Copper Vase")
+    tab.click(court)
+  }
+
+  expect second.is_visible("Present it")
+  first.click("Present it")
+  expect not second.is_visible("Present it")
+  expect second.texts(css("#at-tulpen small")) == ["Answers in April"]
+}
 
 test "agreeing to end a month that another tab has ended doesn't end the next one too" {
   first = open_game(moves: opening(5))
@@ -68,7 +172,7 @@ test "no other edition's save is replayed, whatever it holds and however it arri
   tab = open_game(moves: opening(1))
   tab.store(:local, "diary", other)
   for _ in 0..2 {
-    expect tab.texts(role(:alert)) == [visits.rules_changed]
+    expect tab.texts(role(:alert)) == [rules_changed]
     expect tab.texts(css("#date")) == ["March 1784"] and tab.stored(:local, "diary") == other
     tab.reload()
   }
@@ -80,10 +184,8 @@ test "a tab that missed a save that it can't play tells of it before saving over
     tab.store(:local, "diary", json.encode(Diary(1, opening(1))))
   }
 
-  (other, notice) = each(
-    (`{"edition":1000,"seed":1,"moves":["duel"]}`, visits.rules_changed),
-    ("nonsense", visits.unreadable),
-  )
+  (other, notice) =
+    each((`{"edition":1000,"seed":1,"moves":["duel"]}`, rules_changed), ("nonsense", unreadable))
   tab.store(:local, "diary", other, is_heard: false)
 
   tab.click("Next month")
@@ -94,7 +196,7 @@ test "a tab that missed a save that it can't play tells of it before saving over
 test "a save that turns unreadable under an open tab gives a new game there too" {
   tab = open_game(moves: opening(2))
   tab.store(:local, "diary", json.encode(Diary(1, opening(25))))
-  expect tab.texts(role(:alert)) == [visits.unreadable]
+  expect tab.texts(role(:alert)) == [unreadable]
   expect tab.texts(css("#date")) == ["March 1784"]
 
   tab.click("Next month")
@@ -117,7 +219,7 @@ test "the notice is about the latest save, and the new game goes on even if it c
   tab.store(:local, "diary", `{"edition":1000}`)
   is_damaged = each(false, true)
   if is_damaged { tab.store(:local, "diary", "nonsense") }
-  expect tab.is_visible(if is_damaged { visits.unreadable } else { visits.rules_changed })
+  expect tab.is_visible(if is_damaged { unreadable } else { rules_changed })
 
   tab.set_storage_full(true)
   tab.click("Next month")
