@@ -11,6 +11,9 @@ import ./words
 pub const jade_goblet = id_of(:jade, :goblet)
 pub const amethyst_songbird = id_of(:amethyst, :songbird)
 
+// For what should hold on any deal. The last is the largest that a new game can draw.
+pub const sample_seeds: List<u32> = [0, 1, 77, 999_999_999]
+
 pub const unreadable = "Your saved game couldn’t be read, so this is a new one."
 pub const rules_changed = "The rules have changed since your game was saved, so this is a new one."
 

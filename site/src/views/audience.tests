@@ -73,6 +73,21 @@ test "a gamble on an untraced treasure can be found out" {
   expect tab.is_visible("Shown to Kinsai") and tab.is_visible("Nose in the air")
 }
 
+test "a sure offense has no forecast or improvements, and each envoy says how it knows the present" {
+  tab = open_game(moves: opening(2))
+  click_each(tab, ["Jade Goblet", "Tulpen"])
+  expect tab.texts(css(".advice"))
+    == ["They have owned it. You would lose the treasure and 13 credit."]
+  expect tab.count(css(".forecast, #if-engraved")) == 0
+  expect tab.texts(css("dialog .row button")) == ["Give offense"]
+
+  tab.click("Give offense")
+  expect tab.texts(css("dialog q")) == ["That is our price, on the bottom, in my handwriting."]
+  click_each(tab, ["Take your leave", "Porcelain Fan", "Kinsai", "Risk it"])
+  expect tab.texts(css("dialog q"))
+    == ["I wrote a poem about this once, at dinner. It was not kind."]
+}
+
 test "a double click on an embassy doesn't press the button that opens under the pointer" {
   set_time_limit(120s)
   tab = open_game()

@@ -1,6 +1,7 @@
 import test_tabs { css }
-import ../rules/deal { porcelain_vase }
-import ../visits { open_game, opening }
+import ../rules/deal { copper_vase, lacquer_vase, porcelain_vase }
+import ../rules/moves { Move }
+import ../visits { click_each, open_game, opening }
 
 with test_tabs
 
@@ -36,4 +37,16 @@ test "a dinner that's abandoned costs nothing, and its guest list is forgotten" 
   expect tab.texts(css("#purse")) == ["14"] and tab.count(css(".verdict.is-safe")) == 8
   tab.click("Your embassy")
   expect not tab.is_checked("Invite Tulpen")
+}
+
+test "a guest who is shown the same centerpiece again is bored, and is in its history once" {
+  sales: List<Move> = [:sell(porcelain_vase), :sell(lacquer_vase)]
+  tab = open_game(moves: sales + [:dine(copper_vase, [:tulpen]), :end_month])
+  click_each(tab, ["Copper Vase", "Your embassy"])
+  expect tab.texts(css("#prospect-tulpen > *")) == ["Tulpen, +1 credit", "10 crowns · bored of it"]
+
+  click_each(tab, ["Invite Tulpen", "Serve dinner for 10"])
+  expect tab.texts(css("dialog .history p")) == ["Shown to Tulpen"]
+  tab.click("See them out")
+  expect tab.texts(css("#purse, #at-tulpen .credit")) == ["6", "3/60"]
 }

@@ -60,6 +60,19 @@ test "a treaty that's ready to sign outlasts the charge for an unanswered presen
   expect tab.is_visible("Recalled without comment") and tab.texts(css("#purse")) == ["3"]
 }
 
+test "the verdict goes by the number of treaties" {
+  set_time_limit(120s)
+  (seed, signed, title) = each(
+    (u32(11), "3", "Recalled with regret"),
+    (u32(5), "4", "Recalled with regret"),
+    (u32(4), "5", "Knighted"),
+    (u32(3), "6", "Knighted"),
+    (u32(1), "7", "Ennobled"),
+  )
+  tab = open_game(moves: players.whole_game(seed, :lavish).moves, seed: seed)
+  expect tab.texts(css("main > h2")) == [title] and tab.texts(css(".stats dd"))[0] == signed
+}
+
 test "the verdict counts the times that you were caught" {
   tab = open_game(
     moves: opening(1) + [:give(visits.jade_goblet, :tulpen)] + List.filled(23, Move.end_month)

@@ -100,6 +100,34 @@ test "a present that's sure to offend, or too poor an answer, is shown as such" 
   expect tab.is_visible("It isn’t fine enough to answer their present. You have to beat 32.")
 }
 
+test "a present that's sure to offend only a guest is still forecast and improved for the host" {
+  set_time_limit(120s)
+  tab = open_game(moves: opening(4))
+  click_each(tab, ["Gold Fan", "Attend"])
+  expect tab.texts(css("dialog .row button")) == ["Give offense"]
+  expect tab.count(css("#if-engraved")) == 0
+
+  tab.click(css("dialog [aria-label='Jade Goblet']"))
+  expect tab.texts(css("dialog .row button"))
+    == ["Give offense", "Repair for 5", "Engrave their arms for 9"]
+  expect tab.texts(css(".forecast, #if-engraved")) == [
+    "+16 credit. It settles what you owe, so nothing comes back.",
+    "Engraved, they would value it at 57.",
+  ]
+
+  tab.click(css("dialog button.danger"))
+  expect tab.texts(css(".outcome"))
+    == ["You’re caught regifting. The Jade Goblet answers Dunmarrow’s present, and you are even."]
+  expect tab.texts(css(".reactions p > *")) == [
+    "Dunmarrow is satisfied: +16 credit.",
+    "That’s kind. I’ll see what’s in the attic.",
+    "Tulpen is offended: −13 credit.",
+    "That is our price, on the bottom, in my handwriting.",
+    "Borovia is offended: −20 credit.",
+    "I have drunk to this thing’s health before. I forget nothing!",
+  ]
+}
+
 test "no toast is promised for a present that's sure to offend or be refused" {
   set_time_limit(120s)
   (seed, month, present, reason) = each(

@@ -1,8 +1,29 @@
 import test_tabs { css }
 import ../rules/treasure { id_of }
-import ../visits { moves_until, open_game, opening }
+import ../visits { click_each, moves_until, open_game, opening, sample_seeds }
 
 with test_tabs
+
+test "on any deal, the hint follows the vases as they find homes" {
+  set_time_limit(120s)
+  tab = open_game(seed: each(sample_seeds))
+  expect tab.texts(css(".hint"))
+    == ["Pick a vase from your cupboard, and then an embassy to give it to."]
+
+  click_each(tab, ["Porcelain Vase", "Hochstolz", "Present it"])
+  expect tab.texts(css("dialog q")) == ["Magnificent. My mustache is at attention."]
+  tab.click("Take your leave")
+  expect tab.texts(css(".hint")) == ["Find homes for the rest, and then press Next month."]
+
+  click_each(tab, ["Copper Vase", "Kinsai", "Present it"])
+  expect tab.texts(css("dialog q, .outcome b"))
+    == ["The Ministry of Replies will be informed.", "+6 credit."]
+  click_each(tab, ["Take your leave", "Lacquer Vase", "Zaffara", "Present it"])
+  expect tab.texts(css("dialog q, .outcome b"))
+    == ["You are too generous, and I shall have to be more so.", "+5 credit."]
+  tab.click("Take your leave")
+  expect tab.texts(css(".hint")) == ["Now press Next month until the answers come."]
+}
 
 test "a new month brings an answer, an invitation and gossip" {
   tab = open_game(moves: opening(0))

@@ -17,3 +17,16 @@ test "the register lists what came and went, and keeps the courts' secrets" {
   tab.click("Copper Vase")
   expect tab.texts(css(".history b")) == ["Your embassy", "Tulpen", "An unknown court"]
 }
+
+test "a vase that comes back is remarked on in the post, and is in the register twice" {
+  set_time_limit(120s)
+  tab = open_game(moves: opening(4), seed: 9)
+  expect tab.texts(css(".letters p"))[0]
+    == "Kinsai sends the Copper Vase unasked, and expects something finer by the end of October. It has been yours before. You say nothing."
+
+  tab.click("Gift register")
+  expect table_rows(tab).filter(row => row.starts_with("Copper Vase")) == [
+    "Copper Vase, July 1784, Kinsai, Still yours",
+    "Copper Vase, March 1784, The Minister, Tulpen",
+  ]
+}

@@ -1,7 +1,7 @@
 import test_tabs { css }
 import ../rules/players
 import ../rules/moves { Diary }
-import ../visits { moves_until, open_game }
+import ../visits { click_each, moves_until, open_game, sign_with }
 
 with test_tabs
 
@@ -25,4 +25,20 @@ test "the deepest bow offers a treaty, which costs credit and then pays each mon
   expect tab.count(css("#at-{court.name} .bunting")) == 1
   tab.click("Next month")
   expect tab.is_visible("Your treaties pay {court.income} crowns.")
+}
+
+test "a treaty outlasts an offense, but pays nothing while your credit is below zero" {
+  tab = open_game(moves: moves_until(move => move is :sign(_)))
+  expect tab.texts(css("#purse, #date")) == ["4", "July 1785"]
+  sign_with(tab, :zaffara)
+  expect tab.texts(css("dialog q, .standing b"))
+    == ["It was written in the stars. Now let us have it on paper.", "Your credit: 22"]
+
+  click_each(tab, [css("dialog [aria-label='Jade Vase']"), "Give offense"])
+  expect tab.texts(css(".outcome b")) == ["−31 credit."]
+  expect tab.is_visible("Your treaty pays nothing until that’s back to 0")
+
+  click_each(tab, ["Take your leave", "Next month"])
+  expect tab.texts(css("#purse, #treaties, #date")) == ["4", "1 of 5", "August 1785"]
+  expect not tab.has_text(css("aside"), "Your treaties pay")
 }
