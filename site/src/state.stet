@@ -88,9 +88,9 @@ pub fn try_play(move: Move) -> Bool {
 
 pub fn play(move: Move) { _ = try_play(move) }
 
+// The game keeps no record of how a private present was taken, so that's worked out beforehand.
 pub fn give(id: TreasureId, court: Court) -> Reception {
-  var trial = copy @game
-  reception = gifts.give(edit trial, id, court)
+  reception = gifts.real_reception(@game, id, court)
   play(:give(id, court))
   @picked_id = none
   reception

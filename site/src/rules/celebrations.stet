@@ -7,9 +7,17 @@ import ./provenance { Stay }
 import ./secretary { Advice }
 import ./treasure { Treasure, TreasureId }
 
-// How a celebration went for you. The receptions are in the order of its `courts()`, and leave out
-// what a toast adds.
-pub data Attendance { month: Int, present: TreasureId, receptions: [Reception; 3], is_toast: Bool }
+// How the three courts took your present, apart from what a toast adds.
+pub data Receptions { host: Reception, guests: [Reception; 2] }
+
+pub fn Receptions.everyone(self) -> [Reception; 3] { [@host, @guests[0], @guests[1]] }
+
+pub fn Receptions.is_anyone_offended(self) -> Bool {
+  @everyone().any(reception => reception.mood == :offended)
+}
+
+// How a celebration went for you.
+pub data Attendance { month: Int, present: TreasureId, receptions: Receptions, is_toast: Bool }
 
 pub fn toast_credit(celebration: Celebration) -> Int { celebration.host.pride.treaty_price / 3 }
 
@@ -40,8 +48,10 @@ pub fn toast_mark(game: Game, celebration: Celebration) -> Int {
   mark
 }
 
-// What a guest gives if it doesn't remember your present, whatever either of you owes.
-fn guest_credit(item: Treasure, guest: Court) -> Int { gifts.credit_for(item.esteem(guest)) }
+// How a guest takes your present if it doesn't remember it, whatever either of you owes.
+fn hoped_from_guest(item: Treasure, guest: Court) -> Reception {
+  Reception { court: guest, mood: :pleased, credit: gifts.credit_for(item.esteem(guest)) }
+}
 
 // What you can hope for from one court, and what it costs if that court is offended. There's no
 // credit from a host that would refuse the present.
@@ -57,8 +67,8 @@ pub fn forecast(game: Game, celebration: Celebration, id: TreasureId) -> Forecas
   Forecast {
     prospects: [
       prospect(game, item, host, from_host),
-      prospect(game, item, first, guest_credit(item, first)),
-      prospect(game, item, second, guest_credit(item, second)),
+      prospect(game, item, first, hoped_from_guest(item, first).credit),
+      prospect(game, item, second, hoped_from_guest(item, second).credit),
     ],
     is_fine_enough: item.esteem(host) >= toast_mark(game, celebration),
   }
@@ -173,7 +183,7 @@ pub fn attend(edit game: Game, id: TreasureId) {
   is_fine_enough = game.treasure(id).esteem(celebration.host) >= toast_mark(game, celebration)
 
   receptions = give_in_public(edit game, celebration, id)
-  is_toast = is_fine_enough and receptions.all(it => it.mood != :offended)
+  is_toast = is_fine_enough and not receptions.is_anyone_offended()
   if is_toast {
     game.relation(celebration.host).credit += toast_credit(celebration)
     game.purse += toast_crowns(celebration)
@@ -182,7 +192,7 @@ pub fn attend(edit game: Game, id: TreasureId) {
   game.attendances.push(Attendance { month: game.month, present: id, receptions, is_toast })
 }
 
-fn give_in_public(edit game: Game, celebration: Celebration, id: TreasureId) -> [Reception; 3] {
+fn give_in_public(edit game: Game, celebration: Celebration, id: TreasureId) -> Receptions {
   proved require gifts.is_acceptable(game, id, celebration.host)
   spec given = (old game).treasure(id)
   claim succeeds and game.purse == old game.purse
@@ -190,75 +200,59 @@ fn give_in_public(edit game: Game, celebration: Celebration, id: TreasureId) -> 
   claim is_recorded(old game, game, celebration, id)
   claim is_fairly_received(old game, game, celebration, id)
   claim succeeds and every at, court in celebration.courts() {
-    (result[at].mood == :offended) == given.history.is_remembered_by(court)
+    reception = result.everyone()[at]
+    reception.court == court
+      and (reception.mood == :offended) == given.history.is_remembered_by(court)
   }
 
-  host = celebration.host
-  [first, second] = show_to_guests(edit game, celebration, id)
-  is_a_guest_offended = first.mood == :offended or second.mood == :offended
-  if is_a_guest_offended { game.treasures.trace(id) }
+  [first, second] = celebration.guests
+  receptions = Receptions {
+    host: gifts.real_reception(game, id, celebration.host),
+    guests: [guest_reception(game, id, first), guest_reception(game, id, second)],
+  }
 
+  if receptions.is_anyone_offended() { gifts.get_caught(edit game, id) }
+  show_to_guests(edit game, id, receptions.guests)
   spec shown = game
-  prove if (old game).debts_are_true() { shown.debts_are_true() }
-  prove shown.treasures.differs_only_in(old game.treasures, id)
-  reception = gifts.give(edit game, id, host)
-  prove (reception.mood == :offended) == given.history.is_remembered_by(host)
+  gifts.deliver(edit game, id, receptions.host)
   proof provenance.showing_then_passing(
     given.history,
     shown.treasure(id).history,
     game.treasure(id).history,
     celebration.guests,
-    :court(host),
+    :court(celebration.host),
     game.month,
   )
-  prove judges_fairly(old game, game, celebration, id, host)
 
-  // You're caught just once, and an offended host has counted that already.
-  if is_a_guest_offended and reception.mood != :offended { game.offenses += 1 }
-  [reception, first, second]
+  receptions
 }
 
-fn show_to_guests(edit game: Game, celebration: Celebration, id: TreasureId) -> [Reception; 2] {
-  spec was = (old game).treasure(id)
-  claim if (old game).debts_are_true() { game.debts_are_true() }
-  claim game.treasures.differs_only_in(old game.treasures, id)
-  claim game.treasure(id) == Treasure { ..was, history: game.treasure(id).history }
-  claim game.treasure(id).history.adds_guests(was.history, celebration.guests)
-  claim (result[0].mood == :offended) == was.history.is_remembered_by(celebration.guests[0])
-  claim (result[1].mood == :offended) == was.history.is_remembered_by(celebration.guests[1])
-  claim every court: Court {
-    if court == celebration.host {
-      game.relation(court) == (old game).relation(court)
-    } else {
-      judges_fairly(old game, game, celebration, id, court)
-    }
-  }
-
-  first = show_to_guest(edit game, id, celebration.guests[0])
-  second = show_to_guest(edit game, id, celebration.guests[1])
-  [first, second]
-}
-
-fn show_to_guest(edit game: Game, id: TreasureId, guest: Court) -> Reception {
-  spec was = (old game).treasure(id)
-  claim if was.history.is_remembered_by(guest) {
-    result.credit == -gifts.offense_cost(old game, guest)
+fn guest_reception(game: Game, id: TreasureId, guest: Court) -> Reception {
+  spec is_remembered = game.treasure(id).history.is_remembered_by(guest)
+  claim result.court == guest and (result.mood == :offended) == is_remembered
+  claim if is_remembered {
+    result.credit == -gifts.offense_cost(game, guest)
   } else {
     result.credit > 0
   }
 
-  claim every court: Court {
-    court == guest
-      or game.treasure(id).history.is_remembered_by(court) == was.history.is_remembered_by(court)
-  }
+  gifts.unless_remembered(game, id, hoped_from_guest(game.treasure(id), guest))
+}
 
-  reception = if game.treasure(id).history.is_remembered_by(guest) {
-    Reception { mood: :offended, credit: -gifts.offense_cost(game, guest) }
-  } else {
-    Reception { mood: :pleased, credit: guest_credit(game.treasure(id), guest) }
-  }
+fn show_to_guests(edit game: Game, id: TreasureId, receptions: [Reception; 2]) {
+  spec was = (old game).treasure(id)
+  claim if (old game).debts_are_true() { game.debts_are_true() }
+  claim game.treasures.differs_only_in(old game.treasures, id)
+  claim game.treasure(id) == Treasure { ..was, history: game.treasure(id).history }
+  claim game.treasure(id).history
+    .adds_guests(was.history, [receptions[0].court, receptions[1].court])
 
-  game.relation(guest).credit += reception.credit
-  game.treasures.show(id, guest)
-  reception
+  [first, second] = receptions
+  show_to_guest(edit game, id, first)
+  show_to_guest(edit game, id, second)
+}
+
+fn show_to_guest(edit game: Game, id: TreasureId, reception: Reception) {
+  game.relation(reception.court).credit += reception.credit
+  game.treasures.show(id, reception.court)
 }

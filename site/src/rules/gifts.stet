@@ -7,7 +7,7 @@ import ./treasure { TreasureId }
 // own.
 pub type Mood = pleased | satisfied | offended
 
-pub data Reception { mood: Mood, credit: Int }
+pub data Reception { court: Court, mood: Mood, credit: Int }
 
 pub fn credit_for(esteem: Int) -> Int { 4 + esteem / 10 }
 
@@ -17,16 +17,28 @@ pub fn hoped_reception(game: Game, id: TreasureId, court: Court) -> Reception {
   if not game.is_yours(id) { fail Refusal.not_yours }
   esteem = game.treasure(id).esteem(court)
   match game.relation(court).exchange {
-    :settled => Reception { mood: :pleased, credit: credit_for(esteem) }
+    :settled => Reception { court, mood: :pleased, credit: credit_for(esteem) }
     :they_owe(_) => fail Refusal.still_answering
     :you_owe(debt) if esteem <= debt.worth => fail Refusal.not_finer
-    :you_owe(_) => Reception { mood: :satisfied, credit: 2 * credit_for(esteem) }
+    :you_owe(_) => Reception { court, mood: :satisfied, credit: 2 * credit_for(esteem) }
   }
 }
 
 // An offense costs half of your credit, and more for the court's pride.
 pub fn offense_cost(game: Game, court: Court) -> Int {
   max(game.relation(court).credit, 0) / 2 + court.pride.slight
+}
+
+// A present is taken as you hoped, unless that court remembers it.
+pub fn unless_remembered(game: Game, id: TreasureId, hoped: Reception) -> Reception {
+  court = hoped.court
+  if not game.treasure(id).history.is_remembered_by(court) { return hoped }
+  Reception { court, mood: :offended, credit: -offense_cost(game, court) }
+}
+
+// How a court really takes a present, which you may learn only by giving it.
+pub fn real_reception(game: Game, id: TreasureId, court: Court) -> Reception {
+  unless_remembered(game, id, hoped_reception(game, id, court))
 }
 
 // Whether the treasure is yours, and the court is even with you or would count it a finer answer.
@@ -48,7 +60,6 @@ pub spec fn opens_or_answers(earlier: Game, game: Game, id: TreasureId, court: C
   }
 }
 
-// An offended court keeps the treasure, and neither owes nor forgives anything for it.
 pub fn give(edit game: Game, id: TreasureId, court: Court) -> Reception {
   spec past = (old game).treasure(id).history.stays
   spec credit_before = (old game).relation(court).credit
@@ -92,8 +103,23 @@ pub fn give(edit game: Game, id: TreasureId, court: Court) -> Reception {
   claim if fails { identical(game, old game) }
   claim if (old game).debts_are_true() { game.debts_are_true() }
 
-  var reception = hoped_reception(game, id, court)
-  present = game.treasure(id)
+  reception = real_reception(game, id, court)
+  if reception.mood == :offended { get_caught(edit game, id) }
+  deliver(edit game, id, reception)
+  reception
+}
+
+// An offended envoy tells you the treasure's whole story.
+pub fn get_caught(edit game: Game, id: TreasureId) {
+  game.offenses += 1
+  game.treasures.trace(id)
+}
+
+// An offended court keeps the treasure, and neither owes nor forgives anything for it.
+pub fn deliver(edit game: Game, id: TreasureId, reception: Reception) {
+  proved require game.is_yours(id)
+
+  (present, court) = (game.treasure(id), reception.court)
   debt = Debt {
     treasure: id,
     worth: present.worth(),
@@ -101,20 +127,12 @@ pub fn give(edit game: Game, id: TreasureId, court: Court) -> Reception {
     due: game.month + court.delay,
   }
 
-  if present.history.is_remembered_by(court) {
-    reception = Reception { mood: :offended, credit: -offense_cost(game, court) }
-  }
-
   match reception.mood {
     :pleased => game.relation(court).exchange = :they_owe(debt)
     :satisfied => game.relation(court).exchange = :settled
-    :offended => {
-      game.offenses += 1
-      game.treasures.trace(id)  // The envoy tells you the whole story.
-    }
+    :offended => {}
   }
 
   game.relation(court).credit += reception.credit
   game.treasures.hand_over(id, :you, :court(court), game.month)
-  reception
 }

@@ -59,7 +59,7 @@ view Scene(celebration: Celebration, attendance: Attendance?) {
   <div id="scene" class="stack">
     <Ballroom
       celebration={celebration}
-      bows={if attendance is some(it) { it.receptions.map(bow) } else { [0, 0, 0] }}
+      bows={if attendance is some(it) { it.receptions.everyone().map(bow) } else { [0, 0, 0] }}
       presents={theirs + [yours]}
       is_toast={attendance?.is_toast else false}
     />
@@ -196,7 +196,7 @@ view Prospects(prospects: [Prospect]) {
 
 view Aftermath(celebration: Celebration, attendance: Attendance) {
   item = state.game.treasure(attendance.present)
-  is_caught = attendance.receptions.any(it => it.mood == :offended)
+  is_caught = attendance.receptions.is_anyone_offended()
   host = celebration.host
 
   <p role="status" class="note outcome" class.bad={is_caught} class.good={not is_caught}>
@@ -207,15 +207,15 @@ view Aftermath(celebration: Celebration, attendance: Attendance) {
     } else {
       <b>"All three are pleased, but there’s no toast. "</b>
     }
-    match attendance.receptions[0].mood {
+    match attendance.receptions.host.mood {
       :pleased => "{country(host)} will answer the {item.name()} {words.when_answered(celebration.month + host.delay)}."
       :satisfied => "The {item.name()} answers {country(host)}’s present, and you are even."
       :offended => "{country(host)} keeps the {item.name()}, and sends nothing back."
     }
   </p>
   <ul class="reactions">
-    for at, court in celebration.courts() key court {
-      reception = attendance.receptions[at]
+    for reception in attendance.receptions.everyone() key reception.court {
+      court = reception.court
       <li class.offended={reception.mood == :offended}>
         <Crest holder={:court(court)}/>
         <p>
