@@ -1,21 +1,23 @@
 // A celebration: the guests on the left, the host on the right, and the presents on a table
 // between.
-import ../rules/calendar { Celebration, Occasion }
-import ../rules/courts { Holder }
+import ../rules/calendar { Occasion }
+import ../rules/courts { Court, Holder }
 import ../rules/treasure { Treasure }
 import ./crest { Shield, color }
 import ./envoy { Envoy }
 import ./treasure_art { TreasureArt }
 
-// Where the host and each guest stand, and whether they face left (1) or right (-1).
-const places = [(296, 1), (32, -1), (70, -1)]
+pub data Guest { key court: Court, bow: Int, present: Treasure? }
 
-// The bows are in the order of the celebration's `courts()`. The presents are each guest's, and
-// then yours.
-pub view Ballroom(celebration: Celebration, bows: [Int], presents: [Treasure?], is_toast: Bool) {
-  [first, second] = celebration.guests
-  givers: List<Holder> = [:court(first), :court(second), :you]
-  livery = color(:court(celebration.host))
+pub view Ballroom(
+  occasion: Occasion,
+  host: Court,
+  host_bow: Int,
+  guests: [Guest],
+  your_present: Treasure?,
+  is_toast: Bool,
+) {
+  livery = color(:court(host))
 
   <svg class="ballroom inked" viewBox="0 0 324 190" aria-hidden="true">
     <g stroke="none">
@@ -27,22 +29,29 @@ pub view Ballroom(celebration: Celebration, bows: [Int], presents: [Treasure?], 
     for i in 0..18 {
       <path d="M{i * 18} 4h18l-9 15z" fill={if i % 2 == 0 { livery } else { "#f3d48a" }}/>
     }
-    <g transform="translate(180 48)"><Emblem occasion={celebration.occasion}/></g>
+    <g transform="translate(180 48)"><Emblem occasion={occasion}/></g>
     <path fill="#5d3620" d="M108 166h7v14h-7zM245 166h7v14h-7z"/>
     <path fill="#fffaf0" d="M104 124h152l6 10v32q-27 8-55 0-27 8-54 0-28 8-55 0v-32zM98 134h164"/>
-    for at, present in presents key at {
-      x = 101 + at * 53
-      <g transform="translate({x + 16} 139)"><Shield holder={givers[at]}/></g>
-      if present is some(item) {
-        <svg x={x} y="81" width="52" height="50"><TreasureArt item={item}/></svg>
-      }
+    for seat, guest in guests {
+      <Setting x={101 + seat * 53} giver={:court(guest.court)} present={guest.present}/>
     }
-    for at, court in celebration.courts() key court {
-      (x, facing) = places[at]
-      <g transform="translate({x} 180) scale({facing} 1)"><Envoy court={court} bow={bows[at]}/></g>
+    <Setting x={207} giver={:you} present={your_present}/>
+    <g transform="translate(296 180)"><Envoy court={host} bow={host_bow}/></g>
+    for seat, guest in guests {
+      <g transform="translate({32 + seat * 38} 180) scale(-1 1)">
+        <Envoy court={guest.court} bow={guest.bow}/>
+      </g>
     }
     if is_toast { <Confetti/> }
   </svg>
+}
+
+// One giver's place on the table.
+view Setting(x: Int, giver: Holder, present: Treasure?) {
+  <g transform="translate({x + 16} 139)"><Shield holder={giver}/></g>
+  if present is some(item) {
+    <svg x={x} y="81" width="52" height="50"><TreasureArt item={item}/></svg>
+  }
 }
 
 view Emblem(occasion: Occasion) {

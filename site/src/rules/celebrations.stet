@@ -3,6 +3,7 @@ import ./calendar { Celebration }
 import ./courts { Court, Holder }
 import ./game { Game, Refusal }
 import ./gifts { Reception }
+import ./guests
 import ./provenance { Stay }
 import ./secretary { Advice }
 import ./treasure { Treasure, TreasureId }
@@ -12,8 +13,8 @@ pub data Receptions { host: Reception, guests: [Reception; 2] }
 
 pub fn Receptions.everyone(self) -> [Reception; 3] { [@host, @guests[0], @guests[1]] }
 
-pub fn Receptions.is_anyone_offended(self) -> Bool {
-  @everyone().any(reception => reception.mood == :offended)
+pub fn Receptions.offended(self) -> List<Court> {
+  @everyone().filter(reception => reception.mood == :offended).map(reception => reception.court)
 }
 
 // How a celebration went for you.
@@ -39,12 +40,7 @@ pub fn toast_mark(game: Game, celebration: Celebration) -> Int {
   }
 
   var mark: Int = celebration.standard
-  for report in game.reports {
-    if report.month == game.month and report.news is :brought(_, _, _, _, esteem) {
-      mark = max(mark, esteem + 1)
-    }
-  }
-
+  for present in guests.presents(game) { mark = max(mark, present.esteem + 1) }
   mark
 }
 
@@ -183,7 +179,7 @@ pub fn attend(edit game: Game, id: TreasureId) {
   is_fine_enough = game.treasure(id).esteem(celebration.host) >= toast_mark(game, celebration)
 
   receptions = give_in_public(edit game, celebration, id)
-  is_toast = is_fine_enough and not receptions.is_anyone_offended()
+  is_toast = is_fine_enough and receptions.offended().is_empty()
   if is_toast {
     game.relation(celebration.host).credit += toast_credit(celebration)
     game.purse += toast_crowns(celebration)
@@ -211,7 +207,7 @@ fn give_in_public(edit game: Game, celebration: Celebration, id: TreasureId) -> 
     guests: [guest_reception(game, id, first), guest_reception(game, id, second)],
   }
 
-  if receptions.is_anyone_offended() { gifts.get_caught(edit game, id) }
+  if not receptions.offended().is_empty() { gifts.get_caught(edit game, id) }
   show_to_guests(edit game, id, receptions.guests)
   spec shown = game
   gifts.deliver(edit game, id, receptions.host)

@@ -6,6 +6,35 @@ import ./gossip { all_is_told }
 import ./society { has_same_window, leaves_you_alone }
 import ./treasure { Treasure, TreasureId }
 
+// `esteem` is the present's value to the host.
+pub data GuestPresent { guest: Court, id: TreasureId, esteem: Int }
+
+// What the guests have brought this month, as the post tells it.
+pub fn presents(game: Game) -> List<GuestPresent> {
+  claim every report in game.reports {
+    if report.month == game.month and report.news is :brought(guest, _, _, id, esteem) {
+      result.has(GuestPresent { guest, id, esteem })
+    }
+  }
+
+  claim every present in result {
+    any report in game.reports {
+      report.month == game.month
+        and report.news is :brought(guest, _, _, id, esteem)
+        and present == GuestPresent { guest, id, esteem }
+    }
+  }
+
+  var brought = List<GuestPresent>()
+  for report in game.reports {
+    if report.month == game.month and report.news is :brought(guest, _, _, id, esteem) {
+      brought.push(GuestPresent { guest, id, esteem })
+    }
+  }
+
+  brought
+}
+
 pub fn arrive(edit game: Game) {
   claim all_is_told(old game, game) and leaves_you_alone(old game, game)
   claim has_same_window(old game, game)

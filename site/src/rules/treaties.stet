@@ -3,13 +3,14 @@ import ./courts { Court }
 import ./game { Game, Refusal }
 
 pub const deepest_bow = 80
+pub const cold_bow = -12  // An envoy who is cold to you leans back.
 
-// The bow's angle in degrees. An envoy who is cold to you leans back.
+// The bow's angle in degrees.
 pub fn bow(court: Court, credit: Int) -> Int {
   claim (result == deepest_bow) == (credit >= court.pride.treaty_price)
   claim (result < 0) == (credit < 0)
 
-  if credit < 0 { return -12 }
+  if credit < 0 { return cold_bow }
   min(credit, court.pride.treaty_price) * deepest_bow / court.pride.treaty_price
 }
 

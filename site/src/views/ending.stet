@@ -94,7 +94,7 @@ fn how_it_went(game: Game, celebration: Celebration) -> Text {
   present = name_of(attendance.present)
   if attendance.is_toast { return "Your {present} made you the toast of the evening." }
 
-  offended = attendance.receptions.everyone().filter(it => it.mood == :offended).map(it => it.court)
+  offended = attendance.receptions.offended()
   if offended.is_empty() {
     return "Your {present} pleased all three, but wasn’t the toast."
   }

@@ -1,14 +1,16 @@
 // A celebration, where a present is given in public.
 import fields
 import extra/data_table { column }
-import ../art/ballroom { Ballroom }
+import ../art/ballroom { Ballroom, Guest }
 import ../art/crest { Crest }
 import ../rules/calendar { Celebration }
 import ../rules/celebrations { Attendance, Prospect }
 import ../rules/courts { Court }
 import ../rules/gifts { Reception }
+import ../rules/guests
 import ../rules/secretary { Advice }
 import ../rules/treasure { Treasure }
+import ../rules/treaties { cold_bow }
 import ../state
 import ../voices { voice }
 import ../words { country }
@@ -47,7 +49,12 @@ pub view Party(celebration: Celebration) {
 }
 
 view Scene(celebration: Celebration, attendance: Attendance?) {
-  theirs = celebration.guests.map(guest => brought_by(guest))
+  company = celebration.guests.map(court => Guest {
+    court,
+    bow: bow(court, attendance),
+    present: brought_by(court),
+  })
+
   yours = if attendance is some(it) {
     some(state.game.treasure(it.present))
   } else if state.game.relation(celebration.host).exchange is :they_owe(_) {
@@ -58,19 +65,21 @@ view Scene(celebration: Celebration, attendance: Attendance?) {
 
   <div id="scene" class="stack">
     <Ballroom
-      celebration={celebration}
-      bows={if attendance is some(it) { it.receptions.everyone().map(bow) } else { [0, 0, 0] }}
-      presents={theirs + [yours]}
+      occasion={celebration.occasion}
+      host={celebration.host}
+      host_bow={bow(celebration.host, attendance)}
+      guests={company}
+      your_present={yours}
       is_toast={attendance?.is_toast else false}
     />
     <ul class="presents">
-      for at, guest in celebration.guests key guest {
+      for guest in company {
         <li>
-          if theirs[at] is some(item) {
-            "{country(guest)}’s {item.name()} is valued at "
+          if guest.present is some(item) {
+            "{country(guest.court)}’s {item.name()} is valued at "
             <b>"{item.esteem(celebration.host)}"</b> "."
           } else {
-            "{country(guest)} has come empty-handed."
+            "{country(guest.court)} has come empty-handed."
           }
         </li>
       }
@@ -80,15 +89,14 @@ view Scene(celebration: Celebration, attendance: Attendance?) {
 }
 
 fn brought_by(guest: Court) -> Treasure? {
-  for news in state.game.latest_news() {
-    if news is :brought(giver, _, _, id, _) and giver == guest { return state.game.treasure(id) }
-  }
-
-  none
+  present = try guests.presents(state.game).first_where(it => it.guest == guest)
+  state.game.treasure(present.id)
 }
 
-fn bow(reception: Reception) -> Int {
-  if reception.mood == :offended { -12 } else { 20 }
+// The envoys stand upright until you've given your present.
+fn bow(court: Court, attendance: Attendance?) -> Int {
+  evening = attendance else return 0
+  if evening.receptions.offended().has(court) { cold_bow } else { 20 }
 }
 
 view PublicOffer(celebration: Celebration, item: Treasure) {
@@ -196,7 +204,7 @@ view Prospects(prospects: [Prospect]) {
 
 view Aftermath(celebration: Celebration, attendance: Attendance) {
   item = state.game.treasure(attendance.present)
-  is_caught = attendance.receptions.is_anyone_offended()
+  is_caught = not attendance.receptions.offended().is_empty()
   host = celebration.host
 
   <p role="status" class="note outcome" class.bad={is_caught} class.good={not is_caught}>
