@@ -64,6 +64,11 @@ button:where(:not(.plain, .primary, .danger, .ghost, table *)) {
 .note.doubtful { border-color: var(--doubt); background: #f9e5b0 }
 .note.bad { border-color: var(--bad); background: #f6d9cd }
 
+/* The secretary's advice, over an embassy's roof or in a celebration's forecast. */
+.tag { border-radius: 7px; color: white; background: var(--bad); font-size: 0.85rem }
+.tag.is-safe { background: var(--good) }
+.tag.is-unsure { color: var(--ink); background: #f2c661 }
+
 /* Whatever has the focus is kept clear of the invitation and the calendar, which don't scroll. */
 @media (width < 1040px) {
   html { scroll-padding-block: 90px 70px }

@@ -1,5 +1,7 @@
 // Who the envoys are, and what they say.
 import ./rules/courts { Court }
+import ./rules/gifts { Reception }
+import ./rules/treasure { Treasure }
 
 pub data Voice {
   envoy: Text,
@@ -13,6 +15,21 @@ pub data Voice {
   treaty: Text,
   admiration: Text,  // As a guest, of your present to someone else.
   toast: Text,
+}
+
+// What an envoy says of a present that you've just given, whether to it or in front of it.
+pub fn remark_on(present: Treasure, reception: Reception) -> Text {
+  court = reception.court
+  lines = voice(court)
+  if reception.mood == :offended {
+    // The last stay is the receiver's, and has only just begun.
+    past = present.history.stays[..present.history.stays.size - 1]
+    has_owned_it = past.any(stay => stay.holder == :court(court))
+    return if has_owned_it { lines.owned_it } else { lines.saw_it }
+  }
+
+  if present.holder() != :court(court) { return lines.admiration }
+  if present.esteem(court) > present.worth() { lines.delight } else { lines.thanks }
 }
 
 pub fn voice(court: Court) -> Voice {

@@ -2,10 +2,9 @@
 import ./calendar { Celebration }
 import ./courts { Court, Holder }
 import ./game { Game, Refusal }
-import ./gifts { Reception }
+import ./gifts { Prospect, Reception }
 import ./guests
 import ./provenance { Stay }
-import ./secretary { Advice }
 import ./treasure { Treasure, TreasureId }
 
 // How the three courts took your present, apart from what a toast adds.
@@ -49,33 +48,21 @@ fn hoped_from_guest(item: Treasure, guest: Court) -> Reception {
   Reception { court: guest, mood: :pleased, credit: gifts.credit_for(item.esteem(guest)) }
 }
 
-// What you can hope for from one court, and what it costs if that court is offended. There's no
-// credit from a host that would refuse the present.
-pub data Prospect { court: Court, advice: Advice, credit: Int?, cost: Int }
+// What would come of attending with a treasure, as far as you can know.
+pub data Forecast { host: Prospect, guests: [Prospect; 2], is_fine_enough: Bool }
 
-// The prospects are in the order of the celebration's `courts()`.
-pub data Forecast { prospects: [Prospect; 3], is_fine_enough: Bool }
+pub fn Forecast.everyone(self) -> [Prospect; 3] { [@host, @guests[0], @guests[1]] }
 
 pub fn forecast(game: Game, celebration: Celebration, id: TreasureId) -> Forecast {
-  (item, host) = (game.treasure(id), celebration.host)
+  item = game.treasure(id)
   [first, second] = celebration.guests
-  from_host = some(gifts.hoped_reception(game, id, host).credit) catch _ { none }
   Forecast {
-    prospects: [
-      prospect(game, item, host, from_host),
-      prospect(game, item, first, hoped_from_guest(item, first).credit),
-      prospect(game, item, second, hoped_from_guest(item, second).credit),
+    host: gifts.prospect(game, id, celebration.host),
+    guests: [
+      Prospect(game, id, first, hoped_from_guest(item, first)),
+      Prospect(game, id, second, hoped_from_guest(item, second)),
     ],
-    is_fine_enough: item.esteem(host) >= toast_mark(game, celebration),
-  }
-}
-
-fn prospect(game: Game, item: Treasure, court: Court, credit: Int?) -> Prospect {
-  Prospect {
-    court,
-    advice: secretary.advice(item, court),
-    credit,
-    cost: gifts.offense_cost(game, court),
+    is_fine_enough: item.esteem(celebration.host) >= toast_mark(game, celebration),
   }
 }
 

@@ -163,6 +163,10 @@ test "nothing is at stake once you've attended" {
   expect at_stake(game, :serenza) is none
 }
 
+fn gamble(court: Court, credit: Int, cost: Int) -> Prospect {
+  Prospect { court, advice: :unsure, hoped: Reception { court, mood: :pleased, credit }, cost }
+}
+
 test "the forecast is the same whoever is in the gaps" {
   game = with_elephant(
     60,
@@ -170,11 +174,8 @@ test "the forecast is the same whoever is in the gaps" {
     owned_by: each(Court.tulpen, Court.serenza),
   )
   expect forecast(game, game.calendar[0], copper_elephant) == Forecast {
-    prospects: [
-      Prospect { court: :serenza, advice: :unsure, credit: 13, cost: 30 },
-      Prospect { court: :dunmarrow, advice: :unsure, credit: 13, cost: 20 },
-      Prospect { court: :kinsai, advice: :unsure, credit: 10, cost: 40 },
-    ],
+    host: gamble(:serenza, 13, 30),
+    guests: [gamble(:dunmarrow, 13, 20), gamble(:kinsai, 10, 40)],
     is_fine_enough: true,
   }
 }
@@ -188,17 +189,17 @@ test "a public present turns out as forecast, unless a court remembers it" (seed
     if move != :end_month { continue }
 
     for item in game.cupboard() {
-      hoped = forecast(game, celebration, item.id)
+      foretold = forecast(game, celebration, item.id)
       var later = copy game
       attend(edit later, item.id) catch _ {
-        expect hoped.prospects[0].credit is none and later == game
+        expect foretold.host.hoped is none and later == game
         continue
       }
 
       offended = celebration.courts().filter(court => item.history.is_remembered_by(court))
-      is_toast = hoped.is_fine_enough and offended.is_empty()
+      is_toast = foretold.is_fine_enough and offended.is_empty()
       expect later.purse - game.purse == if is_toast { celebration.standard / 2 } else { 0 }
-      for Prospect { court, credit, cost, .. } in hoped.prospects {
+      for Prospect { court, hoped, cost, .. } in foretold.everyone() {
         prize = if is_toast and court == celebration.host {
           court.pride.treaty_price / 3
         } else {
@@ -206,7 +207,7 @@ test "a public present turns out as forecast, unless a court remembers it" (seed
         }
 
         gain = later.relation(court).credit - game.relation(court).credit - prize
-        expect if offended.has(court) { gain == -cost } else { credit == gain }
+        expect if offended.has(court) { gain == -cost } else { hoped?.credit == gain }
       }
     }
   }

@@ -1,6 +1,7 @@
 // Giving a present to a court.
 import ./courts { Court }
 import ./game { Debt, Game, Refusal }
+import ./secretary { Advice }
 import ./treasure { TreasureId }
 
 // A court is pleased by a present that opens an exchange, and satisfied by one that answers its
@@ -27,6 +28,21 @@ pub fn hoped_reception(game: Game, id: TreasureId, court: Court) -> Reception {
 // An offense costs half of your credit, and more for the court's pride.
 pub fn offense_cost(game: Game, court: Court) -> Int {
   max(game.relation(court).credit, 0) / 2 + court.pride.slight
+}
+
+// What you can hope for from one court, and what it costs if that court is offended. There's
+// nothing to hope for from a court that would refuse the present.
+pub data Prospect { court: Court, advice: Advice, hoped: Reception?, cost: Int }
+
+pub fn Prospect.new(game: Game, id: TreasureId, court: Court, hoped: Reception?) -> Prospect {
+  advice = secretary.advice(game.treasure(id), court)
+  Prospect { court, advice, hoped, cost: offense_cost(game, court) }
+}
+
+// Your prospect with the court that's to have the present, whether in private or in public.
+pub fn prospect(game: Game, id: TreasureId, court: Court) -> Prospect {
+  hoped = some(hoped_reception(game, id, court)) catch _ { none }
+  Prospect(game, id, court, hoped)
 }
 
 // A present is taken as you hoped, unless that court remembers it.

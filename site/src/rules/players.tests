@@ -79,7 +79,7 @@ fn Run.celebrate(edit self) {
   celebration = @game.celebration() else return
   for item in @game.cupboard().sorted_by(item => -item.esteem(celebration.host)) {
     may_offend =
-      celebration.courts().any(court => secretary.advice(item, court) is :owned_it | :saw_it)
+      celebration.courts().any(court => secretary.advice(item, court).is_sure_to_offend())
     if not may_offend { @attempt(:inquire(item.id)) }
   }
 

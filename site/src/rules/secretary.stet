@@ -87,6 +87,8 @@ pub fn in_hindsight(item: Treasure) -> Treasure {
 
 pub type Advice = safe | unsure | owned_it | saw_it
 
+pub fn Advice.is_sure_to_offend(self) -> Bool { self is :owned_it | :saw_it }
+
 pub fn advice(item: Treasure, court: Court) -> Advice {
   // The secretary may not know, but is never wrong.
   claim if result == :safe { not item.history.is_remembered_by(court) }

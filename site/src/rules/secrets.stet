@@ -77,17 +77,20 @@ pub proof fn invitations_keep_secrets(a: Treasure, b: Treasure, guest: Court) {
 }
 
 // A refusal could give a secret away too.
-type Forecast = accepted(Reception) | refused(Refusal)
+type Reply = accepted(Reception) | refused(Refusal)
 
-fn forecast(game: Game, id: TreasureId, court: Court) -> Forecast {
+fn hoped_reply(game: Game, id: TreasureId, court: Court) -> Reply {
   :accepted(gifts.hoped_reception(game, id, court) catch refusal { return :refused(refusal) })
 }
 
 pub proof fn forecasts_keep_secrets(a: Game, b: Game, id: TreasureId, court: Court) {
   require a.relations == b.relations and differ_only_in_secrets(a.treasure(id), b.treasure(id))
 
-  claim forecast(a, id, court) == forecast(b, id, court)
+  claim hoped_reply(a, id, court) == hoped_reply(b, id, court)
   claim gifts.offense_cost(a, court) == gifts.offense_cost(b, court)
+  claim gifts.prospect(a, id, court) == gifts.prospect(b, id, court)
+
+  the_secretary_keeps_secrets(a.treasure(id), b.treasure(id), court)
 }
 
 pub proof fn public_forecasts_keep_secrets(

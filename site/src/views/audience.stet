@@ -1,25 +1,25 @@
 // A call on a foreign court, where presents are given.
 import ../art/stage { Gesture, Stage }
+import ../rules/celebrations
 import ../rules/courts { Court }
-import ../rules/gifts { Reception }
-import ../rules/treasure { Treasure }
+import ../rules/gifts { Prospect, Reception }
+import ../rules/treasure { Treasure, TreasureId }
 import ../rules/treaties
 import ../state
 import ../voices { voice }
 import ../words
 import ./cupboard { OwnShelf }
-import ./history { History }
-import ./offer { Offer }
+import ./offer { Hopes, Leavetaking, Offer }
 import ./room { Room }
 import ./standing { Standing }
 
-// What has just happened on this visit. `item` is the present as it was before you gave it.
-type Event = arrived | signed | gave(item: Treasure, reception: Reception)
+// What has just happened on this visit.
+type Event = arrived | signed | gave(present: TreasureId, reception: Reception)
 
 pub view Audience(court: Court) {
   var latest = Event.arrived
 
-  fn present(item: Treasure) { @latest = :gave(item, state.give(item.id, court)) }
+  fn present(item: Treasure) { @latest = :gave(item.id, state.give(item.id, court)) }
 
   bow = treaties.bow(court, state.game.relation(court).credit)
 
@@ -41,8 +41,8 @@ pub view Audience(court: Court) {
       </div>
       <div class="stack">
         <Standing court={court} on.sign={if state.try_play(:sign(court)) { @latest = :signed }}/>
-        if @latest is :gave(item, reception) {
-          <Outcome court={court} item={item} reception={reception}/>
+        if @latest is :gave(id, reception) {
+          <PrivateOutcome item={state.game.treasure(id)} reception={reception}/>
         } else if state.game.is_over() {
           <button type="button" class="primary" autofocus on.click={state.leave()}>
             "Write to the Minister"
@@ -65,7 +65,7 @@ fn gesture(latest: Event) -> Gesture {
 }
 
 fn on_pedestal(court: Court, latest: Event) -> Treasure? {
-  if latest is :gave(item, _) { return item }
+  if latest is :gave(id, _) { return state.game.treasure(id) }
   if state.game.relation(court).exchange is :they_owe(debt) {
     return state.game.treasure(debt.treasure)
   }
@@ -76,10 +76,7 @@ fn on_pedestal(court: Court, latest: Event) -> Treasure? {
 fn speech(court: Court, latest: Event) -> Text {
   lines = voice(court)
   match latest {
-    :gave(item, reception) if reception.mood == :offended => {
-      if item.history.was_held_by(:court(court)) { lines.owned_it } else { lines.saw_it }
-    }
-    :gave(item, _) => if item.esteem(court) > item.worth() { lines.delight } else { lines.thanks }
+    :gave(id, reception) => voices.remark_on(state.game.treasure(id), reception)
     :signed => lines.treaty
     :arrived => match state.game.relation(court).exchange {
       :settled => lines.greeting
@@ -131,13 +128,50 @@ view Business(court: Court, on.present: Treasure) {
   }
   <OwnShelf/>
   if state.picked is some(item) {
-    <Offer court={court} item={item} on.present={on.present(item)}/>
+    <PrivateOffer court={court} item={item} on.present={on.present(item)}/>
   } else if not state.game.cupboard().is_empty() {
     <p class="muted">"Choose a present from your cupboard."</p>
   }
 }
 
-view Outcome(court: Court, item: Treasure, reception: Reception) {
+view PrivateOffer(court: Court, item: Treasure, on.present) {
+  prospect = gifts.prospect(state.game, item.id, court)
+
+  <Offer item={item} receiver={prospect} onlookers={[]} on.present={on.present()}>
+    <Warning prospect={prospect}/>
+    <Hopes item={item} receiver={prospect}/>
+    <Clash prospect={prospect}/>
+  </Offer>
+}
+
+view Warning(prospect: Prospect) {
+  loss = "the treasure and {prospect.cost} credit"
+
+  match prospect.advice {
+    :safe => <p class="advice note good">"They have never owned or seen it."</p>
+    :unsure => <p class="advice note doubtful">
+      "Its history has gaps. If they know it, you lose {loss}."
+    </p>
+    :owned_it => <p class="advice note bad">"They have owned it. You would lose {loss}."</p>
+    :saw_it => <p class="advice note bad">"They have seen it. You would lose {loss}."</p>
+  }
+}
+
+// Only a present that puts a host in your debt can keep you from its celebration.
+view Clash(prospect: Prospect) {
+  if prospect.advice.is_sure_to_offend() or prospect.hoped?.mood != :pleased { return }
+
+  celebration = celebrations.at_stake(state.game, prospect.court) else return
+
+  <p class="clash note doubtful">
+    "If you give it now, you can’t attend their {celebration.occasion.name} in "
+    "{words.month_name(celebration.month)}, since they will still owe you an answer."
+  </p>
+}
+
+view PrivateOutcome(item: Treasure, reception: Reception) {
+  due = state.game.month + reception.court.delay
+
   <p
     role="status"
     class="note outcome"
@@ -146,14 +180,10 @@ view Outcome(court: Court, item: Treasure, reception: Reception) {
   >
     <b>"{words.signed(reception.credit)} credit. "</b>
     match reception.mood {
-      :pleased => "They will answer the {item.name()} {words.when_answered(state.game.month + court.delay)}."
+      :pleased => "They will answer the {item.name()} {words.when_answered(due)}."
       :satisfied => "The {item.name()} answers their present, and you are even."
       :offended => "They remember the {item.name()}. They keep it, and send nothing back."
     }
   </p>
-  <button type="button" class="primary" autofocus on.click={state.leave()}>
-    "Take your leave"
-  </button>
-  <h3>"Its history"</h3>
-  <History item={state.game.treasure(item.id)}/>
+  <Leavetaking item={item}/>
 }

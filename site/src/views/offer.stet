@@ -1,10 +1,8 @@
-// What would come of giving a treasure to a court, as far as you can know.
+// Offering a present, as it's done both in an audience and at a celebration.
 import ../rules/answers
-import ../rules/celebrations
 import ../rules/courts { Court }
 import ../rules/game { comes_in_time }
-import ../rules/gifts { Reception }
-import ../rules/secretary
+import ../rules/gifts { Prospect, Reception }
 import ../rules/shop
 import ../rules/treasure { Opinion, Treasure }
 import ../state
@@ -12,49 +10,63 @@ import ../words
 import ./dossier { Expense, Repair }
 import ./history { History, Inquiry }
 
-pub view Offer(court: Court, item: Treasure, on.present) {
-  hoped = some(gifts.hoped_reception(state.game, item.id, court)) catch _ { none }
-  advice = secretary.advice(item, court)
-  will_offend = advice is :owned_it | :saw_it
+// The button warns of any court that's there. But improvements are for the receiver's eyes, so only
+// its own offense rules them out. The children are what this room foretells.
+pub view Offer(
+  item: Treasure,
+  receiver: Prospect,
+  onlookers: [Prospect],
+  children: view(),
+  on.present,
+) {
+  everyone = [receiver] + onlookers
+  will_offend = everyone.any(it => it.advice.is_sure_to_offend())
+  is_safe = everyone.all(it => it.advice == :safe)
 
-  <Appraisal court={court} item={item}/>
-  <Warning court={court} item={item}/>
-  if hoped is some(reception) {
-    if not will_offend {
-      <Forecast court={court} item={item} reception={reception}/>
-      if reception.mood == :pleased
-          and celebrations.at_stake(state.game, court) is some(celebration) {
-        <p class="clash note doubtful">
-          "If you give it now, you can’t attend their {celebration.occasion.name} in "
-          "{words.month_name(celebration.month)}, since they will still owe you an answer."
-        </p>
-      }
-    }
-  } else {
-    <p class="forecast">"It isn’t fine enough to answer their present."</p>
-  }
+  <Appraisal court={receiver.court} item={item}/>
+  children()
   <div class="row">
     <button
       type="button"
       class={if will_offend { "danger" } else { "primary" }}
-      disabled={hoped is none}
+      disabled={receiver.hoped is none}
       on.click={on.present()}
     >
-      match advice {
-        :safe => "Present it"
-        :unsure => "Risk it"
-        :owned_it | :saw_it => "Give offense"
-      }
+      if will_offend { "Give offense" } else if is_safe { "Present it" } else { "Risk it" }
     </button>
-    if not will_offend { <Improvements court={court} item={item}/> }
+    if not receiver.advice.is_sure_to_offend() {
+      <Improvements court={receiver.court} item={item}/>
+    }
   </div>
   <h3>"Its history"</h3>
   <Inquiry item={item}/>
   <History item={item}/>
 }
 
+// What you can hope for from the receiver. If it would refuse the present, `names_the_debt` adds
+// what you have to beat, for a room that says so nowhere else.
+pub view Hopes(item: Treasure, receiver: Prospect, names_the_debt: Bool = false) {
+  if receiver.hoped is some(reception) {
+    if not receiver.advice.is_sure_to_offend() { <Returns item={item} reception={reception}/> }
+  } else if state.game.relation(receiver.court).exchange is :you_owe(debt) {
+    <p class="forecast">
+      "It isn’t fine enough to answer their present."
+      if names_the_debt { " You have to beat {debt.worth}." }
+    </p>
+  }
+}
+
+// What either room ends with, once the present has been given.
+pub view Leavetaking(item: Treasure) {
+  <button type="button" class="primary" autofocus on.click={state.leave()}>
+    "Take your leave"
+  </button>
+  <h3>"Its history"</h3>
+  <History item={item}/>
+}
+
 // These keep their places once they're done, so that a double click never lands on another button.
-pub view Improvements(court: Court, item: Treasure) {
+view Improvements(court: Court, item: Treasure) {
   engraved = Treasure { ..item, engraved_for: court }
 
   <span class="end row">
@@ -87,7 +99,7 @@ fn reason(opinion: Opinion, court: Court) -> Text {
   }
 }
 
-pub view Appraisal(court: Court, item: Treasure) {
+view Appraisal(court: Court, item: Treasure) {
   reasons = item.opinions(court).map(it => "{reason(it, court)} ({words.signed(it.percent)}%)")
 
   <p class="appraisal">
@@ -96,20 +108,8 @@ pub view Appraisal(court: Court, item: Treasure) {
   </p>
 }
 
-view Warning(court: Court, item: Treasure) {
-  loss = "the treasure and {gifts.offense_cost(state.game, court)} credit"
-
-  match secretary.advice(item, court) {
-    :safe => <p class="advice note good">"They have never owned or seen it."</p>
-    :unsure => <p class="advice note doubtful">
-      "Its history has gaps. If they know it, you lose {loss}."
-    </p>
-    :owned_it => <p class="advice note bad">"They have owned it. You would lose {loss}."</p>
-    :saw_it => <p class="advice note bad">"They have seen it. You would lose {loss}."</p>
-  }
-}
-
-pub view Forecast(court: Court, item: Treasure, reception: Reception) {
+view Returns(item: Treasure, reception: Reception) {
+  court = reception.court
   due = state.game.month + court.delay
   aim = answers.aim(court, item.esteem(court))
   finer = answers.presents_for_you(state.game, court).filter(other => other.worth() > item.worth())

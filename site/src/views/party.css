@@ -2,9 +2,7 @@ ul { margin: 0; padding: 0; list-style: none }
 li, li p { margin: 0 }
 
 .prospects :global(:is(th, td)) { height: auto; padding: 3px 4px; white-space: normal }
-.tag { padding: 1px 6px; border-radius: 7px; color: white; background: var(--bad); font-size: 0.85rem; white-space: nowrap }
-.tag.is-safe { background: var(--good) }
-.tag.is-unsure { color: var(--ink); background: #f2c661 }
+.tag { padding: 1px 6px; white-space: nowrap }
 
 .reactions li { display: flex; align-items: center; gap: 10px; padding: 4px 0; line-height: 1.25 }
 .reactions b { display: block; color: var(--good) }

@@ -4,9 +4,9 @@ import extra/data_table { column }
 import ../art/ballroom { Ballroom, Guest }
 import ../art/crest { Crest }
 import ../rules/calendar { Celebration }
-import ../rules/celebrations { Attendance, Prospect }
+import ../rules/celebrations { Attendance, Forecast }
 import ../rules/courts { Court }
-import ../rules/gifts { Reception }
+import ../rules/gifts { Prospect }
 import ../rules/guests
 import ../rules/secretary { Advice }
 import ../rules/treasure { Treasure }
@@ -15,8 +15,7 @@ import ../state
 import ../voices { voice }
 import ../words { country }
 import ./cupboard { OwnShelf }
-import ./history { History, Inquiry }
-import ./offer { Appraisal, Forecast, Improvements }
+import ./offer { Hopes, Leavetaking, Offer }
 import ./room { Room }
 
 pub view Party(celebration: Celebration) {
@@ -27,7 +26,7 @@ pub view Party(celebration: Celebration) {
       <Scene celebration={celebration} attendance={attendance}/>
       <div class="stack">
         if attendance is some(evening) {
-          <Aftermath celebration={celebration} attendance={evening}/>
+          <PublicOutcome celebration={celebration} attendance={evening}/>
         } else if state.game.relation(celebration.host).exchange is :they_owe(debt) {
           <p class="note barred">
             "You can’t attend while {country(celebration.host)} owes you an answer. It comes "
@@ -100,33 +99,35 @@ fn bow(court: Court, attendance: Attendance?) -> Int {
 }
 
 view PublicOffer(celebration: Celebration, item: Treasure) {
-  host = celebration.host
-  hoped = some(gifts.hoped_reception(state.game, item.id, host)) catch _ { none }
   forecast = celebrations.forecast(state.game, celebration, item.id)
-  offended = forecast.prospects.filter(it => it.advice is :owned_it | :saw_it).map(it => it.court)
-  is_safe = forecast.prospects.all(it => it.advice == :safe)
 
-  <h3>"Your present to {country(host)}"</h3>
-  <Appraisal court={host} item={item}/>
-  if hoped is some(reception) {
-    if not offended.has(host) {
-      <Forecast court={host} item={item} reception={reception}/>
-    }
-  } else if state.game.relation(host).exchange is :you_owe(debt) {
-    <p class="forecast">
-      "It isn’t fine enough to answer their present. You have to beat {debt.worth}."
-    </p>
-  }
-  <Prospects prospects={forecast.prospects}/>
+  <h3>"Your present to {country(celebration.host)}"</h3>
+  <Offer
+    item={item}
+    receiver={forecast.host}
+    onlookers={forecast.guests}
+    on.present={await present(item)}
+  >
+    <Hopes item={item} receiver={forecast.host} names_the_debt={true}/>
+    <Prospects prospects={forecast.everyone()}/>
+    <ToastHopes celebration={celebration} forecast={forecast}/>
+  </Offer>
+}
+
+view ToastHopes(celebration: Celebration, forecast: Forecast) {
+  host = country(celebration.host)
+  is_refused = forecast.host.hoped is none
+  offended = forecast.everyone().filter(it => it.advice.is_sure_to_offend()).map(it => it.court)
+
   <p
     class="toast-hopes note"
-    class.good={forecast.is_fine_enough and hoped is not none and offended.is_empty()}
+    class.good={forecast.is_fine_enough and not is_refused and offended.is_empty()}
   >
     if not forecast.is_fine_enough {
-      "It isn’t fine enough for the toast. {country(host)} would have to value it at "
+      "It isn’t fine enough for the toast. {host} would have to value it at "
       "{celebrations.toast_mark(state.game, celebration)}."
-    } else if hoped is none {
-      "It’s fine enough for the toast, but {country(host)} won’t take it."
+    } else if is_refused {
+      "It’s fine enough for the toast, but {host} won’t take it."
     } else if not offended.is_empty() {
       "It’s fine enough for the toast, but there will be none, since it will offend "
       "{words.countries(offended)}."
@@ -134,20 +135,6 @@ view PublicOffer(celebration: Celebration, item: Treasure) {
       "It’s fine enough for the toast. If nobody is offended, you also get {prize(celebration)}."
     }
   </p>
-  <div class="row">
-    <button
-      type="button"
-      class={if offended.is_empty() { "primary" } else { "danger" }}
-      disabled={hoped is none}
-      on.click={await present(item)}
-    >
-      if is_safe { "Present it" } else if offended.is_empty() { "Risk it" } else { "Give offense" }
-    </button>
-    if not offended.has(host) { <Improvements court={host} item={item}/> }
-  </div>
-  <h3>"Its history"</h3>
-  <Inquiry item={item}/>
-  <History item={item}/>
 }
 
 fn present(item: Treasure) {
@@ -166,10 +153,10 @@ data Line { court: Text, advice: Advice, credit: Text, cost: Text }
 pub Line is fields.Fields
 
 fn line(prospect: Prospect) -> Line {
-  credit = match prospect.credit {
+  credit = match prospect.hoped {
     none => "refused"
-    some(_) if prospect.advice is :owned_it | :saw_it => "none"
-    some(hoped) => words.signed(hoped)
+    some(_) if prospect.advice.is_sure_to_offend() => "none"
+    some(hoped) => words.signed(hoped.credit)
   }
 
   Line {
@@ -202,7 +189,7 @@ view Prospects(prospects: [Prospect]) {
   </div>
 }
 
-view Aftermath(celebration: Celebration, attendance: Attendance) {
+view PublicOutcome(celebration: Celebration, attendance: Attendance) {
   item = state.game.treasure(attendance.present)
   is_caught = not attendance.receptions.offended().is_empty()
   host = celebration.host
@@ -230,36 +217,16 @@ view Aftermath(celebration: Celebration, attendance: Attendance) {
           <b>
             "{country(court)} is {reception.mood.name}: {words.signed(reception.credit)} credit."
           </b>
-          <q>{speech(celebration, attendance, court, reception)}</q>
+          <q>
+            if attendance.is_toast and court == host {
+              {voice(host).toast}
+            } else {
+              {voices.remark_on(item, reception)}
+            }
+          </q>
         </p>
       </li>
     }
   </ul>
-  <button type="button" class="primary" autofocus on.click={state.leave()}>
-    "Take your leave"
-  </button>
-  <h3>"Its history"</h3>
-  <History item={item}/>
-}
-
-fn speech(
-  celebration: Celebration,
-  attendance: Attendance,
-  court: Court,
-  reception: Reception,
-) -> Text {
-  (lines, item) = (voice(court), state.game.treasure(attendance.present))
-  if reception.mood == :offended {
-    // The last stay is the host's, and has only just begun.
-    past = item.history.stays[..item.history.stays.size - 1]
-    return if past.any(stay => stay.holder == :court(court)) {
-      lines.owned_it
-    } else {
-      lines.saw_it
-    }
-  }
-
-  if court != celebration.host { return lines.admiration }
-  if attendance.is_toast { return lines.toast }
-  if item.esteem(court) > item.worth() { lines.delight } else { lines.thanks }
+  <Leavetaking item={item}/>
 }

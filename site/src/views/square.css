@@ -60,18 +60,12 @@
   align-self: center;
   display: grid;
   overflow: hidden;
-  border-radius: 7px;
-  color: white;
-  background: var(--bad);
-  font-size: 0.85rem;
   line-height: 1.05rem;
   box-shadow: 0 1px 3px #0005;
 }
 
 .verdict span { padding: 0 8px }
 .verdict .value { color: var(--ink); background: var(--paper) }
-.verdict.is-safe { background: var(--good) }
-.verdict.is-unsure { color: var(--ink); background: #f2c661 }
 
 @media (width < 640px) {
   #square { grid-template-columns: repeat(2, minmax(0, 1fr)) }

@@ -119,9 +119,9 @@ view Business(court: Court) {
 view Verdict(item: Treasure, court: Court) {
   advice = secretary.advice(item, court)
 
-  <span id="verdict-{court.name}" class="verdict is-{advice.name}">
+  <span id="verdict-{court.name}" class="verdict tag is-{advice.name}">
     <span>{words.acquaintance(advice)}</span>
-    if advice is :safe | :unsure {
+    if not advice.is_sure_to_offend() {
       <span class="value">
         if item.esteem(court) > item.worth() { "♥ " } "values it at " <b>"{item.esteem(court)}"</b>
       </span>
