@@ -2,7 +2,7 @@
 import ./calendar { Celebration }
 import ./courts { Court }
 import ./game { Game }
-import ./gossip { all_is_told }
+import ./news_proofs { all_is_told }
 import ./society { has_same_window, leaves_you_alone }
 import ./treasure { Treasure, TreasureId }
 

@@ -1,6 +1,6 @@
 // The gossip that's quoted beside the gaps in a history.
 import ./courts { Holder }
-import ./gossip
+import ./news_proofs
 import ./kinds { Form, Material }
 import ./news { News, Report }
 import ./secretary { KnownStay, known_stays }
@@ -65,9 +65,9 @@ pub proof fn true_rumors_are_quoted(reports: [Report], rumor: Report, item: Trea
   spec stays = item.history.stays
 
   require 0 <= at < stays.size and reports.has(rumor)
-  require gossip.is_true_of(rumor.news, rumor.month, item.id, stays[at])
+  require news_proofs.is_true_of(rumor.news, rumor.month, item.id, stays[at])
   require stays[at].since <= rumor.month
-  require rumor.news is :parcel(_, _, _) or gossip.lasts_into(rumor.month, stays, at)
+  require rumor.news is :parcel(_, _, _) or news_proofs.lasts_into(rumor.month, stays, at)
   require could_fill_a_gap(rumor.news, known_stays(item), at)
 
   claim lines(reports, item, at).has(rumor)

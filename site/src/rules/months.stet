@@ -4,7 +4,7 @@ import ./answers { has_answered, may_send_you }
 import ./courts { Court }
 import ./game { Debt, Game, last_month }
 import ./gifts
-import ./gossip { all_is_told }
+import ./news_proofs { all_is_told }
 import ./guests
 import ./news { News, Report }
 import ./shop
@@ -20,7 +20,7 @@ pub fn advance(edit game: Game) {
   claim succeeds
   claim game.month == old game.month + 1 and game.offenses == old game.offenses
   claim game.purse >= old game.purse
-  claim gossip.matches_histories(old game, game)
+  claim news_proofs.matches_histories(old game, game)
   claim if (old game).debts_are_true() { game.debts_are_true() }
   claim every id: TreasureId { is_left_fairly(old game, game, id) }
   claim every court: Court { keeps_its_word(old game, game, court) }

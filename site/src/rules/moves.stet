@@ -5,7 +5,7 @@ import ./courts { Court }
 import ./dinners
 import ./game { Game, Refusal }
 import ./gifts
-import ./gossip
+import ./news_proofs
 import ./months
 import ./secretary
 import ./shop
@@ -49,7 +49,7 @@ pub fn play(edit game: Game, move: Move) {
   // The histories and the news gain just what happened, and the dates stay in order.
   claim if succeeds { is_recorded(old game, game, move) }
   claim move == :end_month or game.reports == old game.reports
-  claim if gossip.rumors_are_true(old game) { gossip.rumors_are_true(game) }
+  claim if news_proofs.rumors_are_true(old game) { news_proofs.rumors_are_true(game) }
   claim if (old game.treasures).is_dated_up_to(old game.month) {
     game.treasures.is_dated_up_to(game.month)
   }
@@ -153,7 +153,7 @@ spec fn is_recorded(earlier: Game, game: Game, move: Move) -> Bool {
       earlier.celebration() is some(celebration)
         and celebrations.is_recorded(earlier, game, celebration, id)
     }
-    :end_month => gossip.matches_histories(earlier, game)
+    :end_month => news_proofs.matches_histories(earlier, game)
     else => every id: TreasureId { now.get(id).history == was.get(id).history }
   }
 }
@@ -221,7 +221,7 @@ pub fn Diary.replay(self) -> Game {
     result.debts_are_true() and result.treasures.is_dated_up_to(result.month)
   }
 
-  claim if succeeds { gossip.rumors_are_true(result) }
+  claim if succeeds { news_proofs.rumors_are_true(result) }
 
   // If there's a game, every move was made in it, in order, and none was refused.
   claim before play(_, move) { @moves.get(play.calls.size) == move }

@@ -69,7 +69,7 @@ pub proof fn quoting_goes_by_what_is_shown(reports: [Report], a: Treasure, b: Tr
   claim hearsay.lines(reports, a, at) == hearsay.lines(reports, b, at)
 }
 
-pub proof fn invitations_keep_secrets(a: Treasure, b: Treasure, guest: Court) {
+pub proof fn dinners_keep_secrets(a: Treasure, b: Treasure, guest: Court) {
   require differ_only_in_secrets(a, b) and a.holder() == :you
 
   claim dinners.reaction(a, guest) == dinners.reaction(b, guest)

@@ -3,7 +3,7 @@ import random { Rng }
 import ./collection
 import ./courts { Court, Holder }
 import ./game { Game }
-import ./gossip { all_is_told }
+import ./news_proofs { all_is_told }
 import ./treasure { Treasure, TreasureId, form_of, material_of }
 
 const presents_a_month = 3
@@ -161,7 +161,7 @@ fn hold_a_dinner(edit game: Game, edit rng: Rng) {
   game.treasures.show(centerpiece.id, first)
   game.treasures.show(centerpiece.id, second)
   game.report(:dinner(host, [first, second], material_of(centerpiece.id)))
-  proof gossip.dinner_is_told(old game, game, centerpiece.id, host, [first, second])
+  proof news_proofs.dinner_is_told(old game, game, centerpiece.id, host, [first, second])
 }
 
 fn sell_from_the_window(edit game: Game, edit rng: Rng) {

@@ -49,7 +49,7 @@ pub view Audience(court: Court) {
           </button>
         } else {
           <Festivities court={court}/>
-          <Business court={court} on.present={present(value)}/>
+          <PrivateCall court={court} on.present={present(value)}/>
         }
       </div>
     </div>
@@ -109,7 +109,7 @@ view Festivities(court: Court) {
   </p>
 }
 
-view Business(court: Court, on.present: Treasure) {
+view PrivateCall(court: Court, on.present: Treasure) {
   exchange = state.game.relation(court).exchange
 
   if exchange is :they_owe(debt) {

@@ -34,13 +34,13 @@ pub view Dinner() {
       </div>
       <div class="stack">
         if @served is some(item) {
-          <Aftermath item={item} guests={@guests}/>
+          <AfterDinner item={item} guests={@guests}/>
         } else if state.game.has_dined {
           <p class="note">"Your cook can manage only one dinner a month."</p>
         } else {
           <OwnShelf/>
           if state.picked is some(item) {
-            <Invitations item={item} guests={edit @guests} on.serve={serve(item)}/>
+            <GuestList item={item} guests={edit @guests} on.serve={serve(item)}/>
           } else {
             <p class="muted">"You need a centerpiece from your cupboard."</p>
           }
@@ -50,10 +50,10 @@ pub view Dinner() {
   </Room>
 }
 
-view Invitations(item: Treasure, edit guests: List<Court>, on.serve) {
+view GuestList(item: Treasure, edit guests: List<Court>, on.serve) {
   price = dinners.price(@guests)
 
-  <div class="invitations" role="group" aria-label="Guests">
+  <div class="guest-list" role="group" aria-label="Guests">
     for court in Court.all {
       <label>
         <input
@@ -95,7 +95,7 @@ fn remark(item: Treasure, guest: Court) -> Str {
   }
 }
 
-view Aftermath(item: Treasure, guests: [Court]) {
+view AfterDinner(item: Treasure, guests: [Court]) {
   gains = guests.map(guest => "{words.country(guest)} +{dinners.credit_from(item, guest)}")
 
   <p role="status" class="note good">

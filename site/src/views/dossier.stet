@@ -1,11 +1,12 @@
 // The treasure in your hand: its picture, its history, and what can be done with it.
 import icons { Icon }
-import ../art/treasure_art { TreasureArt }
 import ../rules/shop
 import ../rules/treasure { Treasure }
 import ../state
 import ../words
+import ./expenses { Repair }
 import ./history { History, Inquiry }
+import ./portrait { Portrait }
 
 pub view Dossier(item: Treasure) {
   <button type="button" class="ghost small back" on.click={state.toggle_pick(item.id)}>
@@ -25,33 +26,6 @@ pub view Dossier(item: Treasure) {
   <p class="note next">
     "Choose an embassy to give it to. Each tag shows how that court would value it."
   </p>
-}
-
-pub view Portrait(item: Treasure) {
-  <div class="portrait">
-    <span><TreasureArt item={item}/></span>
-    <div>
-      <h2>{item.name()}</h2>
-      <p>"Worth " <b>{words.crowns(item.worth())}</b></p>
-      if item.condition != :perfect {
-        <p>"It’s {item.condition.name}. Repaired, it would be worth {item.full_worth}."</p>
-      }
-      if item.engraved_for is some(court) { <p>"It bears the arms of {words.country(court)}."</p> }
-    </div>
-  </div>
-}
-
-pub view Repair(item: Treasure) {
-  if item.condition == :perfect { return }
-  <Expense verb="Repair" price={shop.repair_price(item)} on.pay={state.play(:repair(item.id))}/>
-}
-
-// A button that costs crowns, and is disabled when you're short of them. It can still take the
-// focus then, so that a screen reader gives its price.
-pub view Expense(verb: Str, price: Int, on.pay, ...button) {
-  <button type="button" aria-disabled={price > state.game.purse} on.click={on.pay()} ...>
-    "{verb} for {price}"
-  </button>
 }
 
 fn sell(item: Treasure) {

@@ -10,9 +10,9 @@ import ../rules/treasure { name_of }
 import ../rules/treaties
 import ../state
 import ../words
-import ./dossier { Portrait }
 import ./fortune_chart { FortuneChart }
 import ./history { History }
+import ./portrait { Portrait }
 import ./post { Letters }
 
 table verdict(treaty_count: Int) -> (Str, Str) {

@@ -3,9 +3,9 @@ import ../art/crest { Crest }
 import ../rules/hearsay
 import ../rules/secretary { KnownStay }
 import ../rules/treasure { Treasure }
+import ../rumors
 import ../state
 import ../words
-import ./post
 
 pub view History(item: Treasure) {
   <ol class="history" aria-label="History of the {item.name()}">
@@ -23,7 +23,7 @@ pub view History(item: Treasure) {
         </small>
         <Guests stay={stay}/>
         for line, report in hearsay.lines(state.game.reports, item, i) key line {
-          <blockquote>"{words.date(report.month)}: " <post.Item news={report.news}/></blockquote>
+          <blockquote>"{words.date(report.month)}: {rumors.wording(report.news)}"</blockquote>
         }
       </li>
     }

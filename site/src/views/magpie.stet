@@ -3,8 +3,9 @@ import ../rules/shop
 import ../rules/treasure { Treasure, TreasureId }
 import ../state
 import ./cupboard { Shelf }
-import ./dossier { Expense, Portrait }
+import ./expenses { Expense }
 import ./history { History }
+import ./portrait { Portrait }
 import ./room { Room }
 
 pub view Magpie() {

@@ -7,7 +7,7 @@ import ../rules/shop
 import ../rules/treasure { Opinion, Treasure }
 import ../state
 import ../words
-import ./dossier { Expense, Repair }
+import ./expenses { Expense, Repair }
 import ./history { History, Inquiry }
 
 // The button warns of any court that's there. But improvements are for the receiver's eyes, so only

@@ -3,9 +3,9 @@ import ../art/crest { Crest }
 import ../art/treasure_art { TreasureArt }
 import ../rules/courts { Court }
 import ../rules/game { last_month, treaties_wanted }
-import ../rules/kinds { Form }
 import ../rules/news { News }
 import ../rules/treasure { TreasureId, name_of }
+import ../rumors
 import ../state
 import ../words { country }
 
@@ -35,7 +35,7 @@ pub view Letters(if_none: Str) {
 
   if letters.is_empty() { <p class="muted">{if_none}</p> }
   <ul class="letters">
-    for i, news in letters key i { <li><Item news={news}/></li> }
+    for i, news in letters key i { <li><Letter news={news}/></li> }
   </ul>
 }
 
@@ -68,23 +68,12 @@ view Rumors(month: Int) {
   <ul class="rumors">
     for i, report in state.game.reports.filter(it => it.month == month and it.news.is_rumor())
         key i {
-      <li><Item news={report.news}/></li>
+      <li>{rumors.wording(report.news)}</li>
     }
   </ul>
 }
 
-table parcel_hint(form: Form) -> Str {
-  :vase     => "A crate marked “fragile”"
-  :clock    => "A ticking parcel"
-  :teapot   => "A parcel with a spout"
-  :saber    => "A long, sharp parcel"
-  :fan      => "A flat, fluttery parcel"
-  :goblet   => "A box smelling of wine"
-  :songbird => "A chirping parcel"
-  :elephant => "A parcel with a trunk"
-}
-
-pub view Item(news: News) {
+view Letter(news: News) {
   match news {
     :answered(court, yours, theirs) => {
       <Arrival id={theirs}>
@@ -137,12 +126,7 @@ pub view Item(news: News) {
       <span class="mark"><Crest holder={:court(guest)}/></span>
       <p>"{country(guest)} comes to {country(host)} empty-handed."</p>
     }
-    :parcel(
-      from, to, form,
-    ) => "{parcel_hint(form)} left {words.holder_name(from)} for {words.holder_name(to)}."
-    :dinner(host, guests, material) => {
-      "{country(host)} showed something {material.name} to {words.countries(guests)}."
-    }
+    :parcel(_, _, _) | :dinner(_, _, _) => "{panic("a rumor isn't a letter")}"
   }
 }
 

@@ -6,8 +6,8 @@ import ../rules/secretary
 import ../rules/treasure { TreasureId }
 import ../state
 import ../words
-import ./dossier { Portrait }
 import ./history { History }
+import ./portrait { Portrait }
 import ./room { Room }
 
 // One of a treasure's stays with you. One that came back has an entry for each.

@@ -89,14 +89,14 @@ view Embassy(court: Court) {
       >
         if relation.has_treaty { "{relation.credit} ✓" } else { "{relation.credit}/{price}" }
       </span>
-      <Business court={court}/>
+      <Reminders court={court}/>
     </span>
   </button>
 }
 
 // The most pressing thing between you and a court. A debt of yours always shows, along with the
 // tastes that your answer has to suit.
-view Business(court: Court) {
+view Reminders(court: Court) {
   exchange = state.game.relation(court).exchange
   tastes = "♥ {court.material.name}, {court.form.plural}"
 
