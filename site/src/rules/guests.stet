@@ -1,9 +1,10 @@
 // The presents that a celebration's guests bring to its host.
 import ./calendar { Celebration }
 import ./courts { Court }
+import ./dealer { has_same_window }
 import ./game { Game }
 import ./news_proofs { all_is_told }
-import ./society { has_same_window, leaves_you_alone }
+import ./society { leaves_you_alone }
 import ./treasure { Treasure, TreasureId }
 
 // `esteem` is the present's value to the host.

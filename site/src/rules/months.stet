@@ -2,6 +2,7 @@
 import random { Rng }
 import ./answers { has_answered, may_send_you }
 import ./courts { Court }
+import ./dealer
 import ./game { Debt, Game, last_month }
 import ./gifts
 import ./news_proofs { all_is_told }
@@ -31,7 +32,7 @@ pub fn advance(edit game: Game) {
     if game.has_sailed() { leaves_no_treaty_behind(old game, game, court) }
   }
 
-  claim if game.month <= last_month { society.dealer_has_traded(old game, game) }
+  claim if game.month <= last_month { dealer.has_traded(old game, game) }
 
   // Until the last three months, you're never left with nothing to give and no way to get anything.
   claim if game.month <= last_month - 3 and needs_rescue(old game, game.purse) {
@@ -53,17 +54,22 @@ pub fn advance(edit game: Game) {
   send_overture(edit game, edit rng)
   spec before_trade = game
   mind_their_own_affairs(edit game, edit rng)
-  proof society.trade_after_others(old game, before_trade, game)
+  proof dealer.trade_after_others(old game, before_trade, game)
 }
 
 // A celebration's guests arrive after all other business.
 fn mind_their_own_affairs(edit game: Game, edit rng: Rng) {
   claim all_is_told(old game, game) and society.leaves_you_alone(old game, game)
-  claim society.dealer_has_traded(old game, game)
+  claim dealer.has_traded(old game, game)
 
   society.stir(edit game, edit rng)
+  spec before_trade = game
+  dealer.trade(edit game, edit rng)
+  proof dealer.trade_after_others(old game, before_trade, game)
+  spec after_trade = game
   deliver_invitation(edit game)
   guests.arrive(edit game)
+  proof dealer.trade_before_others(old game, after_trade, game)
 }
 
 // Whether the turn of a month has kept its hands off what's yours, and off a present that awaits

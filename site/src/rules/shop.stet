@@ -1,4 +1,4 @@
-// The dealer, who buys, sells, mends and engraves.
+// What you can do in Mrs. Magpie's shop: sell, buy, and have a treasure repaired or engraved.
 import ./courts { Court }
 import ./game { Game, Refusal }
 import ./treasure { Treasure, TreasureId }

@@ -1,16 +1,15 @@
-// What the courts and the dealer do among themselves, which keeps the treasures moving.
+// What the courts do among themselves, which keeps the treasures moving.
 import random { Rng }
-import ./collection
 import ./courts { Court, Holder }
+import ./dealer { has_same_window }
 import ./game { Game }
 import ./news_proofs { all_is_told }
 import ./treasure { Treasure, TreasureId, form_of, material_of }
 
 const presents_a_month = 3
-const dealer_stock = 5
 
 // Nothing here is taken from you, or from a court that owes you an answer.
-spec fn is_free_to_give(game: Game, holder: Holder) -> Bool {
+pub spec fn is_free_to_give(game: Game, holder: Holder) -> Bool {
   match holder {
     :you => false
     :dealer => true
@@ -43,71 +42,10 @@ proof fn leaving_alone_adds_up(first: Game, second: Game, third: Game) {
   }
 }
 
-// Whether the dealer has sold the dearest of her treasures that's new to some court, to such a
-// court, and kept the rest as they were. She keeps them all only if every court knows them all.
-pub spec fn dealer_has_traded(earlier: Game, game: Game) -> Bool {
-  opaque
-  if any id: TreasureId { has_a_buyer(earlier.treasure(id)) } {
-    any id: TreasureId { is_the_one_sale(earlier, game, id) }
-  } else {
-    keeps_the_window(earlier, game)
-  }
-}
-
-spec fn has_a_buyer(item: Treasure) -> Bool {
-  item.holder() == :dealer and any court: Court { not item.history.is_remembered_by(court) }
-}
-
-spec fn is_the_one_sale(earlier: Game, game: Game, id: TreasureId) -> Bool {
-  sold = earlier.treasure(id)
-  next_stay = game.treasure(id).history.stays.get(sold.history.stays.size) else return false
-  sold.holder() == :dealer
-    and next_stay.holder is :court(buyer)
-    and not sold.history.is_remembered_by(buyer)
-    and every other: TreasureId {
-      kept = earlier.treasure(other)
-      if other != id and kept.holder() == :dealer {
-        game.treasure(other) == kept and (kept.worth() <= sold.worth() or not has_a_buyer(kept))
-      }
-    }
-}
-
-spec fn keeps_the_window(earlier: Game, game: Game) -> Bool {
-  every id: TreasureId {
-    earlier.treasure(id).holder() != :dealer or game.treasure(id) == earlier.treasure(id)
-  }
-}
-
-pub spec fn has_same_window(earlier: Game, game: Game) -> Bool {
-  opaque
-  keeps_the_window(earlier, game) and keeps_the_window(game, earlier)
-}
-
-// What others do before her sale or after it makes no difference, if it leaves her window alone.
-pub proof fn trade_after_others(first: Game, second: Game, third: Game) {
-  require has_same_window(first, second)
-  require dealer_has_traded(second, third)
-  claim dealer_has_traded(first, third)
-}
-
-proof fn trade_before_others(first: Game, second: Game, third: Game) {
-  require dealer_has_traded(first, second)
-  require keeps_the_window(second, third) and third.treasures.continues(second.treasures)
-  claim dealer_has_traded(first, third)
-}
-
-// Whether the dealer has five treasures, or else each court owes you an answer or is down to four.
-spec fn is_well_stocked(game: Game) -> Bool {
-  game.treasures.held_by(:dealer).size >= 5 or every court: Court {
-    not is_free_to_give(game, :court(court)) or game.treasures.held_by(:court(court)).size <= 4
-  }
-}
-
 pub fn stir(edit game: Game, edit rng: Rng) {
   claim game.relations == old game.relations and game.purse == old game.purse
   claim all_is_told(old game, game) and leaves_you_alone(old game, game)
-  claim dealer_has_traded(old game, game)
-  claim is_well_stocked(game)
+  claim has_same_window(old game, game)
 
   for _ in 0..presents_a_month {
     invariant has_same_window(old game, game)
@@ -116,17 +54,11 @@ pub fn stir(edit game: Game, edit rng: Rng) {
   }
 
   hold_a_dinner(edit game, edit rng)
-  spec before_sale = game
-  sell_from_the_window(edit game, edit rng)
-  proof trade_after_others(old game, before_sale, game)
-  spec after_sale = game
-  restock_the_window(edit game, edit rng)
-  proof trade_before_others(old game, after_sale, game)
 }
 
 // A court that owes you an answer parts with nothing until it has chosen one. None parts with its
 // last few treasures.
-fn spare_treasures(game: Game) -> List<Treasure> {
+pub fn spare_treasures(game: Game) -> List<Treasure> {
   claim every item in result {
     item == game.treasure(item.id) and is_free_to_give(game, item.holder())
   }
@@ -164,45 +96,7 @@ fn hold_a_dinner(edit game: Game, edit rng: Rng) {
   proof news_proofs.dinner_is_told(old game, game, centerpiece.id, host, [first, second])
 }
 
-fn sell_from_the_window(edit game: Game, edit rng: Rng) {
-  claim all_is_told(old game, game) and leaves_you_alone(old game, game)
-  claim dealer_has_traded(old game, game)
-
-  wanted = game.treasures.held_by(:dealer).filter(item => not strangers_to(item).is_empty())
-  prove every id: TreasureId {
-    if has_a_buyer(game.treasure(id)) { wanted.has(game.treasure(id)) }
-  }
-
-  dearest = wanted.max_by(item => item.worth()) else return
-  send_to_a_stranger(edit game, dearest.id, :dealer, edit rng)
-  prove is_the_one_sale(old game, game, dearest.id)
-}
-
-fn restock_the_window(edit game: Game, edit rng: Rng) {
-  claim all_is_told(old game, game) and leaves_you_alone(old game, game)
-  claim keeps_the_window(old game, game) and is_well_stocked(game)
-  claim if (old game.treasures).held_by(:dealer).size >= 5 {
-    identical(game, old game)
-  } else {
-    game.treasures.held_by(:dealer).size <= 5
-  }
-
-  while game.treasures.held_by(:dealer).size < dealer_stock {
-    invariant all_is_told(old game, game) and leaves_you_alone(old game, game)
-    invariant keeps_the_window(old game, game)
-    invariant identical(game, old game)
-      or ((old game.treasures).held_by(:dealer).size < 5
-        and game.treasures.held_by(:dealer).size <= 5)
-
-    spec before = game.treasures
-    castoff = rng.sample(spare_treasures(game), 3).min_by(item => item.worth()) else return
-    send(edit game, castoff.id, castoff.holder(), :dealer)
-    game.treasures.set_condition(castoff.id, :cracked)
-    proof collection.gains_at_most_one(before, game.treasures, castoff.id, :dealer)
-  }
-}
-
-fn strangers_to(item: Treasure) -> List<Court> {
+pub fn strangers_to(item: Treasure) -> List<Court> {
   claim every court in result { not item.history.is_remembered_by(court) }
   claim result.is_empty() == every court: Court { item.history.is_remembered_by(court) }
 
@@ -210,7 +104,7 @@ fn strangers_to(item: Treasure) -> List<Court> {
 }
 
 // The courts know their own business, and never make the mistake that you might.
-fn send_to_a_stranger(edit game: Game, id: TreasureId, from: Holder, edit rng: Rng) {
+pub fn send_to_a_stranger(edit game: Game, id: TreasureId, from: Holder, edit rng: Rng) {
   proved require game.treasure(id).holder() == from and is_free_to_give(game, from)
   claim all_is_told(old game, game) and leaves_you_alone(old game, game)
   claim game.treasures.differs_only_in(old game.treasures, id)
@@ -229,7 +123,7 @@ fn send_to_a_stranger(edit game: Game, id: TreasureId, from: Holder, edit rng: R
   }
 }
 
-fn send(edit game: Game, id: TreasureId, from: Holder, to: Holder) {
+pub fn send(edit game: Game, id: TreasureId, from: Holder, to: Holder) {
   proved require game.treasure(id).holder() == from and is_free_to_give(game, from)
   proved require to != :you
   claim all_is_told(old game, game) and leaves_you_alone(old game, game)

@@ -1,3 +1,4 @@
+import ./courts { Holder }
 import ./game { Debt }
 import ./months
 import ./moves { Diary, Move }
