@@ -1,5 +1,5 @@
 import ./deal
-import ./game { Debt }
+import ./game { Debt, Overture }
 import ./guests
 import ./months
 import ./moves { play }
@@ -13,7 +13,7 @@ fn credits(game: Game) -> List<Int> {
 }
 
 fn owing(take game: Game, worth: Size) -> Game {
-  game.relation(:serenza).exchange = :you_owe(Debt { treasure: 0, worth, esteem: worth, due: 10 })
+  game.relation(:serenza).exchange = :you_owe(Overture { treasure: 0, worth, due: 10 })
   game
 }
 
@@ -95,7 +95,7 @@ test "a public present can answer the host's own, and be the toast too" {
 test "a host that has signed still adds its credit, and a guest that you owe is still owed" {
   var game = with_elephant(60)
   game.relation(:serenza).has_treaty = true
-  debt = Debt { treasure: 0, worth: 10, esteem: 10, due: 10 }
+  debt = Overture { treasure: 0, worth: 10, due: 10 }
   game.relation(:dunmarrow).exchange = :you_owe(debt)
   attend(edit game, copper_elephant)
   expect credits(game) == [63, 33, 30] and game.relation(:dunmarrow).exchange == :you_owe(debt)

@@ -13,13 +13,17 @@ pub const treaties_wanted = 5
 
 pub type Crowns = Int where it >= 0
 
-// A present that's still to be answered, with its `worth` and `esteem` on the day it was given.
+// Your present that a court has still to answer, with its `worth` and `esteem` on the day it was
+// given.
 pub data Debt { treasure: TreasureId, worth: Crowns, esteem: Crowns, due: Int }
+
+// A court's unasked present that you have still to answer, with its `worth` on the day it came.
+pub data Overture { treasure: TreasureId, worth: Crowns, due: Int }
 
 // One last post meets you on the quay.
 pub fn comes_in_time(due: Int) -> Bool { due <= last_month + 1 }
 
-pub type Exchange = settled | they_owe(Debt) | you_owe(Debt)
+pub type Exchange = settled | they_owe(Debt) | you_owe(Overture)
 
 pub data Relation { credit: Int = 0, exchange: Exchange = :settled, has_treaty: Bool = false }
 

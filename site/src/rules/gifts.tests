@@ -1,3 +1,4 @@
+import ./game { Overture }
 import ./scenes { gold_saber, jade_clock, scene }
 
 test "a present earns credit by the court's taste, and is to be answered after its delay" {
@@ -23,7 +24,7 @@ test "a court that saw a present keeps it, owes nothing, and takes back credit" 
 
 test "your answer has to be finer in the court's eyes, and a tie won't do" {
   var game = scene([(jade_clock, :you, 60), (gold_saber, :you, 100)])
-  game.relation(:kinsai).exchange = :you_owe(Debt { treasure: 0, worth: 100, esteem: 100, due: 4 })
+  game.relation(:kinsai).exchange = :you_owe(Overture { treasure: 0, worth: 100, due: 4 })
 
   expect give(edit game, gold_saber, :kinsai) fails Refusal.not_finer
   expect give(edit game, jade_clock, :kinsai)
@@ -34,7 +35,7 @@ test "your answer has to be finer in the court's eyes, and a tie won't do" {
 test "an answer that offends leaves you still owing" {
   var game = scene([(jade_clock, :court(:kinsai), 60)])
   game.treasures.hand_over(jade_clock, game.treasure(jade_clock).holder(), :you, 1)
-  game.relation(:kinsai).exchange = :you_owe(Debt { treasure: 0, worth: 60, esteem: 60, due: 4 })
+  game.relation(:kinsai).exchange = :you_owe(Overture { treasure: 0, worth: 60, due: 4 })
 
   expect give(edit game, jade_clock, :kinsai).mood == :offended
   expect game.relation(:kinsai).exchange is :you_owe(_)

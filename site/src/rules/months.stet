@@ -3,7 +3,7 @@ import random { Rng }
 import ./answers { has_answered, may_send_you }
 import ./courts { Court }
 import ./dealer
-import ./game { Debt, Game, last_month }
+import ./game { Game, Overture, last_month }
 import ./gifts
 import ./news_proofs { all_is_told }
 import ./guests
@@ -15,7 +15,7 @@ import ./treaties
 
 pub const months_to_answer = 4
 
-pub fn neglect_cost(court: Court, debt: Debt) -> Int { court.pride.slight + debt.worth / 8 }
+pub fn neglect_cost(court: Court, owed: Overture) -> Int { court.pride.slight + owed.worth / 8 }
 
 pub fn advance(edit game: Game) {
   claim succeeds
@@ -323,7 +323,7 @@ fn send_overture(edit game: Game, edit rng: Rng) {
   present = choices.min_by(item => (item.worth() - wanted_worth).abs()) else return
 
   game.treasures.hand_over(present.id, :court(court), :you, game.month)
-  debt = Debt { treasure: present.id, worth: present.worth(), esteem: present.worth(), due }
-  game.relation(court).exchange = :you_owe(debt)
+  overture = Overture { treasure: present.id, worth: present.worth(), due }
+  game.relation(court).exchange = :you_owe(overture)
   game.report(:overture(court, present.id, due))
 }

@@ -1,6 +1,6 @@
 import ./courts { Holder }
 import ./deal { copper_vase, your_vases }
-import ./game { Relation }
+import ./game { Debt, Relation }
 import ./scenes { scene }
 import ./shop
 import ./treasure { treasure_count }
@@ -20,7 +20,7 @@ test "an answer comes when the court's delay is up, and is finer" (seed: u32, co
 
 test "a present left unanswered costs credit only once its last month is over" {
   var game = scene([])
-  game.relation(:kinsai).exchange = :you_owe(Debt { treasure: 0, worth: 80, esteem: 80, due: 2 })
+  game.relation(:kinsai).exchange = :you_owe(Overture { treasure: 0, worth: 80, due: 2 })
   advance(edit game)
   expect game.relation(:kinsai).credit == 0
   advance(edit game)
@@ -145,7 +145,7 @@ test "the last post names a treaty that's signed on the quay, and not an earlier
 
 fn owing_zaffara(credit: Int, month: Int) -> Game {
   var game = Game { ..scene([]), month, purse: 7 }
-  debt = Debt { treasure: 0, worth: 25, esteem: 25, due: month }
+  debt = Overture { treasure: 0, worth: 25, due: month }
   game.relation(:zaffara) = Relation { credit, exchange: :you_owe(debt) }
   game
 }
@@ -173,14 +173,13 @@ test "the last post settles every court's account, and a new treaty pays nothing
 ) {
   var game = Game { ..scene([]), month: last_month }
   for at, (credit, business, has_treaty) in accounts {
-    debt = Debt { treasure: at, worth: 80, esteem: 80, due: last_month }
     game.relations[at] = Relation {
       credit,
       has_treaty,
       exchange: match business {
         :even => :settled
-        :unanswered => :you_owe(debt)
-        :outdone => :they_owe(Debt { ..debt, due: last_month + 1 })
+        :unanswered => :you_owe(Overture { treasure: at, worth: 80, due: last_month })
+        :outdone => :they_owe(Debt { treasure: at, worth: 80, esteem: 80, due: last_month + 1 })
       },
     }
   }
