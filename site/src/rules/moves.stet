@@ -2,11 +2,13 @@
 import json { Json }
 import ./celebrations
 import ./courts { Court }
+import ./debts
 import ./dinners
 import ./game { Game, Refusal }
 import ./gifts
 import ./news_proofs
 import ./months
+import ./overtures
 import ./secretary
 import ./shop
 import ./treasure { TreasureId }
@@ -165,7 +167,7 @@ spec fn keeps_fair_accounts(earlier: Game, game: Game, move: Move, court: Court)
       if receiver(earlier, move) == court and not offends(earlier, move, court) =>
         gifts.opens_or_answers(earlier, game, id, court)
     :end_month =>
-      months.keeps_its_word(earlier, game, court) and months.asks_fairly(earlier, game, court)
+      debts.keeps_its_word(earlier, game, court) and overtures.asks_fairly(earlier, game, court)
     else => game.relation(court).exchange == earlier.relation(court).exchange
   }
 }
@@ -202,7 +204,7 @@ spec fn takes_no_other_offense(earlier: Game, game: Game, move: Move, court: Cou
   match move {
     :give(_, _) | :attend(_) if offends(earlier, move, court) => now.has_treaty == was.has_treaty
     :sign(signer) if signer == court => treaties.spends_only_on_treaty(earlier, game, court)
-    :end_month => months.keeps_its_regard(earlier, game, court)
+    :end_month => debts.keeps_its_regard(earlier, game, court)
     else => now.has_treaty == was.has_treaty and now.credit >= was.credit
   }
 }

@@ -1,7 +1,7 @@
 // The rules, in the secretary's words.
 import ../rules/calendar { months_of_notice }
 import ../rules/game { last_month, treaties_wanted }
-import ../rules/months { months_to_answer }
+import ../rules/overtures { months_to_answer }
 import ../rules/treasure { Opinion }
 import ./room { Room }
 

@@ -1,7 +1,7 @@
 // The title, the figures that you play by, and the button that turns the month.
 import ../rules/courts { Court }
+import ../rules/debts
 import ../rules/game { Game, last_month, treaties_wanted }
-import ../rules/months
 import ../state
 import ../words
 
@@ -67,7 +67,7 @@ fn losses_at_month_end(game: Game) -> List<Text> {
   var losses = List<Text>()
   for court in Court.all {
     if game.relation(court).exchange is :you_owe(debt) and debt.due == game.month {
-      cost = months.neglect_cost(court, debt)
+      cost = debts.neglect_cost(court, debt)
       losses.push("You haven’t answered {words.country(court)}, which will cost {cost} credit.")
     }
   }
