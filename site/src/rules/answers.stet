@@ -50,15 +50,9 @@ pub spec fn is_fit_answer(game: Game, court: Court, debt: Debt, id: TreasureId) 
 // present's credit a second time.
 pub fn answer(edit game: Game, court: Court, debt: Debt) -> TreasureId? {
   claim if result is some(id) {
-    (old game).treasure(id).holder() == :court(court)
-      and game.is_yours(id)
-      and game.treasure(id).worth() > debt.worth
-      and game.treasures.differs_only_in(old game.treasures, id)
-  }
-
-  claim if result is some(id) {
     may_send_you(court, (old game).treasure(id))
       and game.treasures.records_handover(old game.treasures, id, :court(court), :you, game.month)
+      and game.treasure(id).worth() > debt.worth
   }
 
   // A court never pleads that it's outdone while it has something finer to send.

@@ -51,10 +51,12 @@ pub fn play(edit game: Game, move: Move) {
   // The histories and the news gain just what happened, and the dates stay in order.
   claim if succeeds { is_recorded(old game, game, move) }
   claim move == :end_month or game.reports == old game.reports
-  claim if news_proofs.rumors_are_true(old game) { news_proofs.rumors_are_true(game) }
   claim if (old game.treasures).is_dated_up_to(old game.month) {
     game.treasures.is_dated_up_to(game.month)
   }
+
+  // No move makes an old rumor false.
+  claim if news_proofs.rumors_are_true(old game) { news_proofs.rumors_are_true(game) }
 
   // A court owes you an answer to your present's real worth until it's due, and then gives it.
   claim if (old game).debts_are_true() { game.debts_are_true() }
@@ -223,6 +225,7 @@ pub fn Diary.replay(self) -> Game {
     result.debts_are_true() and result.treasures.is_dated_up_to(result.month)
   }
 
+  // In any game that the page can show, all the gossip so far is true.
   claim if succeeds { news_proofs.rumors_are_true(result) }
 
   // If there's a game, every move was made in it, in order, and none was refused.

@@ -128,7 +128,9 @@ pub spec fn new_reports_are_true(earlier: Game, game: Game) -> Bool {
   }
 }
 
-// Whether every rumor since you came is true of some treasure's stay.
+// Whether every rumor since you came is true of some treasure's stay. `matches_histories` says that
+// of one month's new rumors, on the day they're heard. This adds that the old ones, which are still
+// quoted beside the gaps, stay true whatever moves follow.
 pub spec fn rumors_are_true(game: Game) -> Bool {
   every report in game.reports {
     not report.news.is_rumor() or is_borne_out(game.treasures, report.news, report.month)

@@ -12,6 +12,8 @@ pub fn repair_price(item: Treasure) -> Int { (item.full_worth - item.worth()).ce
 pub fn engraving_price(item: Treasure) -> Int { 3 + item.full_worth / 8 }
 
 // A fortune has to come from presents, and not from going in and out of the shop.
+// `moves.selling_back_never_pays` is about one run of moves, and says nothing if any is refused.
+// This is about the prices themselves, for every treasure and whenever it's sold back.
 pub proof fn trade_never_pays(item: Treasure) {
   claim sale_price(item) <= purchase_price(item)
   claim sale_price(Treasure { ..item, condition: :perfect })

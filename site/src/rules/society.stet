@@ -43,7 +43,6 @@ proof fn leaving_alone_adds_up(first: Game, second: Game, third: Game) {
 }
 
 pub fn stir(edit game: Game, edit rng: Rng) {
-  claim game.relations == old game.relations and game.purse == old game.purse
   claim all_is_told(old game, game) and leaves_you_alone(old game, game)
   claim has_same_window(old game, game)
 
