@@ -13,6 +13,9 @@ pub data Receptions { host: Reception, guests: [Reception; 2] }
 pub fn Receptions.everyone(self) -> [Reception; 3] { [@host, @guests[0], @guests[1]] }
 
 pub fn Receptions.offended(self) -> List<Court> {
+  claim result.is_empty()
+    == (@host.mood != :offended and @guests[0].mood != :offended and @guests[1].mood != :offended)
+
   @everyone().filter(reception => reception.mood == :offended).map(reception => reception.court)
 }
 
@@ -39,7 +42,9 @@ pub fn toast_mark(game: Game, celebration: Celebration) -> Int {
   }
 
   var mark: Int = celebration.standard
-  for present in guests.presents(game) { mark = max(mark, present.esteem + 1) }
+  rivals = guests.presents(game)
+  for rival in rivals { mark = max(mark, rival.esteem + 1) }
+  prove every rival in rivals { mark > rival.esteem }
   mark
 }
 
@@ -194,10 +199,18 @@ fn give_in_public(edit game: Game, celebration: Celebration, id: TreasureId) -> 
     guests: [guest_reception(game, id, first), guest_reception(game, id, second)],
   }
 
-  if not receptions.offended().is_empty() { gifts.get_caught(edit game, id) }
+  is_caught = not receptions.offended().is_empty()
+  prove is_caught == offends_anyone(given, celebration)
+  if is_caught { gifts.get_caught(edit game, id) }
   show_to_guests(edit game, id, receptions.guests)
   spec shown = game
+  prove shown.relation(celebration.host) == (old game).relation(celebration.host)
+  prove every court: Court {
+    court == celebration.host or judges_fairly(old game, shown, celebration, id, court)
+  }
+
   gifts.deliver(edit game, id, receptions.host)
+  prove judges_fairly(old game, game, celebration, id, celebration.host)
   proof provenance.showing_then_passing(
     given.history,
     shown.treasure(id).history,
