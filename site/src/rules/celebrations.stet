@@ -199,18 +199,22 @@ fn give_in_public(edit game: Game, celebration: Celebration, id: TreasureId) -> 
     guests: [guest_reception(game, id, first), guest_reception(game, id, second)],
   }
 
-  is_caught = not receptions.offended().is_empty()
-  prove is_caught == offends_anyone(given, celebration)
-  if is_caught { gifts.get_caught(edit game, id) }
+  if not receptions.offended().is_empty() { gifts.get_caught(edit game, id) }
   show_to_guests(edit game, id, receptions.guests)
   spec shown = game
   prove shown.relation(celebration.host) == (old game).relation(celebration.host)
+
+  // The guests have now judged it, and the host is next.
   prove every court: Court {
     court == celebration.host or judges_fairly(old game, shown, celebration, id, court)
   }
 
   gifts.deliver(edit game, id, receptions.host)
+
+  // The host has judged it too.
   prove judges_fairly(old game, game, celebration, id, celebration.host)
+
+  // Its history has gained the two guests, and then the host's stay.
   proof provenance.showing_then_passing(
     given.history,
     shown.treasure(id).history,

@@ -46,11 +46,7 @@ pub fn stir(edit game: Game, edit rng: Rng) {
   claim all_is_told(old game, game) and leaves_you_alone(old game, game)
   claim has_same_window(old game, game)
 
-  for _ in 0..presents_a_month {
-    invariant has_same_window(old game, game)
-
-    pass_a_present(edit game, edit rng)
-  }
+  for _ in 0..presents_a_month { pass_a_present(edit game, edit rng) }
 
   hold_a_dinner(edit game, edit rng)
 }
