@@ -1,10 +1,11 @@
-import test_tabs { css }
+import test_tabs { css, wait }
 import ../rules/treasure { id_of }
 import ../visits { click_each, moves_until, open_game, opening, sample_seeds }
 
 with test_tabs
 
-test "on any deal, the hint follows the vases as they find homes" {
+// This is the opening that README.md gives.
+test "on any deal, the hint follows the vases as they find homes, and the answers come" {
   set_time_limit(120s)
   tab = open_game(seed: each(sample_seeds))
   expect tab.texts(css(".hint"))
@@ -23,6 +24,17 @@ test "on any deal, the hint follows the vases as they find homes" {
     == ["You are too generous, and I shall have to be more so.", "+5 credit."]
   tab.click("Take your leave")
   expect tab.texts(css(".hint")) == ["Now press Next month until the answers come."]
+
+  var answers = List<Text>()
+  for _ in 0..3 {
+    tab.click("Next month")
+    wait(1s)
+    for letter in tab.texts(css(".letters p")).filter(it => it.contains(" answers your ")) {
+      answers.push("{tab.texts(css("#date"))[0]}: {letter.cut(' ').0}")
+    }
+  }
+
+  expect answers == ["May 1784: Zaffara", "June 1784: Hochstolz"]
 }
 
 test "a new month brings an answer, an invitation and gossip" {

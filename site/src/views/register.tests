@@ -1,5 +1,5 @@
 import test_tabs { css }
-import ../visits { open_game, opening, table_rows }
+import ../visits { click_each, open_game, opening, table_rows }
 
 with test_tabs
 
@@ -29,4 +29,13 @@ test "a vase that comes back is remarked on in the post, and is in the register 
     "Copper Vase, July 1784, Kinsai, Still yours",
     "Copper Vase, March 1784, The Minister, Tulpen",
   ]
+}
+
+// It left you in perfect condition, and has since been cracked on its way to Magpie's shop.
+test "the register shows a treasure's condition as it is now" {
+  set_time_limit(120s)
+  tab = open_game(moves: opening(3))
+  click_each(tab, ["Gift register", "Porcelain Vase"])
+  expect tab.texts(css(".portrait p"))
+    == ["Worth 12 crowns", "It’s cracked. Repaired, it would be worth 24."]
 }
