@@ -23,7 +23,7 @@ pub view History(item: Treasure) {
         </small>
         <Guests stay={stay}/>
         for line, report in hearsay.lines(state.game.reports, item, i) key line {
-          <blockquote>"{words.date(report.month)}: {rumors.wording(report.news)}"</blockquote>
+          <blockquote>"{words.date(report.month)}: " {rumors.wording(report.news)}</blockquote>
         }
       </li>
     }
