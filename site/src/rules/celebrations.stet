@@ -199,7 +199,11 @@ fn give_in_public(edit game: Game, celebration: Celebration, id: TreasureId) -> 
     guests: [guest_reception(game, id, first), guest_reception(game, id, second)],
   }
 
-  if not receptions.offended().is_empty() { gifts.get_caught(edit game, id) }
+  is_caught = not receptions.offended().is_empty()
+
+  // The receptions agree with the history as it was before anyone saw the present.
+  prove is_caught == offends_anyone(given, celebration)
+  if is_caught { gifts.get_caught(edit game, id) }
   show_to_guests(edit game, id, receptions.guests)
   spec shown = game
   prove shown.relation(celebration.host) == (old game).relation(celebration.host)
